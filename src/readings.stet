@@ -1,0 +1,52 @@
+// What the instruments said about one shot, and what that means in space.
+import vectors { vec3 }
+import ./geometry { Matrix, Vector, covariance_along }
+
+pub type Distance = F64 where it >= 0.0                 // meters
+pub type Bearing = F64 where 0.0 <= it <= 360.0         // degrees clockwise from north
+pub type Inclination = F64 where -90.0 <= it <= 90.0    // degrees above level
+pub type Declination = F64 where -180.0 <= it <= 180.0  // degrees to add to a bearing
+pub type Deviation = F64 where it > 0.0
+
+// The standard deviation of each instrument: meters for the tape, and degrees for the others.
+pub data Uncertainty { tape: Deviation, compass: Deviation, clino: Deviation }
+
+pub data Reading {
+  tape: Distance,
+  bearing: Bearing,
+  inclination: Inclination,
+  declination: Declination = 0.0,
+  uncertainty: Uncertainty,
+}
+
+// The step from a shot's first station to its second.
+pub fn Reading.offset(self) -> Vector { direction(@heading(), @inclination) * @tape }
+
+// How far off `offset` may be. The tape's error lies along the shot, the clinometer's tilts it, and
+// the compass's swings it sideways, so the last two grow with the shot's length.
+pub fn Reading.covariance(self) -> Matrix {
+  // A shot that's lost in the tape's own error has no direction. It says "about the same place".
+  if @tape <= @uncertainty.tape {
+    return Matrix.identity() * (@uncertainty.tape * @uncertainty.tape)
+  }
+
+  tilt = @tape * @uncertainty.clino.to_radians()
+
+  // The compass can't swing a plumbed shot, but the line may hang off true in any direction.
+  is_plumbed = 90.0 - @inclination.abs() <= @uncertainty.clino
+  level_length = @tape * @inclination.to_radians().cos()
+  swing = if is_plumbed { tilt } else { level_length * @uncertainty.compass.to_radians() }
+
+  covariance_along(direction(@heading(), @inclination) * @uncertainty.tape)
+    + covariance_along(direction(@heading(), @inclination + 90.0) * tilt)
+    + covariance_along(direction(@heading() + 90.0, 0.0) * swing)
+}
+
+fn Reading.heading(self) -> F64 { @bearing + @declination }
+
+// The unit vector with this heading and inclination, in degrees.
+pub fn direction(heading: F64, inclination: F64) -> Vector {
+  around = heading.to_radians()
+  up = inclination.to_radians()
+  vec3(around.sin() * up.cos(), around.cos() * up.cos(), up.sin())
+}

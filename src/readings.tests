@@ -1,0 +1,40 @@
+fn reading(tape: Distance, bearing: Bearing, inclination: Inclination) -> Reading {
+  uncertainty = Uncertainty { tape: 0.05, compass: 2.0, clino: 1.0 }
+  Reading { tape, bearing, inclination, uncertainty }
+}
+
+fn is_close(a: Vector, b: Vector) -> Bool { (a - b).length() < 1e-6 }
+
+// The standard deviations to the east, the north and up.
+fn spread(shot: Reading) -> Vector {
+  covariance = shot.covariance()
+  vec3(covariance.x.x.sqrt(), covariance.y.y.sqrt(), covariance.z.z.sqrt())
+}
+
+test "bearings run clockwise from north, and inclinations up from level" {
+  expect is_close(reading(10.0, 0.0, 0.0).offset(), vec3(0.0, 10.0, 0.0))
+  expect is_close(reading(10.0, 90.0, 0.0).offset(), vec3(10.0, 0.0, 0.0))
+  expect is_close(reading(10.0, 180.0, 30.0).offset(), vec3(0.0, -8.660254, 5.0))
+  expect is_close(reading(10.0, 123.0, -90.0).offset(), vec3(0.0, 0.0, -10.0))
+}
+
+test "the declination is added to the bearing" {
+  shot = Reading { ..reading(10.0, 80.0, 0.0), declination: 10.0 }
+  expect is_close(shot.offset(), vec3(10.0, 0.0, 0.0))
+  expect is_close(spread(shot), spread(reading(10.0, 90.0, 0.0)))
+}
+
+test "each instrument blurs a shot in its own direction" {
+  expect is_close(spread(reading(10.0, 0.0, 0.0)), vec3(0.349066, 0.05, 0.174533))
+  expect is_close(spread(reading(20.0, 90.0, 0.0)), vec3(0.05, 0.698132, 0.349066))
+  expect is_close(spread(reading(10.0, 0.0, 60.0)), vec3(0.174533, 0.153203, 0.097419))
+}
+
+test "a plumbed shot's bearing makes no difference" {
+  shot = reading(10.0, each(0.0, 37.0), each(90.0, -90.0))
+  expect is_close(spread(shot), vec3(0.174533, 0.174533, 0.05))
+}
+
+test "a shot of no length is as uncertain as the tape, in every direction" {
+  expect is_close(spread(reading(0.0, 45.0, 10.0)), vec3(0.05, 0.05, 0.05))
+}
