@@ -1,0 +1,124 @@
+// Reads survey notes. README.md describes their format.
+import vectors { vec3 }
+import ./geometry { Vector }
+import ./readings { Bearing, Declination, Deviation, Distance, Inclination, Reading, Uncertainty }
+import ./survey { Fix, Source, Survey }
+
+pub table Problem     | message: Str {
+  not_utf8            | "the line isn't UTF-8 text"
+  unprintable         | "the line has a control character in it"
+  bad_shot            | "expected a shot: FROM TO TAPE BEARING INCLINATION"
+  bad_name            | "a station's name can't begin with *"
+  same_station        | "a shot has to join two different stations"
+  bad_tape            | "the tape distance has to be a number of meters, 0 or more"
+  bad_bearing         | "the bearing has to be from 0 to 360, or - if the inclination is 90 or -90"
+  bad_inclination     | "the inclination has to be from -90 to 90"
+  no_uncertainty      | "put *sd TAPE COMPASS CLINO above this file's first shot"
+  bad_uncertainty     | "expected *sd TAPE COMPASS CLINO, with three numbers above 0"
+  bad_declination     | "expected *declination DEGREES, from -180 to 180"
+  bad_fix             | "expected *fix STATION EAST NORTH UP"
+  unknown_instruction | "expected *sd, *fix or *declination"
+}
+
+pub data Mistake { source: Source, message: Text }
+
+// What a file's earlier lines said about the shots below them.
+type Instruments { uncertainty: Uncertainty? = none, declination: Declination = 0.0 }
+
+// Adds one file's shots and fixes to the survey, and returns a mistake for each line that's wrong.
+pub fn read(edit into: Survey, file: Str, contents: [u8]) -> List<Mistake> {
+  var instruments = Instruments {}, mistakes = List<Mistake>(), has_asked_for_uncertainty = false
+  unmarked = contents.strip_prefix("\u{feff}") else contents
+  lines = unmarked.replace("\r\n", "\n").replace("\r", "\n")
+  for index, line in lines.split('\n').list() {
+    source = Source { file, line: index + 1 }
+    read_line(edit into, edit instruments, line, source) catch failure {
+      match failure {
+        survey.FixedElsewhere(conflict) => {
+          message = "this station already has a different position, from {conflict.earlier}"
+          mistakes.push(Mistake { source, message })
+        }
+        Problem(problem) => {
+          // One missing *sd spoils every shot below it, but it's only one mistake.
+          if problem is :no_uncertainty and has_asked_for_uncertainty { continue }
+          if problem is :no_uncertainty | :bad_uncertainty { has_asked_for_uncertainty = true }
+          mistakes.push(Mistake { source, message: problem.message })
+        }
+      }
+    }
+  }
+
+  mistakes
+}
+
+fn read_line(edit into: Survey, edit instruments: Instruments, line: [u8], source: Source) {
+  (before_comment, _) = line.cut('#')
+  text = before_comment.utf8() else fail Problem.not_utf8
+  words = text.words().list()
+  if words.any(word => word.char_list().any(char => char.is_unsafe_to_print())) {
+    fail Problem.unprintable
+  }
+
+  match words {
+    [] => {}
+    ["*sd", ..] => {
+      instruments.uncertainty = parse_uncertainty(words) else fail Problem.bad_uncertainty
+    }
+    ["*declination", ..] => {
+      instruments.declination = parse_declination(words) else fail Problem.bad_declination
+    }
+    ["*fix", name, east, north, up] => {
+      check_name(name)
+      position = parse_position(east, north, up) else fail Problem.bad_fix
+      into.add_fix(name, Fix { position, source })
+    }
+    ["*fix", ..] => fail Problem.bad_fix
+    [first, ..] if first.starts_with("*") => fail Problem.unknown_instruction
+    [from, to, tape, bearing, inclination] => {
+      check_name(to)
+      if from == to { fail Problem.same_station }
+      into.add_shot(from, to, parse_reading(tape, bearing, inclination, instruments), source)
+    }
+    else => fail Problem.bad_shot
+  }
+}
+
+fn check_name(name: Str) {
+  if name.starts_with("*") { fail Problem.bad_name }
+}
+
+fn parse_reading(tape: Str, bearing: Str, inclination: Str, instruments: Instruments) -> Reading {
+  meters = tape.to_float() else fail Problem.bad_tape
+  rise = inclination.to_float() else fail Problem.bad_inclination
+  around = if bearing == "-" and rise.abs() == 90.0 {
+    0.0
+  } else {
+    bearing.to_float() else fail Problem.bad_bearing
+  }
+
+  Reading {
+    tape: Distance.of(meters) else fail Problem.bad_tape,
+    bearing: Bearing.of(around) else fail Problem.bad_bearing,
+    inclination: Inclination.of(rise) else fail Problem.bad_inclination,
+    declination: instruments.declination,
+    uncertainty: instruments.uncertainty else fail Problem.no_uncertainty,
+  }
+}
+
+fn parse_uncertainty(words: [Str]) -> Uncertainty? {
+  [_, tape, compass, clino] = words else return none
+  Uncertainty {
+    tape: try Deviation.of(try tape.to_float()),
+    compass: try Deviation.of(try compass.to_float()),
+    clino: try Deviation.of(try clino.to_float()),
+  }
+}
+
+fn parse_declination(words: [Str]) -> Declination? {
+  [_, degrees] = words else return none
+  Declination.of(try degrees.to_float())
+}
+
+fn parse_position(east: Str, north: Str, up: Str) -> Vector? {
+  vec3(try east.to_float(), try north.to_float(), try up.to_float())
+}

@@ -1,0 +1,81 @@
+// Reads notes that begin with an *sd line, and returns each mistake as the user sees it.
+fn mistakes_in(lines: [u8]) -> List<Text> {
+  var cave = Survey.new()
+  read(edit cave, "trip", concat(["*sd 0.1 1 1\n", lines]))
+    .map(mistake => "{mistake.source}: {mistake.message}")
+}
+
+test "trips are joined by their stations' names, and each has its own instruments" {
+  var cave = Survey.new()
+  first = "*sd 0.1 2 3\n*declination -1.5\n*fix a 1 2 3\na b 10.5 045 +7  # crawl\n"
+  expect read(edit cave, "one", first).is_empty()
+  expect read(edit cave, "two", "*sd 1 1 1\n\nc\tb 4 - -90").is_empty()
+
+  expect cave.stations.map(station => station.name) == ["a", "b", "c"]
+  expect cave.stations.map(station => station.fix?.position) == [vec3(1.0, 2.0, 3.0), none, none]
+  expect cave.shots.map(shot => (shot.from, shot.to)) == [(0, 1), (2, 1)]
+  expect cave.shots.map(shot => "{shot.source}") == ["one:4", "two:3"]
+  expect cave.shots[0].reading == Reading {
+    tape: 10.5,
+    bearing: 45.0,
+    inclination: 7.0,
+    declination: -1.5,
+    uncertainty: Uncertainty { tape: 0.1, compass: 2.0, clino: 3.0 },
+  }
+
+  expect cave.shots[1].reading.declination == 0.0
+}
+
+test "any line ending, a byte order mark and a comment in another encoding are all read" {
+  var cave = Survey.new()
+  ending = each("\n", "\r\n", "\r")
+  notes = concat(["\u{feff}*sd 1 1 1 # H", [0xf6], "hle{ending}{ending}é b 0 360 90{ending}"])
+  expect read(edit cave, "trip", notes).is_empty()
+  expect cave.shots.map(shot => shot.source.line) == [3]
+}
+
+table BadLine       | line: Str            | problem: Problem {
+  few_fields        | "a b 1 2"            | :bad_shot
+  many_fields       | "a b 1 2 3 4"        | :bad_shot
+  star_name         | "a *b 1 2 3"         | :bad_name
+  star_fix          | "*fix *b 1 2 3"      | :bad_name
+  to_itself         | "a a 1 2 3"          | :same_station
+  negative_tape     | "a b -1 2 3"         | :bad_tape
+  decimal_comma     | "a b 1,5 2 3"        | :bad_tape
+  infinite_tape     | "a b 1e999 2 3"      | :bad_tape
+  large_bearing     | "a b 1 360.1 3"      | :bad_bearing
+  negative_bearing  | "a b 1 -1 3"         | :bad_bearing
+  omitted_bearing   | "a b 1 - 89"         | :bad_bearing
+  steep             | "a b 1 2 -90.5"      | :bad_inclination
+  not_a_number      | "a b 1 2 nan"        | :bad_inclination
+  escape            | "a\u{1b}[2J b 1 2 3" | :unprintable
+  perfect_tape      | "*sd 0 1 1"          | :bad_uncertainty
+  short_uncertainty | "*sd 1 1"            | :bad_uncertainty
+  large_declination | "*declination 181"   | :bad_declination
+  short_fix         | "*fix a 1 2"         | :bad_fix
+  wordy_fix         | "*fix a 1 2 high"    | :bad_fix
+  misspelled        | "*fixx a 1 2 3"      | :unknown_instruction
+}
+
+test "a wrong line is named, with what's wrong with it" {
+  bad = each(BadLine.all)
+  expect mistakes_in(bad.line) == ["trip:2: {bad.problem.message}"]
+}
+
+test "every wrong line is named, and not just the first" {
+  expect mistakes_in(concat(["a b\na b 1 2 3\n", [0xff], " b 1 2 3"]))
+    == ["trip:2: {Problem.bad_shot.message}", "trip:4: {Problem.not_utf8.message}"]
+}
+
+test "a station may be fixed again, but only in the same place" {
+  expect mistakes_in("*fix a 1 2 3\n*fix a 1.0 2 3\n*fix a 1 2 4")
+    == ["trip:4: this station already has a different position, from trip:2"]
+}
+
+test "uncertainties are never guessed, and are asked for once" {
+  var cave = Survey.new()
+  expect read(edit cave, "one", "*sd 1 1 1\na b 1 2 3").is_empty()
+  mistakes = read(edit cave, "two", "b c 1 2 3\nc d 1 2 3")
+  expect mistakes.map(mistake => mistake.message) == [Problem.no_uncertainty.message]
+  expect read(edit cave, "three", "*sd 1 1\nc d 1 2 3").size == 1
+}

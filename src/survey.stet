@@ -1,0 +1,55 @@
+// The stations and shots of all the trips, joined by the stations' names.
+import ./geometry { Vector }
+import ./readings { Reading }
+
+// A line of the notes.
+pub data Source { file: Text, line: Int }
+
+pub Source is Shown {
+  fn text(self) -> Text { "{@file}:{@line}" }
+}
+
+// A position that's known from outside the survey, such as an entrance's.
+pub data Fix { position: Vector, source: Source }
+pub data Station { name: Text, fix: Fix? = none }
+
+// `from` and `to` are indexes of the survey's stations.
+pub data Shot { from: Size, to: Size, reading: Reading, source: Source }
+
+pub type Survey {
+  pub readonly stations: List<Station> = [],  // in the order that the notes first name them
+  pub readonly shots: List<Shot> = [],
+  index_by_name: Map<Text, Size> = Map(),
+}
+  claim every shot in @shots { shot.from < @stations.size and shot.to < @stations.size }
+  claim every _, index in @index_by_name { index < @stations.size }
+
+// A station can't be fixed in two places.
+pub data FixedElsewhere { earlier: Source }
+
+pub fn Survey.new() -> Survey { Survey {} }
+
+pub fn Survey.add_shot(edit self, from: Str, to: Str, reading: Reading, take source: Source) {
+  start = @find_or_add(from)
+  end = @find_or_add(to)
+  @shots.push(Shot { from: start, to: end, reading, source })
+}
+
+pub fn Survey.add_fix(edit self, name: Str, take fix: Fix) {
+  index = @find_or_add(name)
+  match @stations[index].fix {
+    some(known) => if known.position != fix.position {
+      fail FixedElsewhere { earlier: known.source }
+    }
+    none => @stations[index].fix = fix
+  }
+}
+
+fn Survey.find_or_add(edit self, name: Str) -> Size {
+  claim result < @stations.size and @stations.size >= old @stations.size
+
+  if @index_by_name.get(name) is some(index) { return index }
+  @stations.push(Station { name })
+  @index_by_name[name] = @stations.size - 1
+  @stations.size - 1
+}
