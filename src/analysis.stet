@@ -1,0 +1,15 @@
+// Everything that's worked out from a survey, for the report and the maps to show.
+import ./geometry { Vector }
+import ./network
+import ./survey { Survey }
+
+pub data Analysis {
+  positions: List<Vector?>,  // for each of the survey's stations
+  unplaced: List<network.Passage>,
+}
+
+pub fn analyze(cave: Survey) -> Analysis {
+  positions = network.place(cave)
+  unplaced = network.unplaced_passages(cave, positions)
+  Analysis { positions, unplaced }
+}
