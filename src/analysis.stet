@@ -1,4 +1,5 @@
 // Everything that's worked out from a survey, for the report and the maps to show.
+import ./adjustment
 import ./geometry { Vector }
 import ./network
 import ./survey { Survey }
@@ -9,7 +10,7 @@ pub data Analysis {
 }
 
 pub fn analyze(cave: Survey) -> Analysis {
-  positions = network.place(cave)
+  positions = adjustment.adjust(cave)
   unplaced = network.unplaced_passages(cave, positions)
   Analysis { positions, unplaced }
 }

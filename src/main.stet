@@ -47,7 +47,12 @@ fn read_survey(files: [cli.File]) -> Survey {
 
 fn run(options: Options) {
   cave = read_survey(options.notes) catch io.Error(e) { fail Failure.refused("{e}") }
-  found = analysis.analyze(cave)
+  found = analysis.analyze(cave) catch _ {
+    fail Failure.unusable_notes(
+      "a distance, a position or an uncertainty is too extreme to adjust the survey accurately"
+    )
+  }
+
   io.with_stdout(add => add(report.write(cave, found))) catch e {
     fail Failure.write_failed("the report is incomplete: {e}")
   }

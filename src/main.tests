@@ -74,6 +74,17 @@ test "files that are missing, empty or repeated are refused" with scenarios {
   })
 }
 
+test "numbers that the arithmetic can't cope with give an error, and no coordinates"
+    with scenarios {
+  with_tool(() => {
+    extreme =
+      each("*sd 1 1 1\nb c 1e300 0 0", "*sd 1e-200 1 1\nb c 1 0 0", "*sd 1 1e200 1\nb c 2 0 0")
+    write_file("three", extreme)
+    ran = run_command("one three")
+    expect ran.exit_code == 1 and ran.stdout == "" and ran.stderr.contains("too extreme")
+  })
+}
+
 test "a reader that goes away ends the tool with 141" with scenarios {
   with_tool(() => {
     process = start_command("one")

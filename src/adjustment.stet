@@ -1,0 +1,97 @@
+// Spreads the error of all the loops at once, by weighted least squares.
+//
+// It finds the positions that minimize the sum, over the shots, of rᵀ C⁻¹ r, where r is how far a
+// shot has to bend to fit, and C is its covariance.
+import ./geometry { Matrix, TooExtreme, Vector, inverse_root, zero_vector }
+import ./network
+import ./sparse
+import ./survey { Survey }
+
+// The problem is linear, so the first pass solves it, and later ones only remove rounding error.
+const max_passes = 20
+const settled_meters = 1e-5  // This is a hundredth of the last digit that the report shows.
+
+// A shot that has a position at each end.
+type Observation { from: Size, to: Size, offset: Vector, weight: Matrix }
+
+// Returns each station's adjusted position, or none if nothing joins it to a fixed station.
+pub fn adjust(cave: Survey) -> List<Vector?> {
+  var positions = network.place(cave)
+
+  // Only a station that's placed and isn't fixed is an unknown, so no other can move.
+  var unknowns = List<Size?>(), unknown_count = 0
+  for index, station in cave.stations {
+    is_free = station.fix is none and positions[index] is not none
+    unknowns.push(if is_free { unknown_count } else { none })
+    if is_free { unknown_count += 1 }
+  }
+
+  observations = observe(cave, positions)
+  factors = sparse.factor(normal_equations(observations, unknowns, unknown_count))
+  for _ in 0..max_passes {
+    moves = factors.solve(pulls(observations, positions, unknowns, unknown_count))
+    for index, unknown in unknowns {
+      if unknown is some(slot) and positions[index] is some(position) {
+        positions[index] = position + moves[slot]
+      }
+    }
+
+    // A NaN never settles.
+    if moves.all(move => move.length() <= settled_meters) { return positions }
+  }
+
+  fail TooExtreme {}
+}
+
+fn observe(cave: Survey, positions: [Vector?]) -> List<Observation> {
+  var observations = List<Observation>()
+  for shot in cave.shots {
+    if positions[shot.from] is none { continue }
+    root = inverse_root(shot.reading.covariance())
+    weight = root.transpose() * root
+    observations.push(Observation {
+      from: shot.from,
+      to: shot.to,
+      offset: shot.reading.offset(),
+      weight,
+    })
+  }
+
+  observations
+}
+
+fn normal_equations(
+  observations: [Observation],
+  unknowns: [Size?],
+  count: Size,
+) -> sparse.Equations {
+  var equations = sparse.Equations.new(count)
+  for shot in observations {
+    match (unknowns[shot.from], unknowns[shot.to]) {
+      (some(from), some(to)) => equations.link(from, to, shot.weight)
+      (some(free), none) | (none, some(free)) => equations.anchor(free, shot.weight)
+      (none, none) => {}
+    }
+  }
+
+  equations
+}
+
+// How hard the shots pull on each unknown, as if they were springs. At the best fit, all are zero.
+fn pulls(
+  observations: [Observation],
+  positions: [Vector?],
+  unknowns: [Size?],
+  count: Size,
+) -> List<Vector> {
+  var totals = List.filled(count, zero_vector)
+  for shot in observations {
+    start = positions[shot.from] else panic("an observation's ends are placed")
+    end = positions[shot.to] else panic("an observation's ends are placed")
+    pull = shot.weight.apply(shot.offset - (end - start))
+    if unknowns[shot.from] is some(from) { totals[from] -= pull }
+    if unknowns[shot.to] is some(to) { totals[to] += pull }
+  }
+
+  totals
+}

@@ -1,0 +1,119 @@
+import ./caves { cave_of, is_at, random_notes }
+
+test "a shot with twice the deviation absorbs four times the correction" {
+  positions = adjust(cave_of("""
+    *fix a 0 0 0
+    *fix c 20.5 0 0
+    *sd 0.1 1 1
+    a b 10 90 0
+    *sd 0.2 1 1
+    b c 10 90 0
+    """))
+  expect is_at(positions[2], 10.1, 0.0, 0.0)
+}
+
+test "sideways error goes to the long shot, which the compass swings further" {
+  positions = adjust(cave_of("*fix a 0 0 0\n*fix c 40 1 0\na b 10 90 0\nb c 30 90 0"))
+  expect is_at(positions[2], 10.0, 0.1, 0.0)
+}
+
+test "loops that share a station are adjusted together" {
+  positions = adjust(cave_of("*fix a 0 0 0\na b 10 0 0\na b 10.3 0 0\nb a 10.9 180 0\nb c 1 90 0"))
+  expect is_at(positions[1], 0.0, 10.4, 0.0) and is_at(positions[2], 1.0, 10.4, 0.0)
+}
+
+test "tiny, plumbed and long shots mix, at the size of a national grid's coordinates" {
+  positions = adjust(cave_of("""
+    *sd 0.002 0.1 0.1
+    *fix a 500000 5400000 1000
+    a b 2000 90 0
+    b c 0.003 0 0
+    c d 0 0 0
+    d e 300 - -90
+    e a 2022.374844 269.999914 8.530766
+    """))
+  expect positions[4] is some(e) and e.x.is_near(502000.0, 0.001) and e.z.is_near(700.0, 0.001)
+  expect positions[4] is some(e) and e.y.is_near(5400000.003, 0.001)
+}
+
+// The rest is a slow model, which shares no arithmetic with the program.
+
+fn model_is_placed(cave: Survey) -> List<Bool> {
+  var is_placed = cave.stations.map(station => station.fix is not none)
+  for _ in cave.stations {
+    for shot in cave.shots {
+      is_either = is_placed[shot.from] or is_placed[shot.to]
+      is_placed[shot.from] = is_either
+      is_placed[shot.to] = is_either
+    }
+  }
+
+  is_placed
+}
+
+// Each instrument gives one equation: how the shot's ends, seen along an axis, should differ. It's
+// divided by that instrument's deviation in meters. This returns (axis, difference) for each.
+fn model_equations(shot: survey.Shot) -> List<([F64; 3], F64)> {
+  tape = shot.reading.tape
+  sd = shot.reading.uncertainty
+  b = shot.reading.bearing.to_radians()
+  i = shot.reading.inclination.to_radians()
+  swing = tape * i.cos() * sd.compass.to_radians()
+  tilt = tape * sd.clino.to_radians()
+  [
+    ([b.sin() * i.cos() / sd.tape, b.cos() * i.cos() / sd.tape, i.sin() / sd.tape], tape / sd.tape),
+    ([b.cos() / swing, -b.sin() / swing, 0.0], 0.0),
+    ([-b.sin() * i.sin() / tilt, -b.cos() * i.sin() / tilt, i.cos() / tilt], 0.0),
+  ]
+}
+
+// Returns three coordinates for each station, by Gauss-Jordan elimination of one dense matrix.
+fn model_coordinates(cave: Survey, is_placed: [Bool]) -> List<F64> {
+  size = 3 * cave.stations.size
+  var matrix = List.filled(size, List.filled(size + 1, 0.0))
+  for shot in cave.shots {
+    for (axis, difference) in model_equations(shot) {
+      var row = List.filled(size + 1, 0.0)
+      for k in 0..3 {
+        row[3 * shot.from + k] = -axis[k]
+        row[3 * shot.to + k] = axis[k]
+      }
+
+      row[size] = difference
+      for i in 0..size {
+        for j in 0..=size { matrix[i][j] += row[i] * row[j] }
+      }
+    }
+  }
+
+  // A fixed coordinate's equation just gives its value. An unplaced one is set to 0, and ignored.
+  for i in 0..size {
+    fix = cave.stations[i / 3].fix
+    if fix is none and is_placed[i / 3] { continue }
+    matrix[i] = List.filled_by(size + 1, j => if j == i { 1.0 } else { 0.0 })
+    if fix is some(known) { matrix[i][size] = known.position.component(i % 3) }
+  }
+
+  for pivot in 0..size {
+    for i in 0..size {
+      if i == pivot { continue }
+      ratio = matrix[i][pivot] / matrix[pivot][pivot]
+      for j in 0..=size { matrix[i][j] -= ratio * matrix[pivot][j] }
+    }
+  }
+
+  List.filled_by(size, i => matrix[i][size] / matrix[i][i])
+}
+
+test "the positions match a dense least squares model" (seed: u32) {
+  cave = cave_of(random_notes(seed))
+  is_placed = model_is_placed(cave)
+  expected = model_coordinates(cave, is_placed)
+  for index, position in adjust(cave) {
+    expect (position is not none) == is_placed[index]
+    if cave.stations[index].fix is some(fix) { expect position == fix.position }
+    if is_placed[index] {
+      expect is_at(position, expected[3 * index], expected[3 * index + 1], expected[3 * index + 2])
+    }
+  }
+}
