@@ -1,0 +1,67 @@
+import ./caves { cave_of, random_notes }
+
+// Takes shots such as "a b", whose readings don't matter here.
+fn loops_in(fixes: Str, shots: [Str]) -> List<Text> {
+  cave = cave_of("{fixes}\n" + shots.map(shot => "{shot} 1 0 0").join("\n"))
+  find_loops(cave)
+    .map(route => stations_on(cave, route).map(index => cave.stations[index].name).join(" "))
+    .sorted()
+}
+
+test "a branching passage has no loops" {
+  expect loops_in("*fix a 0 0 0", ["a b", "b c", "b d"]).is_empty()
+}
+
+test "a loop leaves out the way to it, and runs the way that it was surveyed" {
+  expect loops_in("*fix a 0 0 0", ["a b", "b c", "d c", "d b"]) == ["b c d b"]
+}
+
+test "a shot that's taken twice is a loop, even in an unplaced passage" {
+  expect loops_in("", ["a b", "b a", "x y", "x y"]) == ["a b a", "x y x"]
+}
+
+test "a route between fixed stations is a loop, even if it's one shot" {
+  fixes = "*fix a 0 0 0\n*fix c 1 1 1"
+  expect loops_in(fixes, ["b c", "a b", "c a"]) == ["a b c", "c a"]
+}
+
+test "a maze's loops are its cells" {
+  var lines = "*fix 0.0 0 0 0\n"
+  for i in 0..6 {
+    for j in 0..5 {
+      lines.add("{i}.{j} {i}.{j + 1} 1 0 0\n{j}.{i} {j + 1}.{i} 1 90 0\n")
+    }
+  }
+
+  expect find_loops(cave_of(lines)).map(route => route.size) == List.filled(25, 4)
+}
+
+// Takes sets of shots as bits, and counts how many are independent, by Gaussian elimination.
+fn rank(sets: [u64]) -> Int {
+  var basis = List<u64>()
+  for set in sets {
+    var left = set
+    for known in basis { left = min(left, left ^ known) }
+    if left != 0 { basis.push(left) }
+  }
+
+  basis.size
+}
+
+test "the loops are real and independent, and there are no others" (seed: u32) {
+  cave = cave_of(random_notes(seed))
+  loops = find_loops(cave)
+  for route in loops {
+    for at in 1..route.size { expect route[at - 1].end(cave) == route[at].start(cave) }
+    ends = [route[0].start(cave), route[route.size - 1].end(cave)]
+    expect ends[0] == ends[1] or ends.all(end => cave.stations[end].fix is not none)
+  }
+
+  // Each shot either ties down one more station, or closes one more loop.
+  free_ends = cave.shots.map(shot => {
+    [shot.from, shot.to].sum(end => if cave.stations[end].fix is none { u64(1) << end } else { 0 })
+  })
+
+  expect loops.size == cave.shots.size - rank(free_ends)
+  expect rank(loops.map(route => route.sum(step => u64(1) << step.shot))) == loops.size
+}
