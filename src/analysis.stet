@@ -1,5 +1,6 @@
 // Everything that's worked out from a survey, for the report and the maps to show.
 import ./adjustment
+import ./closures
 import ./geometry { Vector }
 import ./network
 import ./survey { Survey }
@@ -7,10 +8,12 @@ import ./survey { Survey }
 pub data Analysis {
   positions: List<Vector?>,  // for each of the survey's stations
   unplaced: List<network.Passage>,
+  loops: List<closures.Loop>,  // worst first
 }
 
 pub fn analyze(cave: Survey) -> Analysis {
   positions = adjustment.adjust(cave)
   unplaced = network.unplaced_passages(cave, positions)
-  Analysis { positions, unplaced }
+  loops = closures.measure_loops(cave)
+  Analysis { positions, unplaced, loops }
 }

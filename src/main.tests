@@ -26,6 +26,7 @@ test "trips are joined, and what's unconnected is reported" with scenarios {
       stdout: """
         4 shots, 23.00 m in all
         6 stations: 1 fixed, 2 unplaced
+        0 loops: 0 bad
 
         UNPLACED PASSAGES (nothing joins them to a fixed station)
         two:3: 1 shot, 3.00 m
@@ -37,6 +38,40 @@ test "trips are joined, and what's unconnected is reported" with scenarios {
         a          90.000  200.000  50.000
         b          90.000  200.000  46.000
         c          90.000  206.000  46.000
+
+        """,
+    }
+  })
+}
+
+test "each loop's error is reported, and spread" with scenarios {
+  with_tool(() => {
+    write_file(
+      "three",
+      """
+        *sd 0.05 1 1
+        *fix exit 80 200 50
+        a exit 10.1 270 0
+        b a 5 - 90
+        """,
+    )
+    expect run_command("one three") == CommandResult {
+      stdout: """
+        4 shots, 29.10 m in all
+        4 stations: 2 fixed, 0 unplaced
+        2 loops: 1 bad
+
+        LOOPS (errors in meters, before adjustment; bad above 4 sigma)
+        loop  length   east  north    up  error     %  sigma       route
+           1    9.00   0.00   0.00  1.00   1.00  11.1   14.1  BAD  a b a
+           2   20.10  -0.10   0.00  0.00   0.10   0.5    1.4  ok   entrance a exit (fixed to fixed)
+
+        STATIONS (meters)
+        station      east    north      up
+        entrance  100.000  200.000  50.000  fixed
+        a          90.050  200.000  50.000
+        b          90.050  200.000  45.500
+        exit       80.000  200.000  50.000  fixed
 
         """,
     }

@@ -1,13 +1,16 @@
 // The report that's printed. What needs the surveyor's attention comes before the long tables.
 import unicode
 import ./analysis { Analysis }
+import ./closures { Loop }
 import ./network { Passage }
+import ./routes
 import ./survey { Survey }
 
 pub fn write(cave: Survey, found: Analysis) -> Text {
   sections = [
     summary(cave, found),
     unplaced_section(cave, found.unplaced),
+    loop_section(cave, found.loops),
     station_section(cave, found),
   ]
   sections.filter(section => not section.is_empty()).join("\n")
@@ -16,10 +19,12 @@ pub fn write(cave: Survey, found: Analysis) -> Text {
 fn summary(cave: Survey, found: Analysis) -> Text {
   fixed = cave.stations.count(station => station.fix is not none)
   unplaced = found.positions.count(position => position is none)
+  bad = found.loops.count(each => each.closure.is_bad())
   length = cave.shots.sum(shot => shot.reading.tape)
   """
     {cave.shots.size.with_noun("shot", "shots")}, {fixed_point(length, 2)} m in all
     {cave.stations.size.with_noun("station", "stations")}: {fixed} fixed, {unplaced} unplaced
+    {found.loops.size.with_noun("loop", "loops")}: {bad} bad
 
     """
 }
@@ -32,10 +37,43 @@ fn unplaced_section(cave: Survey, passages: [Passage]) -> Text {
     shots = passage.shots.size.with_noun("shot", "shots")
     length = passage.shots.sum(index => cave.shots[index].reading.tape)
     text.add("{cave.shots[passage.shots[0]].source}: {shots}, {fixed_point(length, 2)} m\n")
-    text.add("  stations: {passage.stations.map(index => cave.stations[index].name).join(" ")}\n")
+    text.add("  stations: {names(cave, passage.stations)}\n")
   }
 
   text
+}
+
+fn loop_section(cave: Survey, loops: [Loop]) -> Text {
+  if loops.is_empty() { return "" }
+
+  var rows: List<List<Text>> = [
+    ["loop", "length", "east", "north", "up", "error", "%", "sigma", "", "route"],
+  ]
+  for index, each in loops { rows.push(loop_row(cave, index, each)) }
+  "LOOPS (errors in meters, before adjustment; bad above {closures.max_good_sigmas} sigma)\n"
+    + unicode.format_table(rows, List.filled(8, unicode.Align.right))
+}
+
+fn loop_row(cave: Survey, index: Size, shown: Loop) -> List<Text> {
+  error = shown.closure.error
+  length = shown.route.sum(step => cave.shots[step.shot].reading.tape)
+  var row: List<Text> = ["{index + 1}"]
+  for meters in [length, error.x, error.y, error.z, error.length()] {
+    row.push(fixed_point(meters, 2))
+  }
+
+  row.push(if length > 0.0 { fixed_point(100.0 * error.length() / length, 1) } else { "-" })
+  row.push(fixed_point(shown.closure.sigmas, 1))
+  row.push(if shown.closure.is_bad() { "BAD" } else { "ok" })
+
+  stations = routes.stations_on(cave, shown.route)
+  remark = if stations.first() == stations.last() { "" } else { " (fixed to fixed)" }
+  row.push(names(cave, stations) + remark)
+  row
+}
+
+fn names(cave: Survey, stations: [Size]) -> Text {
+  stations.map(index => cave.stations[index].name).join(" ")
 }
 
 fn station_section(cave: Survey, found: Analysis) -> Text {

@@ -1,0 +1,39 @@
+import ./caves { cave_of, is_at, random_notes }
+
+test "a loop's error is where its readings end up, whichever way each shot was taken" {
+  cave = cave_of("a b 10.1 90 0\nb c 10 0 0\nd c 10 90 0\nd e 10.2 180 0\ne a 0.3 - 90")
+  expect measure_loops(cave) is [only] and is_at(only.closure.error, 0.1, -0.2, 0.3)
+}
+
+test "a route between fixed stations should end at the second" {
+  cave = cave_of("*fix a 5 5 5\n*fix c 25 5 6\na b 10 90 0\nc b 10.5 270 0")
+  expect measure_loops(cave) is [only] and is_at(only.closure.error, 0.5, 0.0, -1.0)
+}
+
+test "a loop is bad above 4 sigma, and the worst comes first" {
+  // Together, each pair of tapes has a deviation of 0.5 m.
+  cave = cave_of("""
+    *sd 0.3 1 1
+    a b 10 0 0
+    x y 10 0 0
+    *sd 0.4 1 1
+    a b 11.99 0 0
+    x y 12.01 0 0
+    """)
+  judged = measure_loops(cave).map(each => (each.closure.sigmas.to_fixed(2), each.closure.is_bad()))
+  expect judged == [("4.02", true), ("3.98", false)]
+}
+
+test "honest loops are as large as their sigmas say, and are seldom called bad" {
+  var squares = List<F64>(), bad = 0
+  for seed in 0..500 {
+    for each in measure_loops(cave_of(random_notes(u32(seed)))) {
+      squares.push(each.closure.sigmas * each.closure.sigmas)
+      if each.closure.is_bad() { bad += 1 }
+    }
+  }
+
+  // A chi-squared variable with three degrees of freedom has a mean of 3.
+  expect squares.size > 1000 and (squares.sum() / F64(squares.size)).is_near(3.0, 0.25)
+  expect bad * 200 < squares.size
+}
