@@ -19,6 +19,14 @@ fn Closure.new(error: Vector, covariance: Matrix) -> Closure {
 
 pub fn Closure.is_bad(self) -> Bool { @sigmas > max_good_sigmas }
 
+// The closure that the loop would have if one of its readings were different.
+pub fn Closure.replacing(self, written: Reading, other: Reading, is_forward: Bool) -> Closure {
+  Closure.new(
+    @error - walked(written, is_forward) + walked(other, is_forward),
+    @covariance - written.covariance() + other.covariance(),
+  )
+}
+
 pub data Loop { route: Route, closure: Closure }
 
 // Returns the survey's loops, worst first.

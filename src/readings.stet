@@ -42,6 +42,18 @@ pub fn Reading.covariance(self) -> Matrix {
     + covariance_along(direction(@heading() + 90.0, 0.0) * swing)
 }
 
+// The ways to get a shot backward. It's `both` if the shot was sighted from its far end.
+pub type Reversal = bearing | inclination | both
+
+pub fn Reading.reversed(self, reversal: Reversal) -> Reading {
+  opposite = if @bearing < 180.0 { @bearing + 180.0 } else { @bearing - 180.0 }
+  match reversal {
+    :bearing => Reading { ..self, bearing: opposite }
+    :inclination => Reading { ..self, inclination: -@inclination }
+    :both => Reading { ..self, bearing: opposite, inclination: -@inclination }
+  }
+}
+
 fn Reading.heading(self) -> F64 { @bearing + @declination }
 
 // The unit vector with this heading and inclination, in degrees.

@@ -1,0 +1,118 @@
+// Looks for readings that were reversed, by trying each reversal on each shot of each bad loop.
+import ./closures { Closure, Loop, max_good_sigmas }
+import ./readings { Reversal }
+import ./survey { Survey }
+
+// What a reversal would do to one of the loops that its shot is on.
+pub data Evidence { loop_index: Size, before: Closure, after: Closure }
+
+pub fn Evidence.closes(self) -> Bool { @before.is_bad() and not @after.is_bad() }
+pub fn Evidence.breaks(self) -> Bool { @after.is_bad() and not @before.is_bad() }
+
+// These are in the order that the report lists them.
+pub type Verdict = probable | possible | unlikely
+
+pub data Suspect {
+  shot: Size,
+  reversal: Reversal,
+  evidence: List<Evidence>,
+  score: F64,
+  verdict: Verdict = :possible,
+}
+
+// A score is a drop in squared sigmas, which is twice the log of a likelihood ratio.
+const convincing_score = max_good_sigmas * max_good_sigmas
+const clear_lead = 4.0  // about 7 to 1
+
+// A loop with a second blunder in it is wildly off whatever is done about the first. Without this
+// cap, its swings would drown out the loops that really close.
+const max_misfit = 2.0 * convincing_score
+
+// A loop that a shot is on, and which way it passes through.
+type Crossing { loop_index: Size, is_forward: Bool }
+
+// Returns each shot whose reversal would close a bad loop, the likeliest first.
+pub fn find_suspects(cave: Survey, loops: [Loop]) -> List<Suspect> {
+  crossings = crossings_by_shot(cave, loops)
+  current = loops.map(each => each.closure)
+  var found = List<Suspect>()
+  for shot in 0..cave.shots.size {
+    if examine(cave, shot, crossings[shot], current) is some(suspect) { found.push(suspect) }
+  }
+
+  with_verdicts(found).sorted_by(suspect => (Int(suspect.verdict), -suspect.score, suspect.shot))
+}
+
+fn crossings_by_shot(cave: Survey, loops: [Loop]) -> List<List<Crossing>> {
+  var crossings = List.filled(cave.shots.size, List<Crossing>())
+  for loop_index, each in loops {
+    for step in each.route {
+      crossings[step.shot].push(Crossing { loop_index, is_forward: step.is_forward })
+    }
+  }
+
+  crossings
+}
+
+// Returns the best of this shot's reversals that close a bad loop, if any does.
+fn examine(cave: Survey, shot: Size, crossings: [Crossing], current: [Closure]) -> Suspect? {
+  if not crossings.any(crossing => current[crossing.loop_index].is_bad()) { return none }
+
+  written = cave.shots[shot].reading
+  var best: Suspect? = none
+  for reversal in Reversal.all {
+    corrected = written.reversed(reversal)
+    evidence = crossings.map(crossing => {
+      before = current[crossing.loop_index]
+      after = before.replacing(written, corrected, crossing.is_forward)
+      Evidence { loop_index: crossing.loop_index, before, after }
+    })
+
+    if not evidence.any(each => each.closes()) { continue }
+
+    // Blaming both readings has to fit clearly better than blaming one.
+    penalty = if reversal is :both { clear_lead } else { 0.0 }
+    score = evidence.sum(each => misfit(each.before) - misfit(each.after)) - penalty
+    if best is some(known) and known.score >= score { continue }
+    best = Suspect { shot, reversal, evidence, score }
+  }
+
+  best
+}
+
+fn misfit(closure: Closure) -> F64 { min(closure.sigmas * closure.sigmas, max_misfit) }
+
+// A suspect is probable if it's convincing, and clearly ahead on each loop that it closes.
+fn with_verdicts(take found: List<Suspect>) -> List<Suspect> {
+  var ranked = found.sorted_by(suspect => -suspect.score)
+
+  // For each loop, the suspects that close it without breaking another, best first.
+  var rivals = Map<Size, List<(Size, F64)>>()
+  for edit suspect in ranked {
+    if suspect.evidence.any(each => each.breaks()) {
+      suspect.verdict = :unlikely
+      continue
+    }
+
+    for each in suspect.evidence {
+      if each.closes() {
+        rivals.get_or_insert(each.loop_index, []).push((suspect.shot, suspect.score))
+      }
+    }
+  }
+
+  for edit suspect in ranked {
+    if suspect.verdict is :unlikely or suspect.score < convincing_score { continue }
+    has_rival = suspect.evidence.any(each => {
+      each.closes()
+        and rivals.get(each.loop_index) is some(closers)
+        and closers.any(
+          ((shot, score)) => shot != suspect.shot and score > suspect.score - clear_lead
+        )
+    })
+
+    if not has_rival { suspect.verdict = :probable }
+  }
+
+  ranked
+}
