@@ -4,16 +4,18 @@ import ./closures
 import ./geometry { Vector }
 import ./network
 import ./survey { Survey }
+import ./suspects
 
 pub data Analysis {
   positions: List<Vector?>,  // for each of the survey's stations
   unplaced: List<network.Passage>,
-  loops: List<closures.Loop>,  // worst first
+  loops: List<closures.Loop>,        // worst first
+  suspects: List<suspects.Suspect>,  // likeliest first
 }
 
 pub fn analyze(cave: Survey) -> Analysis {
   positions = adjustment.adjust(cave)
   unplaced = network.unplaced_passages(cave, positions)
   loops = closures.measure_loops(cave)
-  Analysis { positions, unplaced, loops }
+  Analysis { positions, unplaced, loops, suspects: suspects.find_suspects(cave, loops) }
 }

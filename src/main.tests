@@ -1,5 +1,5 @@
 // These tests run the real main on a simulated machine.
-import server/scenarios { CommandResult, run_command, start_command, write_file }
+import server/scenarios { CommandResult, read_file, run_command, start_command, write_file }
 
 const entrance_trip = """
   *sd 0.05 1 1
@@ -61,6 +61,9 @@ test "each loop's error is reported, and spread" with scenarios {
         4 stations: 2 fixed, 0 unplaced
         2 loops: 1 bad
 
+        UNEXPLAINED BAD LOOPS (check their distances, station names, fixes and *sd lines)
+        No single reversal accounts for loop 1.
+
         LOOPS (errors in meters, before adjustment; bad above 4 sigma)
         loop  length   east  north    up  error     %  sigma       route
            1    9.00   0.00   0.00  1.00   1.00  11.1   14.1  BAD  a b a
@@ -75,6 +78,48 @@ test "each loop's error is reported, and spread" with scenarios {
 
         """,
     }
+  })
+}
+
+test "a reversed reading is named with its evidence, and the notes stay as they were"
+    with scenarios {
+  with_tool(() => {
+    square = """
+      *sd 0.05 1 1
+      a b 10 270.1 0
+      b c 10 0 0
+      c d 10 270 0
+      d a 10 180 0
+      c e 7.07 315 0
+      e d 7.07 225 0
+      """
+    write_file("square", square)
+    ran = run_command("square")
+    expect ran.exit_code == 0 and not ran.stdout.contains("UNEXPLAINED")
+    expect ran.stdout.contains("""
+      SUSPECT READINGS (likeliest first; the coordinates still use them as written)
+      1. probable: a to b, at square:2
+         Reversing bearing 270.1 to 90.1
+         closes loop 1: 20.00 m (77.9 sigma) becomes 0.02 m (0.1 sigma)
+      2. unlikely: c to d, at square:4
+         Reversing bearing 270 to 90
+         closes loop 1: 20.00 m (77.9 sigma) becomes 0.02 m (0.1 sigma)
+         breaks loop 2: 0.00 m (0.0 sigma) becomes 20.00 m (140.6 sigma)
+
+      """)
+    expect read_file("square") == square
+  })
+}
+
+test "a flipped inclination and a backward shot are put in words" with scenarios {
+  with_tool(() => {
+    write_file("three", "*sd 0.05 1 1\n*fix top 100 208 56\nentrance top 10 0 -36.9")
+    write_file("four", "*sd 0.05 1 1\n*fix pit 100 192 44\npit entrance 10 180 -36.9")
+    printed = run_command("one three four").stdout
+    expect printed.contains("at three:3\n   Flipping inclination -36.9 to 36.9\n")
+    expect printed.contains(
+      "at four:3\n   Reversing bearing 180 to 0 and flipping inclination -36.9 to 36.9\n"
+    )
   })
 }
 

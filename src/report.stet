@@ -1,14 +1,18 @@
 // The report that's printed. What needs the surveyor's attention comes before the long tables.
 import unicode
 import ./analysis { Analysis }
-import ./closures { Loop }
+import ./closures { Closure, Loop }
 import ./network { Passage }
+import ./readings { Reading, Reversal }
 import ./routes
 import ./survey { Survey }
+import ./suspects { Evidence, Suspect }
 
 pub fn write(cave: Survey, found: Analysis) -> Text {
   sections = [
     summary(cave, found),
+    suspect_section(cave, found.suspects),
+    unexplained_section(found),
     unplaced_section(cave, found.unplaced),
     loop_section(cave, found.loops),
     station_section(cave, found),
@@ -25,6 +29,73 @@ fn summary(cave: Survey, found: Analysis) -> Text {
     {cave.shots.size.with_noun("shot", "shots")}, {fixed_point(length, 2)} m in all
     {cave.stations.size.with_noun("station", "stations")}: {fixed} fixed, {unplaced} unplaced
     {found.loops.size.with_noun("loop", "loops")}: {bad} bad
+
+    """
+}
+
+fn suspect_section(cave: Survey, ranked: [Suspect]) -> Text {
+  if ranked.is_empty() { return "" }
+
+  var text = "SUSPECT READINGS (likeliest first; the coordinates still use them as written)\n"
+  for rank, suspect in ranked {
+    shot = cave.shots[suspect.shot]
+    ends = "{cave.stations[shot.from].name} to {cave.stations[shot.to].name}"
+    text.add("{rank + 1}. {suspect.verdict.name}: {ends}, at {shot.source}\n")
+    text.add("   {describe_reversal(shot.reading, suspect.reversal)}\n")
+    for evidence in suspect.evidence { text.add("   {describe_evidence(evidence)}\n") }
+  }
+
+  text
+}
+
+fn describe_reversal(written: Reading, reversal: Reversal) -> Text {
+  corrected = written.reversed(reversal)
+  bearing = "bearing {degrees(written.bearing)} to {degrees(corrected.bearing)}"
+  inclination = "inclination {degrees(written.inclination)} to {degrees(corrected.inclination)}"
+  match reversal {
+    :bearing => "Reversing {bearing}"
+    :inclination => "Flipping {inclination}"
+    :both => "Reversing {bearing} and flipping {inclination}"
+  }
+}
+
+fn describe_evidence(evidence: Evidence) -> Text {
+  number = evidence.loop_index + 1
+  effect = match (evidence.before.is_bad(), evidence.after.is_bad()) {
+    (true, false) => "closes loop {number}"
+    (false, true) => "breaks loop {number}"
+    (true, true) => "leaves loop {number} bad"
+    (false, false) => "leaves loop {number} ok"
+  }
+
+  "{effect}: {describe_error(evidence.before)} becomes {describe_error(evidence.after)}"
+}
+
+fn describe_error(closure: Closure) -> Text {
+  "{fixed_point(closure.error.length(), 2)} m ({fixed_point(closure.sigmas, 1)} sigma)"
+}
+
+// Rounding hides what adding 180 does to a bearing's last bits.
+fn degrees(angle: F64) -> Text { "{angle.round_to(6)}" }
+
+fn unexplained_section(found: Analysis) -> Text {
+  var is_unexplained = found.loops.map(each => each.closure.is_bad())
+  for suspect in found.suspects {
+    if suspect.verdict is :unlikely { continue }
+    for evidence in suspect.evidence {
+      if evidence.closes() { is_unexplained[evidence.loop_index] = false }
+    }
+  }
+
+  var numbers = List<Text>()
+  for index in 0..found.loops.size {
+    if is_unexplained[index] { numbers.push("{index + 1}") }
+  }
+
+  if numbers.is_empty() { return "" }
+  """
+    UNEXPLAINED BAD LOOPS (check their distances, station names, fixes and *sd lines)
+    No single reversal accounts for {if numbers.size == 1 { "loop" } else { "loops" }} {numbers.join(", ")}.
 
     """
 }
