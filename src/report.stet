@@ -42,7 +42,7 @@ fn suspect_section(cave: Survey, ranked: [Suspect]) -> Text {
     ends = "{cave.stations[shot.from].name} to {cave.stations[shot.to].name}"
     text.add("{rank + 1}. {suspect.verdict.name}: {ends}, at {shot.source}\n")
     text.add("   {describe_reversal(shot.reading, suspect.reversal)}\n")
-    for evidence in suspect.evidence { text.add("   {describe_evidence(evidence)}\n") }
+    for evidence in suspect.evidence { text.add("   {describe_evidence(cave, evidence)}\n") }
   }
 
   text
@@ -59,7 +59,7 @@ fn describe_reversal(written: Reading, reversal: Reversal) -> Text {
   }
 }
 
-fn describe_evidence(evidence: Evidence) -> Text {
+fn describe_evidence(cave: Survey, evidence: Evidence) -> Text {
   number = evidence.loop_index + 1
   effect = match (evidence.before.is_bad(), evidence.after.is_bad()) {
     (true, false) => "closes loop {number}"
@@ -68,7 +68,9 @@ fn describe_evidence(evidence: Evidence) -> Text {
     (false, false) => "leaves loop {number} ok"
   }
 
-  "{effect}: {describe_error(evidence.before)} becomes {describe_error(evidence.after)}"
+  others = evidence.corrected_shots.map(shot => "{cave.shots[shot].source}").join(" and ")
+  condition = if others.is_empty() { "" } else { ", with {others} corrected" }
+  "{effect}{condition}: {describe_error(evidence.before)} becomes {describe_error(evidence.after)}"
 }
 
 fn describe_error(closure: Closure) -> Text {

@@ -4,7 +4,12 @@ import ./readings { Reversal }
 import ./survey { Survey }
 
 // What a reversal would do to one of the loops that its shot is on.
-pub data Evidence { loop_index: Size, before: Closure, after: Closure }
+pub data Evidence {
+  loop_index: Size,
+  before: Closure,
+  after: Closure,
+  corrected_shots: List<Size>,  // other suspects on the loop, which both closures take as corrected
+}
 
 pub fn Evidence.closes(self) -> Bool { @before.is_bad() and not @after.is_bad() }
 pub fn Evidence.breaks(self) -> Bool { @after.is_bad() and not @before.is_bad() }
@@ -31,16 +36,50 @@ const max_misfit = 2.0 * convincing_score
 // A loop that a shot is on, and which way it passes through.
 type Crossing { loop_index: Size, is_forward: Bool }
 
+// A loop as it would be if the suspects on these shots were corrected.
+type Supposed { closure: Closure, corrected_shots: List<Size> = [] }
+
 // Returns each shot whose reversal would close a bad loop, the likeliest first.
+//
+// No one reversal closes a loop that has two in it. So it then supposes that the probable suspects
+// are corrected, and looks again at the loops that are still bad.
 pub fn find_suspects(cave: Survey, loops: [Loop]) -> List<Suspect> {
   crossings = crossings_by_shot(cave, loops)
-  current = loops.map(each => each.closure)
-  var found = List<Suspect>()
-  for shot in 0..cave.shots.size {
-    if examine(cave, shot, crossings[shot], current) is some(suspect) { found.push(suspect) }
+  var current = loops.map(each => Supposed { closure: each.closure })
+  var named = Map<Size, Suspect>(), has_corrected = true
+  while has_corrected {
+    var found = List<Suspect>()
+    for shot in 0..cave.shots.size {
+      if named.get(shot) is some(known) and known.verdict is :probable { continue }
+      if examine(cave, shot, crossings[shot], current) is some(suspect) { found.push(suspect) }
+    }
+
+    has_corrected = false
+    for suspect in with_verdicts(found) {
+      named[suspect.shot] = suspect
+      if suspect.verdict is :probable {
+        suppose_corrected(edit current, cave, suspect, crossings[suspect.shot])
+        has_corrected = true
+      }
+    }
   }
 
-  with_verdicts(found).sorted_by(suspect => (Int(suspect.verdict), -suspect.score, suspect.shot))
+  named.values().sorted_by(suspect => (Int(suspect.verdict), -suspect.score, suspect.shot))
+}
+
+fn suppose_corrected(
+  edit loops: [Supposed],
+  cave: Survey,
+  suspect: Suspect,
+  crossings: [Crossing],
+) {
+  written = cave.shots[suspect.shot].reading
+  corrected = written.reversed(suspect.reversal)
+  for crossing in crossings {
+    edit each = loops[crossing.loop_index]
+    each.closure = each.closure.replacing(written, corrected, crossing.is_forward)
+    each.corrected_shots.push(suspect.shot)
+  }
 }
 
 fn crossings_by_shot(cave: Survey, loops: [Loop]) -> List<List<Crossing>> {
@@ -55,17 +94,18 @@ fn crossings_by_shot(cave: Survey, loops: [Loop]) -> List<List<Crossing>> {
 }
 
 // Returns the best of this shot's reversals that close a bad loop, if any does.
-fn examine(cave: Survey, shot: Size, crossings: [Crossing], current: [Closure]) -> Suspect? {
-  if not crossings.any(crossing => current[crossing.loop_index].is_bad()) { return none }
+fn examine(cave: Survey, shot: Size, crossings: [Crossing], current: [Supposed]) -> Suspect? {
+  if not crossings.any(crossing => current[crossing.loop_index].closure.is_bad()) { return none }
 
   written = cave.shots[shot].reading
   var best: Suspect? = none
   for reversal in Reversal.all {
     corrected = written.reversed(reversal)
     evidence = crossings.map(crossing => {
-      before = current[crossing.loop_index]
+      before = current[crossing.loop_index].closure
+      corrected_shots = current[crossing.loop_index].corrected_shots
       after = before.replacing(written, corrected, crossing.is_forward)
-      Evidence { loop_index: crossing.loop_index, before, after }
+      Evidence { loop_index: crossing.loop_index, before, after, corrected_shots }
     })
 
     if not evidence.any(each => each.closes()) { continue }

@@ -1,5 +1,6 @@
 import random
 import ./caves { cave_of, random_notes }
+import ./routes
 
 // Each suspect's line in the notes, what's wrong with it, and the verdict.
 fn suspects_in(lines: Str) -> List<Text> {
@@ -50,6 +51,13 @@ test "a flip that barely helps a barely bad loop isn't called probable" {
     == ["4 inclination possible"]
 }
 
+test "a second reversal in a loop is found once another loop has exposed the first" {
+  two_wrong = "a b 12.65 180 18.4\nb c 9.06 90 -6.3\nc a 15.3 216.9 11.3\n"
+  expect suspects_in(two_wrong).is_empty()
+  expect suspects_in(two_wrong + "a d 5 0 0\nd b 8.06 0 29.7").sorted()
+    == ["2 bearing probable", "4 inclination probable"]
+}
+
 // Reverses a shot's line of the notes by editing its text, as the surveyor would.
 fn with_reversal(lines: Str, shot: survey.Shot, reversal: Reversal) -> Text {
   var edited = lines.lines().map(line => copy line)
@@ -63,11 +71,22 @@ fn with_reversal(lines: Str, shot: survey.Shot, reversal: Reversal) -> Text {
   edited.join("\n")
 }
 
-test "the suspects are just the shots whose lines, if edited, would close a bad loop" (seed: u32) {
+fn is_closure_of(closure: Closure, route: routes.Route, lines: Str) -> Bool {
+  closures.measure_loops(cave_of(lines)).any(each => {
+    each.route == route
+      and each.closure.sigmas.is_near(closure.sigmas, 1e-6)
+      and (each.closure.error - closure.error).length() < 1e-6
+  })
+}
+
+test "each edit that would close a bad loop is named, and its evidence comes true" (seed: u32) {
   var rng = random.new(seed)
-  honest = random_notes(seed)
-  victim = rng.choice(cave_of(honest).shots) else panic("a shot")
-  lines = with_reversal(honest, victim, Reversal.all[rng.below(3)])
+  var lines = random_notes(seed)
+  for _ in 0..rng.between(1, 3) {
+    victim = rng.choice(cave_of(lines).shots) else panic("a shot")
+    lines = with_reversal(lines, victim, Reversal.all[rng.below(3)])
+  }
+
   cave = cave_of(lines)
   loops = closures.measure_loops(cave)
   bad_routes = loops.filter(each => each.closure.is_bad()).map(each => each.route)
@@ -79,7 +98,21 @@ test "the suspects are just the shots whose lines, if edited, would close a bad 
     })
 
     named = found.filter(suspect => suspect.shot == index)
-    expect named.size == min(helpful.size, 1)
-    expect named.all(suspect => helpful.has(suspect.reversal))
+    expect named.size <= 1 and (helpful.is_empty() or named.size == 1)
+    for suspect in named {
+      expect suspect.evidence.any(each => each.closes())
+      for evidence in suspect.evidence {
+        var edited = lines
+        for other in found {
+          if evidence.corrected_shots.has(other.shot) {
+            edited = with_reversal(edited, cave.shots[other.shot], other.reversal)
+          }
+        }
+
+        route = loops[evidence.loop_index].route
+        expect is_closure_of(evidence.before, route, edited)
+        expect is_closure_of(evidence.after, route, with_reversal(edited, shot, suspect.reversal))
+      }
+    }
   }
 }
