@@ -19,3 +19,6 @@ pub fn analyze(cave: Survey) -> Analysis {
   loops = closures.measure_loops(cave)
   Analysis { positions, unplaced, loops, suspects: suspects.find_suspects(cave, loops) }
 }
+
+// The positions of just the stations that have one.
+pub fn Analysis.placed(self) -> List<Vector> { @positions.filter_map(position => position) }

@@ -3,18 +3,26 @@ import cli
 import io
 import system
 import ./analysis
+import ./geometry
+import ./maps
 import ./notes
+import ./readings { Bearing }
 import ./report
 import ./survey { Survey }
+import ./views
 
-// Closes the loops of a cave survey, and prints a report.
+// Closes the loops of a cave survey, prints a report and draws maps.
 data Options {
-  notes: Files,  // the trips' notes
+  notes: Files,      // the trips' notes
+  maps: cli.File?,   // the folder for overhead.svg and side.svg (default: maps)
+  facing: Bearing?,  // the way that the side view looks (default: across the cave's long axis)
 }
 
 type Files = List<cli.File> where it.size > 0
 
-Options is cli.Cli { notes as "NOTES" }
+Options is cli.Cli {
+  notes as "NOTES", maps as "-m --maps FOLDER", facing as "--facing BEARING"
+}
 
 type Failure =
   | wrong_notes(List<notes.Mistake>)
@@ -45,15 +53,50 @@ fn read_survey(files: [cli.File]) -> Survey {
   cave
 }
 
+type Results { report: Text, overhead_map: Text, side_map: Text }
+
+fn work_out(cave: Survey, facing: Bearing?) -> Results {
+  found = analysis.analyze(cave)
+  Results {
+    report: report.write(cave, found),
+    overhead_map: maps.draw(cave, found, :overhead),
+    side_map: maps.draw(cave, found, :side(facing else views.broadside_bearing(found.placed()))),
+  }
+}
+
+fn is_among(path: Path, files: [cli.File]) -> Bool {
+  files.any(file => io.is_same_file(path, file.path()))
+}
+
+fn save_maps(options: Options, results: Results) {
+  folder: Path = if options.maps is some(named) { named.path() } else { "maps" }
+  overhead: Path = "{folder}/overhead.svg"
+  side: Path = "{folder}/side.svg"
+
+  // The folders come first, since a path such as new/.. leads nowhere until they exist.
+  io.make_folders(folder)
+  if is_among(overhead, options.notes) or is_among(side, options.notes) {
+    fail Failure.refused("a map would overwrite the notes, so choose another folder with --maps")
+  }
+
+  io.save(overhead, results.overhead_map)
+  io.save(side, results.side_map)
+}
+
 fn run(options: Options) {
   cave = read_survey(options.notes) catch io.Error(e) { fail Failure.refused("{e}") }
-  found = analysis.analyze(cave) catch _ {
+  results = work_out(cave, options.facing) catch geometry.TooExtreme(_) {
     fail Failure.unusable_notes(
       "a distance, a position or an uncertainty is too extreme to adjust the survey accurately"
     )
   }
 
-  io.with_stdout(add => add(report.write(cave, found))) catch e {
+  // The maps come first, so that they're saved even if the report's reader stops early.
+  save_maps(options, results) catch io.Error(e) {
+    fail Failure.write_failed("the maps weren't saved: {e}")
+  }
+
+  io.with_stdout(add => add(results.report)) catch e {
     fail Failure.write_failed("the report is incomplete: {e}")
   }
 }

@@ -175,6 +175,37 @@ test "numbers that the arithmetic can't cope with give an error, and no coordina
   })
 }
 
+test "both maps are saved, where and how the options say" with scenarios {
+  with_tool(() => {
+    expect run_command("one two").exit_code == 0
+    expect read_file("maps/overhead.svg") is some(svg) and svg.contains("Overhead view")
+    expect read_file("maps/side.svg") is some(svg) and svg.contains("facing bearing 16")
+
+    expect run_command("one --maps out/2027 --facing 270").exit_code == 0
+    expect read_file("out/2027/side.svg") is some(svg) and svg.contains("facing bearing 270")
+    expect run_command("one --facing 361").exit_code == 2
+  })
+}
+
+test "a map never overwrites the notes" with scenarios {
+  with_tool(() => {
+    write_file("side.svg", entrance_trip)
+    expect run_command("two side.svg --maps .") == failure(
+      2,
+      "caveloop: a map would overwrite the notes, so choose another folder with --maps\n",
+    )
+    expect read_file("side.svg") == entrance_trip and read_file("overhead.svg") is none
+  })
+}
+
+test "maps that can't be saved are an error" with scenarios {
+  with_tool(() => {
+    ran = run_command("one --maps two")
+    expect ran.exit_code == 3 and ran.stderr.contains("the maps weren't saved")
+    expect read_file("two") == later_trip
+  })
+}
+
 test "a reader that goes away ends the tool with 141" with scenarios {
   with_tool(() => {
     process = start_command("one")

@@ -1,0 +1,155 @@
+// Draws the adjusted center line as an SVG map.
+import markup
+import vectors { vec2 }
+import ./analysis { Analysis }
+import ./report { fixed_point }
+import ./survey { Survey }
+import ./views { Frame, Point, View, frame_width }
+
+// The room around the frame for the title, the grid's numbers and the key, in pixels.
+const left_margin = 80.0
+const right_margin = 20.0
+const top_margin = 56.0
+const bottom_margin = 84.0
+
+// Where everything goes on one map.
+type Layout {
+  frame: Frame,
+  pixels: List<Point?>,  // for each station
+  lowest: F64,
+  highest: F64,
+  // Lines and names shrink by this factor in a large cave, so that zooming in separates them.
+  detail: F64,
+}
+
+fn Layout.new(cave: Survey, found: Analysis, view: View) -> Layout {
+  placed = found.placed()
+  frame = Frame.around(placed.map(position => view.project(position)))
+  heights = placed.map(position => position.z).sorted_by(height => height)
+  lengths = cave.shots.map(shot => shot.reading.tape).sorted_by(length => length)
+  typical_pixels = lengths[lengths.size / 2] * frame.pixels_per_meter
+  Layout {
+    frame,
+    pixels: found.positions.map(position => position.map(at => frame.pixel(view.project(at)))),
+    lowest: heights.first() else 0.0,
+    highest: heights.last() else 0.0,
+    detail: (typical_pixels / 24.0).clamp(0.1, 1.0),
+  }
+}
+
+pub fn draw(cave: Survey, found: Analysis, view: View) -> Text {
+  require not cave.shots.is_empty()
+
+  layout = Layout(cave, found, view)
+  width = number(left_margin + frame_width + right_margin)
+  height = number(top_margin + layout.frame.height + bottom_margin)
+  page: Html = """
+    <svg xmlns="http://www.w3.org/2000/svg" viewBox="0 0 {width} {height}" font-family="sans-serif" font-size="12">
+    <rect width="{width}" height="{height}" fill="#ffffff"/>
+    <g transform="translate({number(left_margin)} {number(top_margin)})">
+    {heading(found, view)}
+    {grid(layout.frame, view)}
+    {passages(cave, found, layout)}
+    {key(layout)}
+    </g>
+    </svg>
+
+    """
+  page.xml()
+}
+
+fn heading(found: Analysis, view: View) -> Html {
+  title: Text = match view {
+    :overhead => "Overhead view, north at the top"
+    :side(facing) => "Side view, facing bearing {facing}"
+  }
+
+  missing = found.unplaced.size.with_noun("unplaced passage is", "unplaced passages are")
+  remark: Text = if found.unplaced.is_empty() { "" } else { "{missing} not shown" }
+  """
+    <text x="0" y="-18" font-size="22">{title}</text>
+    <text x="{number(frame_width)}" y="-18" text-anchor="end">{remark}</text>
+    """
+}
+
+fn grid(frame: Frame, view: View) -> Html {
+  var parts = List<Html>()
+  for meters in frame.grid_lines(frame.center.x, frame_width) {
+    x = frame.pixel(vec2(meters, frame.center.y)).x
+    parts.push(line(vec2(x, 0.0), vec2(x, frame.height), "#e6e6e6", 1.0))
+
+    // Across a side view there's no coordinate that the surveyor would know.
+    if view is :overhead {
+      parts.push(label(vec2(x, frame.height + 16.0), number(meters), "middle"))
+    }
+  }
+
+  for meters in frame.grid_lines(frame.center.y, frame.height) {
+    y = frame.pixel(vec2(frame.center.x, meters)).y
+    parts.push(line(vec2(0.0, y), vec2(frame_width, y), "#e6e6e6", 1.0))
+    parts.push(label(vec2(-8.0, y + 4.0), number(meters), "end"))
+  }
+
+  """
+    <g id="grid" fill="#666666">{parts}</g>
+    <rect width="{number(frame_width)}" height="{number(frame.height)}" fill="none" stroke="#999999"/>
+    """
+}
+
+fn passages(cave: Survey, found: Analysis, layout: Layout) -> Html {
+  // The deepest are drawn first, so that a higher passage crosses over them.
+  var drawn = List<(F64, Html)>()
+  for shot in cave.shots {
+    start = found.positions[shot.from] else continue
+    end = found.positions[shot.to] else panic("a shot is placed at both ends or neither")
+    height = start.z / 2.0 + end.z / 2.0
+    span = layout.highest - layout.lowest
+    color = height_color(if span > 0.0 { (height - layout.lowest) / span } else { 0.5 })
+    drawn.push((height, shot_line(layout, shot, color, 0.5 + 2.0 * layout.detail)))
+  }
+
+  lines = drawn.sorted_by(((height, _)) => height).map(((_, html)) => html)
+  "<g id=\"passages\" stroke-linecap=\"round\">{lines}</g>"
+}
+
+fn shot_line(layout: Layout, shot: survey.Shot, color: Str, width: F64) -> Html {
+  start = layout.pixels[shot.from] else return ""
+  end = layout.pixels[shot.to] else return ""
+  line(start, end, color, width)
+}
+
+// It runs from blue at 0, through green, to amber at 1.
+fn height_color(fraction: F64) -> Text { "hsl({number(250.0 - 210.0 * fraction)},75%,40%)" }
+
+// The scale bar and the colors' meanings, below the frame.
+fn key(layout: Layout) -> Html {
+  y = layout.frame.height + 48.0
+  step = layout.frame.grid_step()
+  bar = step * layout.frame.pixels_per_meter
+  var parts: List<Html> = [
+    line(vec2(0.0, y), vec2(bar, y), "#000000", 4.0),
+    label(vec2(bar / 2.0, y + 20.0), "{number(step)} m", "middle"),
+    label(vec2(260.0, y + 20.0), "{fixed_point(layout.lowest, 1)} m", "middle"),
+    label(vec2(360.0, y + 20.0), "height", "middle"),
+    label(vec2(460.0, y + 20.0), "{fixed_point(layout.highest, 1)} m", "middle"),
+  ]
+  for band in 0..20 {
+    x = 260.0 + 10.0 * F64(band)
+    parts.push(line(vec2(x, y), vec2(x + 10.0, y), height_color(F64(band) / 19.0), 8.0))
+  }
+
+  "<g id=\"key\">{parts}</g>"
+}
+
+fn line(start: Point, end: Point, color: Str, width: F64) -> Html {
+  """
+    <line x1="{number(start.x)}" y1="{number(start.y)}" x2="{number(end.x)}" y2="{number(end.y)}" stroke="{color}" stroke-width="{number(width)}"/>
+
+    """
+}
+
+fn label(at: Point, text: Str, anchor: Str) -> Html {
+  "<text x=\"{number(at.x)}\" y=\"{number(at.y)}\" text-anchor=\"{anchor}\">{text}</text>\n"
+}
+
+fn number(value: F64) -> Text { fixed_point(value, 2).without_trailing_zeros() }

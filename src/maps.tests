@@ -1,0 +1,42 @@
+import ./caves { cave_of }
+
+fn map_of(lines: Str, view: View) -> Text {
+  cave = cave_of(lines)
+  draw(cave, analysis.analyze(cave), view)
+}
+
+// The contents of the group that has this id.
+fn layer(svg: Str, id: Str) -> Text {
+  (_, some(rest)) = svg.cut_text("<g id=\"{id}\"") else panic("no such layer")
+  rest.cut_text("</g>").0
+}
+
+// 98 m east, then 49 m north, and then 20 m down. The frame fits that at 10 pixels to the meter.
+const dogleg = "*fix a 0 0 0\na b 98 90 0\nb c 49 0 0\nc d 20 - -90\nx y 5 0 0"
+
+test "the overhead view has east to the right and north at the top" {
+  svg = map_of(dogleg, :overhead)
+  expect layer(svg, "passages").contains(`x1="60" y1="550" x2="1040" y2="550"`)
+  expect layer(svg, "passages").contains(`x1="1040" y1="550" x2="1040" y2="60"`)
+  expect layer(svg, "key").contains(`x1="0" y1="658" x2="100" y2="658"`)
+  expect layer(svg, "key").contains(">10 m<")
+}
+
+test "the side view shows depth at the same scale as distance" {
+  svg = map_of(dogleg, :side(0.0))
+  expect svg.contains("Side view, facing bearing 0")
+  expect layer(svg, "passages").contains(`x1="1040" y1="60" x2="1040" y2="260"`)
+  expect layer(svg, "grid").contains(`y="264" text-anchor="end">-20<`)
+}
+
+test "an unplaced passage is mentioned and isn't drawn" {
+  svg = map_of(dogleg, each(View.overhead, :side(45.0)))
+  expect layer(svg, "passages").count("<line") == 3
+  expect svg.contains("1 unplaced passage is not shown")
+}
+
+test "a cave that's a point, or has no position at all, still has a map" {
+  lines = each("a b 1 0 0", "*fix a 0 0 0\na b 0 0 0", "*fix a 0 0 0\na b 9 - 90")
+  svg = map_of(lines, each(View.overhead, :side(0.0)))
+  expect not svg.contains("NaN") and not svg.contains("Infinity")
+}
