@@ -1,5 +1,6 @@
 // Draws the adjusted center line as an SVG map.
 import markup
+import unicode
 import vectors { vec2 }
 import ./analysis { Analysis }
 import ./report { fixed_point }
@@ -11,6 +12,10 @@ const left_margin = 80.0
 const right_margin = 20.0
 const top_margin = 56.0
 const bottom_margin = 84.0
+
+const bad_loop_color = "#ffd2d2"
+const suspect_color = "#d40000"
+const font_pixels = 12.0
 
 // Where everything goes on one map.
 type Layout {
@@ -44,12 +49,15 @@ pub fn draw(cave: Survey, found: Analysis, view: View) -> Text {
   width = number(left_margin + frame_width + right_margin)
   height = number(top_margin + layout.frame.height + bottom_margin)
   page: Html = """
-    <svg xmlns="http://www.w3.org/2000/svg" viewBox="0 0 {width} {height}" font-family="sans-serif" font-size="12">
+    <svg xmlns="http://www.w3.org/2000/svg" viewBox="0 0 {width} {height}" font-family="sans-serif" font-size="{number(font_pixels)}">
     <rect width="{width}" height="{height}" fill="#ffffff"/>
     <g transform="translate({number(left_margin)} {number(top_margin)})">
     {heading(found, view)}
     {grid(layout.frame, view)}
+    {bad_loops(cave, found, layout)}
     {passages(cave, found, layout)}
+    {suspect_shots(cave, found, layout)}
+    {stations(cave, layout)}
     {key(layout)}
     </g>
     </svg>
@@ -112,6 +120,84 @@ fn passages(cave: Survey, found: Analysis, layout: Layout) -> Html {
   "<g id=\"passages\" stroke-linecap=\"round\">{lines}</g>"
 }
 
+fn bad_loops(cave: Survey, found: Analysis, layout: Layout) -> Html {
+  var lines = List<Html>()
+  for each in found.loops {
+    if not each.closure.is_bad() { continue }
+    for step in each.route {
+      lines.push(
+        shot_line(layout, cave.shots[step.shot], bad_loop_color, 4.0 + 8.0 * layout.detail)
+      )
+    }
+  }
+
+  "<g id=\"bad-loops\" stroke-linecap=\"round\">{lines}</g>"
+}
+
+// Marks the probable suspects, each with its number in the report.
+fn suspect_shots(cave: Survey, found: Analysis, layout: Layout) -> Html {
+  var parts = List<Html>()
+  for rank, suspect in found.suspects {
+    if suspect.verdict is not :probable { continue }
+    shot = cave.shots[suspect.shot]
+    start = layout.pixels[shot.from] else continue
+    end = layout.pixels[shot.to] else panic("a shot is placed at both ends or neither")
+    parts.push(line(start, end, suspect_color, 2.0 + 3.0 * layout.detail))
+    aside = ((end - start).perpendicular().normalize() else vec2(0.0, 1.0)) * 16.0
+    parts.push(label(start.mix(end, 0.5) + aside + vec2(0.0, 4.0), "#{rank + 1}", "middle"))
+  }
+
+  "<g id=\"suspects\" fill=\"{suspect_color}\" font-weight=\"bold\">{parts}</g>"
+}
+
+// Marks and names every fixed station, and then names each other station that there's room for.
+fn stations(cave: Survey, layout: Layout) -> Html {
+  var fixed = List<Html>(), others = List<Html>()
+  var room = Room { cell_pixels: font_pixels * layout.detail / 2.0 }
+  for index, station in cave.stations {
+    if station.fix is not none and layout.pixels[index] is some(at) {
+      corner = at + vec2(8.0, -6.0)
+      room.occupy(room.cells_under(corner, station.name, font_pixels))
+      fixed.push(triangle(at))
+      fixed.push(label(corner, station.name, "start"))
+    }
+  }
+
+  small_font = 0.85 * font_pixels * layout.detail
+  for index, station in cave.stations {
+    if station.fix is none and layout.pixels[index] is some(at) {
+      corner = at + vec2(4.0, -4.0) * layout.detail
+      cells = room.cells_under(corner, station.name, small_font)
+      if cells.any(cell => room.occupied.has(cell)) { continue }
+      room.occupy(cells)
+      others.push(label(corner, station.name, "start"))
+    }
+  }
+
+  """
+    <g id="names" fill="#333333" font-size="{number(small_font)}">{others}</g>
+    <g id="fixed" font-weight="bold">{fixed}</g>
+    """
+}
+
+// The parts of the page that names already cover, as the cells of a fine grid.
+type Room { cell_pixels: F64, occupied: Set<(Int, Int)> = Set() }
+
+// `corner` is the bottom left of the name. Its width is an estimate, since the viewer picks the
+// font.
+fn Room.cells_under(self, corner: Point, name: Str, font: F64) -> List<(Int, Int)> {
+  width = 0.65 * font * F64(unicode.display_width(name))
+  var cells = List<(Int, Int)>()
+  for column in @cell(corner.x)..=@cell(corner.x + width) {
+    for row in @cell(corner.y - 0.8 * font)..=@cell(corner.y) { cells.push((column, row)) }
+  }
+
+  cells
+}
+
+fn Room.cell(self, pixel: F64) -> Int { (pixel / @cell_pixels).floor().to_int_clamped() }
+fn Room.occupy(edit self, cells: [(Int, Int)]) { @occupied.extend(cells) }
+
 fn shot_line(layout: Layout, shot: survey.Shot, color: Str, width: F64) -> Html {
   start = layout.pixels[shot.from] else return ""
   end = layout.pixels[shot.to] else return ""
@@ -132,6 +218,12 @@ fn key(layout: Layout) -> Html {
     label(vec2(260.0, y + 20.0), "{fixed_point(layout.lowest, 1)} m", "middle"),
     label(vec2(360.0, y + 20.0), "height", "middle"),
     label(vec2(460.0, y + 20.0), "{fixed_point(layout.highest, 1)} m", "middle"),
+    triangle(vec2(600.0, y)),
+    label(vec2(600.0, y + 20.0), "fixed station", "middle"),
+    line(vec2(710.0, y), vec2(770.0, y), bad_loop_color, 12.0),
+    label(vec2(740.0, y + 20.0), "bad loop", "middle"),
+    line(vec2(870.0, y), vec2(930.0, y), suspect_color, 5.0),
+    label(vec2(900.0, y + 20.0), "probably reversed", "middle"),
   ]
   for band in 0..20 {
     x = 260.0 + 10.0 * F64(band)
@@ -146,6 +238,10 @@ fn line(start: Point, end: Point, color: Str, width: F64) -> Html {
     <line x1="{number(start.x)}" y1="{number(start.y)}" x2="{number(end.x)}" y2="{number(end.y)}" stroke="{color}" stroke-width="{number(width)}"/>
 
     """
+}
+
+fn triangle(at: Point) -> Html {
+  "<path d=\"M{number(at.x)} {number(at.y)}m0 -7l6 11h-12z\"/>\n"
 }
 
 fn label(at: Point, text: Str, anchor: Str) -> Html {

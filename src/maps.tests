@@ -40,3 +40,22 @@ test "a cave that's a point, or has no position at all, still has a map" {
   svg = map_of(lines, each(View.overhead, :side(0.0)))
   expect not svg.contains("NaN") and not svg.contains("Infinity")
 }
+
+test "a bad loop and its probable suspect are marked, and a good loop isn't" {
+  square = "*fix a 0 0 0\na b 10 270 0\nb c 10 0 0\nc d 10 270 0\nd a 10 180 0\n"
+  svg = map_of(square + "c e 7.07 315 0\ne d 7.07 225 0", :overhead)
+  expect layer(svg, "bad-loops").count("<line") == 4
+  expect layer(svg, "suspects").count("<line") == 1 and layer(svg, "suspects").contains(">#1<")
+}
+
+test "names that would overlap are left out, but never a fixed station's" {
+  svg = map_of(dogleg + "\n*fix twin 0 0 -5", :overhead)
+  expect layer(svg, "names").contains(">c<") and not layer(svg, "names").contains(">d<")
+  expect layer(svg, "fixed").contains(">a<") and layer(svg, "fixed").contains(">twin<")
+  expect layer(svg, "fixed").count("<path") == 2
+}
+
+test "a name can't add markup to the map" {
+  svg = map_of("*fix <script>& 0 0 0\n<script>& b 1 0 0", :overhead)
+  expect svg.contains("&lt;script&gt;&amp;") and not svg.contains("<script")
+}
