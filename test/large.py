@@ -1,0 +1,121 @@
+#!/usr/bin/env python3
+"""Runs the built program on large made-up caves, whose true shapes and blunders are known.
+
+An argument multiplies their sizes.
+"""
+import math
+import os
+import random
+import re
+import subprocess
+import sys
+import time
+import xml.etree.ElementTree
+
+SCALE = float(sys.argv[1]) if len(sys.argv) > 1 else 1
+
+
+class Cave:
+    def __init__(self):
+        self.truth = [(500000.0, 5400000.0, 1000.0)]
+        self.shots = []
+        self.fixed = [0]
+
+    def add_station(self, near, step):
+        self.truth.append(tuple(a + b for a, b in zip(self.truth[near], step)))
+        self.shots.append((near, len(self.truth) - 1))
+        return len(self.truth) - 1
+
+    def wander(self, start, count):
+        heading = random.uniform(0, math.tau)
+        for _ in range(count):
+            heading += random.gauss(0, 0.6)
+            length = random.uniform(3, 15)
+            step = (length * math.sin(heading), length * math.cos(heading), random.gauss(0, 2))
+            start = self.add_station(start, step)
+        return start
+
+    def join(self, start, end):
+        while math.dist(self.truth[start], self.truth[end]) > 15:
+            scale = 9 / math.dist(self.truth[start], self.truth[end])
+            pairs = zip(self.truth[start], self.truth[end])
+            start = self.add_station(start, [(b - a) * scale + random.gauss(0, 2) for a, b in pairs])
+        self.shots.append((start, end))
+
+
+def branching(stations):
+    cave = Cave()
+    while len(cave.truth) < stations:
+        start = random.randrange(len(cave.truth))
+        end = cave.wander(start, random.randint(3, 20))
+        if random.random() < 0.3:
+            cave.join(end, max(0, start - random.randint(0, 5)))
+    cave.fixed += random.sample(range(1, stations), 10)
+    return cave
+
+
+def maze(stations):
+    cave, side = Cave(), math.isqrt(stations)
+    cave.truth = [
+        (8 * x + random.uniform(-3, 3), 8 * y + random.uniform(-3, 3), random.gauss(0, 1))
+        for y in range(side)
+        for x in range(side)
+    ]
+    cave.shots = [(at, at + 1) for at in range(side * side) if (at + 1) % side]
+    cave.shots += [(at, at + side) for at in range(side * side - side)]
+    return cave
+
+
+def one_loop(stations):
+    cave = Cave()
+    cave.join(cave.wander(0, stations), 0)
+    return cave
+
+
+def write_notes(cave, reversed_shots):
+    with open("notes", "w") as notes:
+        print("*sd 0.05 1 1", file=notes)
+        for index, (start, end) in enumerate(cave.shots):
+            east, north, up = (b - a for a, b in zip(cave.truth[start], cave.truth[end]))
+            tape = abs(math.hypot(east, north, up) + random.gauss(0, 0.05))
+            bearing = math.degrees(math.atan2(east, north)) + random.gauss(0, 1)
+            bearing += 180 * (index in reversed_shots)
+            slope = math.degrees(math.atan2(up, math.hypot(east, north))) + random.gauss(0, 1)
+            slope = max(-90, min(90, slope))
+            print(f"{start} {end} {tape:.2f} {bearing % 360:.1f} {slope:.1f}", file=notes)
+        for station in cave.fixed:
+            print("*fix", station, *cave.truth[station], file=notes)
+
+
+def survey(name, cave, reversed_shots=()):
+    write_notes(cave, reversed_shots)
+    started = time.time()
+    report = subprocess.check_output([os.environ["PROGRAM"], "notes"], text=True)
+    print(f"{name}: {len(cave.shots)} shots in {time.time() - started:.1f} s")
+    for view in "overhead", "side":
+        drawn = xml.etree.ElementTree.parse(f"maps/{view}.svg").find(".//*[@id='passages']")
+        assert len(drawn) == len(cave.shots)
+
+    loops = len(cave.shots) - len(cave.truth) + len(cave.fixed)
+    assert re.search(f"^{loops:,} loops?:", report, re.M)
+    rows = [line.split() for line in report.split("STATIONS (meters)\n")[1].splitlines()[1:]]
+    assert len(rows) == len(cave.truth)
+    misses = {int(row[0]): math.dist(map(float, row[1:4]), cave.truth[int(row[0])]) for row in rows}
+    assert all(misses[station] < 0.001 for station in cave.fixed)
+    return report, max(misses.values())
+
+
+random.seed(1)
+survey("one loop", one_loop(int(50_000 * SCALE)))
+survey("branching", branching(int(100_000 * SCALE)))
+
+cave = maze(int(10_000 * SCALE))
+_, worst_miss = survey("maze", cave)
+assert worst_miss < 1, worst_miss  # A single route across it drifts by several meters.
+
+planted = set(random.sample(range(len(cave.shots)), 100))
+report, _ = survey("maze with blunders", cave, planted)
+accused = re.findall(r"^\d+\. probable: .*, at notes:(\d+)$", report, re.M)
+found = {int(line) - 2 for line in accused}
+print(f"{len(found & planted)} of 100 reversals found, and {len(found - planted)} wrongly blamed")
+assert len(found & planted) >= 95 and len(found - planted) <= 2
