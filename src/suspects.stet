@@ -25,13 +25,15 @@ pub data Suspect {
   verdict: Verdict = :possible,
 }
 
-// A score is a drop in squared sigmas, which is twice the log of a likelihood ratio.
-const convincing_score = max_good_sigmas * max_good_sigmas
-const clear_lead = 4.0  // about 7 to 1
+// A score is a drop in squared sigmas, which is twice the log of a likelihood ratio. A loop with a
+// second blunder in it is wildly off whatever is done about the first, so each loop's part is
+// capped. Otherwise its swings would drown out the loops that really close.
+const max_misfit = 2.0 * max_good_sigmas * max_good_sigmas
 
-// A loop with a second blunder in it is wildly off whatever is done about the first. Without this
-// cap, its swings would drown out the loops that really close.
-const max_misfit = 2.0 * convincing_score
+// Among a long loop's many shots, some reversal often scrapes under the limit by luck. A real one
+// leaves an honest loop, and 19 in 20 of those are under 8 squared sigmas.
+const convincing_score = max_misfit - 8.0
+const clear_lead = 4.0  // about 7 to 1
 
 // A loop that a shot is on, and which way it passes through.
 type Crossing { loop_index: Size, is_forward: Bool }

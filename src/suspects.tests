@@ -51,6 +51,10 @@ test "a flip that barely helps a barely bad loop isn't called probable" {
     == ["4 inclination possible"]
 }
 
+test "a reversal that only just closes a very bad loop isn't called probable" {
+  expect suspects_in("*fix a 0 0 0\n*fix b 10.175 0 0\na b 10 270 0") == ["4 bearing possible"]
+}
+
 test "a second reversal in a loop is found once another loop has exposed the first" {
   two_wrong = "a b 12.65 180 18.4\nb c 9.06 90 -6.3\nc a 15.3 216.9 11.3\n"
   expect suspects_in(two_wrong).is_empty()
