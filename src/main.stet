@@ -11,6 +11,13 @@ import ./report
 import ./survey { Survey }
 import ./views
 
+// A file is only saved once it has been found not to be one of the notes.
+claim before io.save(path, _, _) {
+  any is_among(checked, _) returned false { identical(checked, path) }
+}
+
+claim never uses files except [files.read, io.make_folders, io.save]
+
 // Closes the loops of a cave survey, prints a report and draws maps.
 data Options {
   notes: Files,      // the trips' notes

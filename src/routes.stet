@@ -66,6 +66,7 @@ pub fn find_loops(cave: Survey) -> List<Route> {
 fn outward_order(links: graph.Graph, first: Size?) -> List<u32> {
   var is_listed = List.filled(links.node_count, false), order = List<u32>()
   if first is some(start) {
+    // allow(slow-guard): it only checks a list of one
     order = links.mark_reached(edit is_listed, [start], (_, _) => true)
   }
 
@@ -85,6 +86,7 @@ fn shortest_path(
   from: Size,
   to: Size,
 ) -> graph.ShortestPath {
+  // allow(slow-guard): it only checks a list of one
   search.start([graph.Step { to: from, cost: 0 }])
 
   // Every shot costs the same, so the first path that reaches `to` is as short as any.
