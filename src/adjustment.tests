@@ -36,6 +36,15 @@ test "tiny, plumbed and long shots mix, at the size of a national grid's coordin
   expect positions[4] is some(e) and e.y.is_near(5400000.003, 0.001)
 }
 
+test "a shot that's far more exact than its neighbors is refused, and never adjusted wrongly" {
+  loose = "*fix a 0 0 0\n*fix d 20 20 3\na b 10 20 5\nc d 10 66 4"
+  for bearing in 0..360 {
+    shot = "b c 10.3 {bearing} 7"
+    expect adjust(cave_of("{loose}\n*sd 1e-20 1e-20 1e-20\n{shot}")) fails TooExtreme {}
+    expect adjust(cave_of("{loose}\n*sd 1e-5 1e-5 1e-5\n{shot}")) succeeds
+  }
+}
+
 // The rest is a slow model, which shares no arithmetic with the program.
 
 fn model_is_placed(cave: Survey) -> List<Bool> {

@@ -2,7 +2,7 @@
 //
 // Each unknown is a vector. The one with the fewest neighbors is always eliminated next, so dead
 // ends and plain passages cost almost nothing, and only the junctions of a maze fill in.
-import ./geometry { Matrix, Vector, inverse_root, zero_matrix }
+import ./geometry { Matrix, TooExtreme, Vector, inverse_root, zero_matrix }
 
 // A symmetric matrix. Each block that's off the diagonal is kept in both its row and its column.
 pub type Equations { diagonal: List<Matrix>, rows: List<Map<Size, Matrix>> }
@@ -35,10 +35,18 @@ fn Equations.subtract_off_diagonal(edit self, row: Size, column: Size, block: Ma
 // `couplings` has `root` times its block for each neighbor that was eliminated later.
 type Pivot { unknown: Size, root: Matrix, couplings: List<(Size, Matrix)> }
 
+// Elimination subtracts from a diagonal block. If almost nothing of `original` is left, then what's
+// left is mostly rounding error, and would give a wrong answer that looks settled.
+fn Pivot.is_rounding_noise(self, original: Matrix) -> Bool {
+  inverse_trace = @root.x.length_squared() + @root.y.length_squared() + @root.z.length_squared()
+  (original.x.x + original.y.y + original.z.z) * inverse_trace > 1e14
+}
+
 pub type Factors { pivots: List<Pivot> }
 
 // Every unknown has to be anchored, or linked through others to one that is.
 pub fn factor(take equations: Equations) -> Factors {
+  original_diagonal = copy equations.diagonal
   var left = equations, pivots = List<Pivot>(), is_eliminated = List.filled(left.rows.size, false)
 
   // This holds (neighbor count, unknown). An entry whose count is out of date is ignored.
@@ -49,6 +57,7 @@ pub fn factor(take equations: Equations) -> Factors {
     if is_eliminated[unknown] or neighbor_count != left.rows[unknown].size { continue }
     is_eliminated[unknown] = true
     pivot = left.eliminate(unknown)
+    if pivot.is_rounding_noise(original_diagonal[unknown]) { fail TooExtreme {} }
     for (neighbor, _) in pivot.couplings {
       candidates.push((left.rows[neighbor].size, neighbor), (a, b) => a < b)
     }
