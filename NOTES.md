@@ -7,6 +7,8 @@
   the maps always use the readings as they were written.
 - **Which loops are "each loop"?** Interlocking passages have very many. The report has a full set
   of independent, short ones, and counts a route between two known positions as a loop too.
+- **Can a known position be uncertain?** The spec says that they never move, so they're exact. Two
+  rough GPS fixes can therefore make the route between them a bad loop.
 - **What is a map of a passage?** Shots say nothing about walls, so the maps show the center line.
 
 ## Rules that must always hold
@@ -18,5 +20,22 @@
    absorb more of the correction.
 5. No loop's error is hidden: every loop is in the report, or is a sum of loops that are.
 6. If reversing one shot would close a bad loop, that shot is named. No shot is accused unless
-   reversing it would close one.
+   reversing it would close one, as written or with the probable suspects corrected.
 7. A line that can't be understood is pointed out, and never skipped or guessed at.
+
+## Other rules
+- Shots' errors are independent, and come from the instruments as first-order errors along, across
+  and above the shot.
+- A shot within one clinometer deviation of vertical is plumbed: it's as uncertain sideways as the
+  clinometer makes it, in every direction, whatever the compass's deviation.
+- A shot no longer than the tape's deviation has that deviation in every direction.
+- A station may be fixed twice, but only in exactly the same place. A fixed station needs no shots.
+- Notes with no shots, a shot from a station to itself, and a file that's given twice are refused.
+- A station's name can't begin with `*`, or hold a space, `#` or a control character.
+- Loops in unplaced passages are still measured and searched for suspects.
+- A shot is listed once, with its best reversal. Reversing both readings is only suggested if that
+  fits clearly better than reversing one.
+- Numbers too extreme for 64-bit floats, such as a deviation of 1e-12 beside one of 0.05, end the
+  run with an error and no results.
+- The maps are saved before the report is printed, and replace earlier ones. They leave out a name
+  that would overlap another, unless its station is fixed.

@@ -18,9 +18,31 @@ expect_text() {
   grep -qF -- "$2" "$1" || { echo "expected '$2' in $1, but got: $(cat "$1")"; exit 1; }
 }
 
-printf '*sd 0.05 1 1\n*fix a 0 0 0\na b 10 90 0\n' > trip
-expect_exit 0 "$PROGRAM" trip
-expect_text out 'b        10.000  0.000  0.000'
+# The examples in README.md.
+sample=$(dirname "$0")/../sample
+cp "$sample/trip1.txt" "$sample/trip2.txt" .
+expect_exit 0 "$PROGRAM" trip1.txt trip2.txt
+expect_text out '1. probable: c2 to c3, at trip2.txt:18'
+expect_text out 'skylight  1072.000  2055.000  359.000  fixed'
+expect_text out 'stations: x1 x2 x3'
+expect_text maps/overhead.svg '>#1<'
+
+expect_exit 0 "$PROGRAM" trip1.txt trip2.txt --maps east --facing 90
+expect_text east/side.svg 'facing bearing 90'
+
+# Taking the report's advice closes the loop.
+sed '18s/225\.0/045.0/' trip2.txt > mended.txt
+expect_exit 0 "$PROGRAM" trip1.txt mended.txt
+expect_text out '3 loops: 0 bad'
+
+# The notes are safe from a map under another name too.
+mkdir linked
+cp trip1.txt linked/notes.txt
+ln -s notes.txt linked/side.svg
+expect_exit 2 "$PROGRAM" linked/notes.txt --maps linked
+expect_text err 'would overwrite the notes'
+cmp "$sample/trip1.txt" linked/notes.txt
+cmp "$sample/trip2.txt" trip2.txt
 
 expect_exit 2 "$PROGRAM" missing
 expect_text err 'no such file or folder'
