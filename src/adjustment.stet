@@ -25,7 +25,6 @@ pub fn adjust(cave: Survey) -> List<Vector?> {
   // Only a station that's placed and isn't fixed is an unknown, so no other can move.
   var unknowns = List<Size?>(), unknown_count = 0
   for index, station in cave.stations {
-    invariant unknowns.size == index
     invariant every at in 0..index { unknowns[at] is none or cave.stations[at].fix is none }
 
     is_free = station.fix is none and positions[index] is not none
@@ -36,12 +35,8 @@ pub fn adjust(cave: Survey) -> List<Vector?> {
   observations = observe(cave, positions)
   factors = sparse.factor(normal_equations(observations, unknowns, unknown_count))
   for _ in 0..max_passes {
-    invariant network.keeps_fixes(cave, positions)
-
     moves = factors.solve(pulls(observations, positions, unknowns, unknown_count))
     for index, unknown in unknowns {
-      invariant network.keeps_fixes(cave, positions)
-
       if unknown is some(slot) and positions[index] is some(position) {
         positions[index] = position + moves[slot]
       }

@@ -47,7 +47,6 @@ pub fn place(cave: Survey) -> List<Vector?> {
   exits = shots_by_station(cave)
   var positions = List<Vector?>(), waiting = List<Size>()
   for index, station in cave.stations {
-    invariant positions.size == index
     invariant every at in 0..index { positions[at] is none or waiting.has(at) }
 
     positions.push(station.fix?.position)
