@@ -38,7 +38,7 @@ fn Layout.new(cave: Survey, found: Analysis, view: View) -> Layout {
     pixels: found.positions.map(position => position.map(at => frame.pixel(view.project(at)))),
     lowest: heights.first() else 0.0,
     highest: heights.last() else 0.0,
-    detail: (typical_pixels / 24.0).clamp(0.1, 1.0),
+    detail: (typical_pixels / 48.0).clamp(0.1, 1.0),
   }
 }
 
