@@ -45,3 +45,31 @@ pub fn random_notes(seed: u32) -> Text {
 
   lines
 }
+
+// Makes the notes of a cave of up to 60 shots, in any order, from trips whose instruments are very
+// unlike. It has passages of several shots, resurveyed shots, and any number of fixed stations and
+// pieces. Lengths and deviations come from short lists, so loops often tie. Loops don't close.
+pub fn mixed_notes(seed: u32) -> Text {
+  var rng = random.new(seed), lines = List<Text>()
+  junctions = rng.between(2, 14)
+  for index in 0..junctions {
+    if rng.chance(0.15) { lines.push("*fix s{index} {index} 0 0") }
+  }
+
+  trips = rng.sample(["0.002 0.05 0.05", "0.02 0.5 0.3", "0.05 1 1", "0.3 3 3"], rng.between(1, 4))
+  for passage in 0..rng.between(1, 20) {
+    from = rng.below(junctions)
+    to = (from + rng.between(1, junctions - 1)) % junctions
+    between = List.filled_by(max(0, rng.between(-2, 2)), at => "p{passage}.{at}")
+    stations = ["s{from}"] + between + ["s{to}"]
+    trip = trips[rng.below(trips.size)]
+    for at in 1..stations.size {
+      tape = [0, 10, 10, 10, 10, 30][rng.below(6)]
+      slope = [0, 0, 0, 0, 60, -90][rng.below(6)]
+      lines.push("*sd {trip}\n{stations[at - 1]} {stations[at]} {tape} {rng.below(360)} {slope}")
+    }
+  }
+
+  rng.shuffle(edit lines)
+  lines.join("\n")
+}

@@ -1,3 +1,4 @@
+import random
 import ./caves { cave_of, is_at, random_notes }
 
 test "a loop's error is where its readings end up, whichever way each shot was taken" {
@@ -36,4 +37,25 @@ test "honest loops are as large as their sigmas say, and are seldom called bad" 
   // A chi-squared variable with three degrees of freedom has a mean of 3.
   expect squares.size > 1000 and (squares.sum() / F64(squares.size)).is_near(3.0, 0.25)
   expect bad * 200 < squares.size
+}
+
+test "no rough trips hide a good survey's bad loop, in any order" (seed: u32) {
+  // This is a ring of 10 m shots, one of which is read as 13 m.
+  var rng = random.new(seed)
+  sides = rng.between(3, 12)
+  var lines = List.filled_by(sides, at => {
+    tape = if at == 0 { 13 } else { 10 }
+    "*sd 0.02 0.5 0.3\ns{at} s{(at + 1) % sides} {tape} {360.0 * F64(at) / F64(sides)} 0"
+  })
+
+  if rng.chance(0.5) { lines.push("*fix s{rng.below(sides + 3)} 0 0 0") }
+  for _ in 0..rng.between(1, 20) {
+    from = rng.below(sides + 3)
+    to = (from + rng.between(1, sides + 2)) % (sides + 3)
+    lines.push("*sd 3 30 30\ns{from} s{to} {rng.between(5, 30)} {rng.below(360)} 0")
+  }
+
+  rng.shuffle(edit lines)
+  expect measure_loops(cave_of(lines.join("\n")))
+    .any(each => each.closure.is_bad() and each.closure.error.length().is_near(3.0, 1e-6))
 }

@@ -1,4 +1,4 @@
-import ./caves { cave_of, random_notes }
+import ./caves { cave_of, mixed_notes, random_notes }
 
 // Takes shots such as "a b", whose readings don't matter here.
 fn loops_in(fixes: Str, shots: [Str]) -> List<Text> {
@@ -49,9 +49,10 @@ fn rank(sets: [u64]) -> Int {
 }
 
 test "the loops are real and independent, and there are no others" (seed: u32) {
-  cave = cave_of(random_notes(seed))
+  cave = cave_of(each(random_notes(seed), mixed_notes(seed)))
   loops = find_loops(cave)
   for route in loops {
+    expect Set.of(route.map(step => step.start(cave))).size == route.size
     for at in 1..route.size { expect route[at - 1].end(cave) == route[at].start(cave) }
     ends = [route[0].start(cave), route[route.size - 1].end(cave)]
     expect ends[0] == ends[1] or ends.all(end => cave.stations[end].fix is not none)
@@ -64,4 +65,48 @@ test "the loops are real and independent, and there are no others" (seed: u32) {
 
   expect loops.size == cave.shots.size - rank(free_ends)
   expect rank(loops.map(route => route.sum(step => u64(1) << step.shot))) == loops.size
+}
+
+fn total_variance(cave: Survey, shots: [Size]) -> F64 {
+  shots.sum(shot => {
+    covariance = cave.shots[shot].reading.covariance()
+    covariance.x.x + covariance.y.y + covariance.z.z
+  })
+}
+
+// A slow model, by Bellman and Ford's method. It's infinite if the shot is on no loop.
+fn least_variance_through(cave: Survey, through: Size) -> F64 {
+  variances = List.filled_by(cave.shots.size, shot => total_variance(cave, [shot]))
+  fixed = List
+    .filled_by(cave.stations.size, index => index)
+    .filter(index => cave.stations[index].fix is not none)
+  var least = List.filled(cave.stations.size, F64.infinity())
+  least[cave.shots[through].to] = variances[through]
+  loop {
+    before = copy least
+    for index, shot in cave.shots {
+      if index == through { continue }
+      least[shot.to] = min(least[shot.to], least[shot.from] + variances[index])
+      least[shot.from] = min(least[shot.from], least[shot.to] + variances[index])
+    }
+
+    for from in fixed {
+      for to in fixed { least[to] = min(least[to], least[from]) }
+    }
+
+    if least == before { return least[cave.shots[through].from] }
+  }
+}
+
+test "every shot's most certain loop is listed" (seed: u32) {
+  cave = cave_of(each(random_notes(seed), mixed_notes(seed)))
+  loops = find_loops(cave).map(route => route.map(step => step.shot))
+  for shot in 0..cave.shots.size {
+    listed = loops.filter(shots => shots.has(shot)).map(shots => total_variance(cave, shots))
+    least = least_variance_through(cave, shot)
+    expect listed.is_empty() == not least.is_finite()
+    if least.is_finite() {
+      expect listed.any(variance => variance.is_near(least, least * 1e-12))
+    }
+  }
 }
