@@ -1,15 +1,7 @@
 # Notes
 
 ## Open questions about the spec
-- **What makes a loop bad?** The spec gives no threshold. A loop is bad if it misses by more than
-  4 sigma of the uncertainties that the user supplied, which about one honest loop in 900 does.
-- **Should a suspect reading still be used?** The spec says only to name it, so the coordinates and
-  the maps always use the readings as they were written.
-- **Which loops are "each loop"?** Interlocking passages have very many. The report has a full set
-  of independent, short ones, and counts a route between two known positions as a loop too.
-- **Can a known position be uncertain?** The spec says that they never move, so they're exact. Two
-  rough GPS fixes can therefore make the route between them a bad loop.
-- **What is a map of a passage?** Shots say nothing about walls, so the maps show the center line.
+None.
 
 ## Rules that must always hold
 1. A station whose position I gave never moves.
@@ -18,12 +10,17 @@
    reported.
 4. The coordinates are the weighted least squares fit of all my shots at once, so less certain shots
    absorb more of the correction.
-5. No loop's error is hidden: every loop is in the report, or is a sum of loops that are.
-6. If reversing one shot would close a bad loop, that shot is named. No shot is accused unless
-   reversing it would close one, as written or with the probable suspects corrected.
+5. Every loop is listed or is a sum of listed ones, and no listed loop is a sum of the others.
+6. If reversing one shot would close a listed bad loop, that shot is named. No shot is accused
+   unless reversing it would close one, as written or with the probable suspects corrected.
 7. A line that can't be understood is pointed out, and never skipped or guessed at.
+8. Every shot on a loop is judged by its most certain loop, in whatever order I give my notes.
 
 ## Other rules
+- Known positions are exact, so two rough GPS fixes can make the route between them a bad loop.
+- The maps, like the coordinates, use a suspect reading as it was written.
+- Which of several tied loops is listed, and which loops fill out the set, can depend on the order
+  of the notes.
 - Shots' errors are independent, and come from the instruments as first-order errors along, across
   and above the shot.
 - A shot within one clinometer deviation of vertical is plumbed: it's as uncertain sideways as the

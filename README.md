@@ -42,6 +42,15 @@ It goes on to any bad loops that no reversal explains, the unplaced passages, th
 coordinates. A loop's *sigma* is its error divided by what your instruments would be expected to give
 in that direction, and it's *bad* above 4. A route between two fixed stations counts as a loop.
 
+For every shot that's on a loop, the most certain loop through it is listed. That's the one with the
+least total of its shots' variances, east, north and up together, or any one of those that tie. So a
+good survey is judged by its own loops, even where a rough trip cuts across them. More loops are
+added if they're needed to make a full set: every loop is listed or is a sum of listed ones, and no
+listed loop is a sum of the others.
+
+**Only listed loops are judged.** "0 bad" doesn't cover a loop that's only a sum of listed ones,
+which can be over 4 sigma though each of its parts is under.
+
 A suspect is a shot that would close a bad loop if its bearing, its inclination or both were
 reversed. Suspects are ranked by verdict, and then by how much they improve all the loops they're on.
 
@@ -67,6 +76,7 @@ Otherwise there's an error and no coordinates.
 
 Only tested:
 - The least squares fit, against a slow, dense model on generated caves.
+- That each shot's most certain loop is listed, against a slow model on generated caves.
 - That the loops are independent and complete, and that their sigmas suit honest readings.
 - The suspects and their evidence, against editing the notes and measuring again.
 - Reading the notes, and writing the report and the maps.

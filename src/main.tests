@@ -126,7 +126,7 @@ test "a flipped inclination and a backward shot are put in words" with scenarios
 test "evidence says which other suspect it takes as corrected" with scenarios {
   with_tool(() => {
     write_file("three", "*sd 0.05 1 1\na b 12.65 180 18.4\nb c 9.06 90 -6.3\nc a 15.3 216.9 11.3")
-    write_file("four", "*sd 0.05 1 1\na d 5 0 0\nd b 8.06 0 29.7")
+    write_file("four", "*sd 0.05 3 1\na d 5 0 0\nd b 8.06 0 29.7")
     printed = run_command("three four").stdout
     expect printed.contains("closes loop 2, with three:2 corrected: 6.00 m")
     expect not printed.contains("UNEXPLAINED")

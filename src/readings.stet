@@ -25,21 +25,32 @@ pub fn Reading.offset(self) -> Vector { direction(@heading(), @inclination) * @t
 // How far off `offset` may be. The tape's error lies along the shot, the clinometer's tilts it, and
 // the compass's swings it sideways, so the last two grow with the shot's length.
 pub fn Reading.covariance(self) -> Matrix {
-  // A shot that's lost in the tape's own error has no direction. It says "about the same place".
-  if @tape <= @uncertainty.tape {
+  if @has_no_direction() {
     return Matrix.identity() * (@uncertainty.tape * @uncertainty.tape)
   }
 
-  tilt = @tape * @uncertainty.clino.to_radians()
+  covariance_along(direction(@heading(), @inclination) * @uncertainty.tape)
+    + covariance_along(direction(@heading(), @inclination + 90.0) * @tilt())
+    + covariance_along(direction(@heading() + 90.0, 0.0) * @swing())
+}
 
-  // The compass can't swing a plumbed shot, but the line may hang off true in any direction.
+// The variances of `offset` east, north and up, together. That's the same along any three square
+// axes, and the shot's own give a total that reversing a reading can't change, even by rounding.
+pub fn Reading.variance(self) -> F64 {
+  along = @uncertainty.tape * @uncertainty.tape
+  if @has_no_direction() { 3.0 * along } else { along + @tilt() * @tilt() + @swing() * @swing() }
+}
+
+// A shot that's lost in the tape's own error only says "about the same place".
+fn Reading.has_no_direction(self) -> Bool { @tape <= @uncertainty.tape }
+
+fn Reading.tilt(self) -> F64 { @tape * @uncertainty.clino.to_radians() }
+
+// The compass can't swing a plumbed shot, but the line may hang off true in any direction.
+fn Reading.swing(self) -> F64 {
   is_plumbed = 90.0 - @inclination.abs() <= @uncertainty.clino
   level_length = @tape * @inclination.to_radians().cos()
-  swing = if is_plumbed { tilt } else { level_length * @uncertainty.compass.to_radians() }
-
-  covariance_along(direction(@heading(), @inclination) * @uncertainty.tape)
-    + covariance_along(direction(@heading(), @inclination + 90.0) * tilt)
-    + covariance_along(direction(@heading() + 90.0, 0.0) * swing)
+  if is_plumbed { @tilt() } else { level_length * @uncertainty.compass.to_radians() }
 }
 
 // The ways to get a shot backward. It's `both` if the shot was sighted from its far end.

@@ -3,6 +3,7 @@
 // All the fixed stations count as one place, since the step between any two is known. So a route
 // from one of them to another is a loop too.
 import graph
+import ./detours
 import ./survey { Survey }
 
 // A shot, walked from its first station to its second or the other way.
@@ -19,11 +20,11 @@ pub fn Step.end(self, cave: Survey) -> Size {
 // It ends where it starts, or else it runs from one fixed station to another.
 pub type Route = List<Step>
 
+// A loop's shots, in order around it. The last is walked from its second station to its first.
+type Circuit = List<Size>
+
 // Returns a set of loops in which none is a sum of the others, and of which every loop is a sum.
-//
-// It rebuilds the survey outward from the fixed stations. A shot that joins two places that are
-// already built closes a loop, along with the fewest built shots. That keeps loops short, so that a
-// bad reading spoils few of them, and has few others to hide among.
+// For each shot that's on a loop, it has a loop through that shot with the least total variance.
 pub fn find_loops(cave: Survey) -> List<Route> {
   first_fixed = cave.stations.find_where(station => station.fix is not none)
   places = List.filled_by(cave.stations.size, index => {
@@ -32,34 +33,90 @@ pub fn find_loops(cave: Survey) -> List<Route> {
 
   ends = cave.shots.map(shot => (places[shot.from], places[shot.to]))
   links = graph.Network.undirected(places.size, ends) else panic("a survey has under 2^30 shots")
+  variances = cave.shots.map(shot => shot.reading.variance())
 
-  var loops = List<Route>(), search = graph.Search.new(places.size)
-  var is_place_built = List.filled(places.size, false)
-  var is_shot_built = List.filled(ends.size, false)
-  for here in outward_order(links.graph, first_fixed) {
-    for index, there in links.successors(here) {
-      shot = Int(links.out_edges(here)[index])
-      if is_shot_built[shot] or not (is_place_built[there] or there == here) { continue }
+  var finder = detours.Finder.new(links, ends, variances)
+  required = most_certain_loops(edit finder, variances)
+  full_set(edit finder, required, outward_shots(links, first_fixed))
+    .map(circuit => as_surveyed(cave, steps_around(circuit, ends)))
+}
 
-      // A place's first shot only attaches it.
-      if is_place_built[here] or there == here {
-        path = shortest_path(edit search, links, is_shot_built, here, there)
-        var route = List.filled_by(path.edges.size, at => {
-          Step { shot: path.edges[at], is_forward: ends[path.edges[at]].0 == path.nodes[at] }
-        })
-
-        route.push(Step { shot, is_forward: ends[shot].0 == there })
-        loops.push(as_surveyed(cave, route))
-      }
-
-      is_shot_built[shot] = true
-      is_place_built[here] = true
+// Finds each shot's most certain loop, and goes through those from the most certain to the least.
+// A shot that's on a loop that was already kept needs no other, since that one ties with its own.
+// So each kept loop has a shot that no earlier one has, and none can be a sum of the others.
+fn most_certain_loops(edit finder: detours.Finder, variances: [F64]) -> List<Circuit> {
+  var candidates = List<(F64, Size, List<Size>)>()
+  for shot, variance in variances {
+    if finder.around(shot) is some(detour) {
+      candidates.push((variance + detour.variance, shot, detour.shots))
     }
-
-    is_place_built[here] = true
   }
 
-  loops
+  candidates.sort_by(((variance, _, _)) => variance)
+  var kept = List<Circuit>(), is_judged = List.filled(variances.size, false)
+  for (_, shot, detour) in candidates {
+    if is_judged[shot] { continue }
+    circuit = detour + [shot]
+    for each in circuit { is_judged[each] = true }
+    kept.push(circuit)
+  }
+
+  kept
+}
+
+// Returns the required loops, and as many more as make a full set.
+//
+// It takes the survey apart, a shot at a time. Removing a shot that's on a loop leaves one loop
+// fewer, so it lists one loop through that shot, which no loop that's listed later can use. That's
+// the shot's required loop if it has one left, and otherwise its most certain among the shots that
+// remain. A shot that several required loops still need is put off until only one does. They can't
+// all be put off, since the last required loop has a shot that the others lack.
+//
+// Any order of `shots` would do, but taking the outermost first keeps the added loops short.
+fn full_set(
+  edit finder: detours.Finder,
+  required: [Circuit],
+  take shots: List<Size>,
+) -> List<Circuit> {
+  var needed_by = List.filled(shots.size, Set<Size>())
+  for index, circuit in required {
+    for shot in circuit { needed_by[shot].add(index) }
+  }
+
+  var listed = List<Circuit>(), waiting = shots, is_put_off = List.filled(needed_by.size, false)
+  while waiting.pop() is some(shot) {
+    if needed_by[shot].size > 1 {
+      is_put_off[shot] = true
+      continue
+    }
+
+    if needed_by[shot].keys() is [index] {
+      listed.push(required[index])
+      for freed in required[index] {
+        _ = needed_by[freed].swap_remove(index)
+        if is_put_off[freed] and needed_by[freed].size == 1 { waiting.push(freed) }
+      }
+    } else if finder.around(shot) is some(detour) {
+      listed.push(detour.shots + [shot])
+    }
+
+    finder.remove(shot)
+  }
+
+  listed.reversed()
+}
+
+// Lists each shot once, as soon as a walk outward from `first` has reached both its places.
+fn outward_shots(links: graph.Network, first: Size?) -> List<Size> {
+  var is_reached = List.filled(links.graph.node_count, false), shots = Set<Size>()
+  for here in outward_order(links.graph, first) {
+    is_reached[here] = true
+    for index, there in links.successors(here) {
+      if is_reached[there] { shots.add(links.out_edges(here)[index]) }
+    }
+  }
+
+  shots.keys()
 }
 
 // Lists the places breadth first from `first`, and then each piece that isn't joined to it.
@@ -79,26 +136,15 @@ fn outward_order(links: graph.Graph, first: Size?) -> List<u32> {
   order
 }
 
-fn shortest_path(
-  edit search: graph.Search,
-  links: graph.Network,
-  is_usable: [Bool],
-  from: Size,
-  to: Size,
-) -> graph.ShortestPath {
-  // allow(slow-guard): it only checks a list of one
-  search.start([graph.Step { to: from, cost: 0 }])
-
-  // Every shot costs the same, so the first path that reaches `to` is as short as any.
-  while search.paths.cost(to) is none and search.next() is some((at, _)) {
-    for index, shot in links.out_edges(at) {
-      if is_usable[shot] {
-        _ = search.relax(graph.Step { to: links.successors(at)[index], cost: 1, edge: shot })
-      }
-    }
+fn steps_around(circuit: [Size], ends: [(Int, Int)]) -> Route {
+  var route = List<Step>(), place = ends[circuit[circuit.size - 1]].0
+  for shot in circuit {
+    (from, to) = ends[shot]
+    route.push(Step { shot, is_forward: from == place })
+    place = if from == place { to } else { from }
   }
 
-  search.paths.path(to) else panic("the built shots join all the built places of one piece")
+  route
 }
 
 // Turns a loop to run the way that its earliest shot does. It starts at a fixed station if it has

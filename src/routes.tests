@@ -36,6 +36,29 @@ test "a maze's loops are its cells" {
   expect find_loops(cave_of(lines)).map(route => route.size) == List.filled(25, 4)
 }
 
+test "a maze's loops are still its cells where a cell is no shot's most certain loop" {
+  var lines = "*fix 0.0 0 0 0\n"
+  for i in 0..6 {
+    for j in 0..5 {
+      lines.add(if j == 2 and i is 2 | 3 { "*sd 0.06 1 1\n" } else { "*sd 0.05 1 1\n" })
+      lines.add("{i}.{j} {i}.{j + 1} 1 0 0\n{j}.{i} {j + 1}.{i} 1 90 0\n")
+    }
+  }
+
+  expect find_loops(cave_of(lines)).map(route => route.size) == List.filled(25, 4)
+}
+
+test "loops that tie aren't all listed if one is a sum of the others" {
+  expect loops_in("", ["a b", "a b", "a b"]).size == 2
+  expect loops_in("", ["a b", "a c", "a d", "b c", "b d", "c d"]).size == 3
+}
+
+test "variances that overflow or vanish still give real loops" {
+  deviation = each("1e-200", "1e200")
+  cave = cave_of("a b 1 0 0\n*sd {deviation} 1e-200 1e-200\nb c 1 0 0\nc a 1 0 0\nc d 1 0 0")
+  expect find_loops(cave).map(route => stations_on(cave, route)) == [[0, 1, 2, 0]]
+}
+
 // Takes sets of shots as bits, and counts how many are independent, by Gaussian elimination.
 fn rank(sets: [u64]) -> Int {
   var basis = List<u64>()

@@ -58,7 +58,9 @@ test "a reversal that only just closes a very bad loop isn't called probable" {
 test "a second reversal in a loop is found once another loop has exposed the first" {
   two_wrong = "a b 12.65 180 18.4\nb c 9.06 90 -6.3\nc a 15.3 216.9 11.3\n"
   expect suspects_in(two_wrong).is_empty()
-  expect suspects_in(two_wrong + "a d 5 0 0\nd b 8.06 0 29.7").sorted()
+
+  // The way by d is rough, so the triangle is still its shots' most certain loop.
+  expect suspects_in(two_wrong + "*sd 0.05 3 1\na d 5 0 0\nd b 8.06 0 29.7").sorted()
     == ["2 bearing probable", "4 inclination probable"]
 }
 
