@@ -4,6 +4,7 @@
 // from one of them to another is a loop too.
 import graph
 import ./detours
+import ./series
 import ./survey { Survey }
 
 // A shot, walked from its first station to its second or the other way.
@@ -36,7 +37,7 @@ pub fn find_loops(cave: Survey) -> List<Route> {
   variances = cave.shots.map(shot => shot.reading.variance())
 
   var finder = detours.Finder.new(links, ends, variances)
-  required = most_certain_loops(edit finder, variances)
+  required = most_certain_loops(edit finder, variances, series.leaders(links))
   full_set(edit finder, required, outward_shots(links, first_fixed))
     .map(circuit => as_surveyed(cave, steps_around(circuit, ends)))
 }
@@ -44,10 +45,19 @@ pub fn find_loops(cave: Survey) -> List<Route> {
 // Finds each shot's most certain loop, and goes through those from the most certain to the least.
 // A shot that's on a loop that was already kept needs no other, since that one ties with its own.
 // So each kept loop has a shot that no earlier one has, and none can be a sum of the others.
-fn most_certain_loops(edit finder: detours.Finder, variances: [F64]) -> List<Circuit> {
+fn most_certain_loops(
+  edit finder: detours.Finder,
+  variances: [F64],
+  leaders: [Size?],
+) -> List<Circuit> {
+  for shot, leader in leaders {
+    if leader is none { finder.remove(shot) }
+  }
+
+  // Shots that are in series have the same loops, so one search does for them all.
   var candidates = List<(F64, Size, List<Size>)>()
   for shot, variance in variances {
-    if finder.around(shot) is some(detour) {
+    if leaders[shot] == shot and finder.around(shot) is some(detour) {
       candidates.push((variance + detour.variance, shot, detour.shots))
     }
   }

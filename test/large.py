@@ -72,6 +72,11 @@ def one_loop(stations):
     return cave
 
 
+def with_side_loops(cave):
+    cave.shots += [(at, at + 2) for at in range(0, len(cave.truth) - 2, 5)]
+    return cave
+
+
 def write_notes(cave, reversed_shots):
     with open("notes", "w") as notes:
         print("*sd 0.05 1 1", file=notes)
@@ -105,8 +110,23 @@ def survey(name, cave, reversed_shots=()):
     return report, max(misses.values())
 
 
+def cpu_per_shot(name, cave):
+    before = os.times().children_user
+    survey(name, cave)
+    return (os.times().children_user - before) / len(cave.shots)
+
+
 random.seed(1)
-survey("one loop", one_loop(int(50_000 * SCALE)))
+length = int(50_000 * SCALE)
+passage = Cave()
+passage.wander(0, length)
+
+# Searching around a long loop once for each of its shots would take hundreds of times as long.
+limit = 10 * cpu_per_shot("no loops", passage)
+assert cpu_per_shot("one loop", one_loop(length)) < limit
+assert cpu_per_shot("one loop with side loops", with_side_loops(one_loop(length))) < limit
+assert cpu_per_shot("one passage with side loops", with_side_loops(passage)) < limit
+
 survey("branching", branching(int(100_000 * SCALE)))
 
 cave = maze(int(10_000 * SCALE))
