@@ -1,12 +1,12 @@
-// Finds the most certain way between a shot's two ends that doesn't use the shot.
+// Finds a shot's most certain loop, by the detour between its two ends that has the least variance.
 //
 // This is Dijkstra's search, from both ends at once. The end that has done less work moves next, so
 // a shot into a dead end, or from a place with very many shots, costs no more than its quiet side.
 // graph.Search won't do, since its costs are u32s, and variances can differ by far more than that.
 import graph
 
-// `shots` lead in order from the first place of the avoided shot to its second.
-pub data Detour { shots: List<Size>, variance: F64 }
+// A loop's shots, in order around it. The last is walked from its second place to its first.
+pub type Circuit = List<Size>
 
 // A place, and the total variance of a way to it or through it.
 type Reached { variance: F64, place: Size }
@@ -75,17 +75,18 @@ pub fn Finder.new(
 // No later detour uses this shot.
 pub fn Finder.remove(edit self, shot: Size) { @is_removed[shot] = true }
 
-// Returns none if the shot is on no loop of those that are left. A detour visits no place twice.
-pub fn Finder.around(edit self, avoided: Size) -> Detour? {
+// Returns none if the shots that are left make no loop through it, or none `below` that variance.
+pub fn Finder.loop_through(edit self, avoided: Size, below: F64? = none) -> Circuit? {
   (from, to) = @ends[avoided]
-  if from == to { return Detour { shots: [], variance: 0.0 } }
-
+  detour_below = below.map(limit => limit - @variances[avoided])
   @sides[0].restart(from)
   @sides[1].restart(to)
-  var best: Reached? = none
+  var best: Reached? = if from == to { Reached { variance: 0.0, place: from } } else { none }
   while @sides[0].queue.peek() is some(first) and @sides[1].queue.peek() is some(second) {
     // Any way that hasn't been found yet goes at least this far from each end.
-    if best is some(known) and known.variance <= first.variance + second.variance { break }
+    least = first.variance + second.variance
+    if best is some(known) and known.variance <= least { break }
+    if detour_below is some(limit) and limit <= least { break }
 
     first_work = @sides[0].work + @links.out_edges(first.place).size
     second_work = @sides[1].work + @links.out_edges(second.place).size
@@ -93,8 +94,8 @@ pub fn Finder.around(edit self, avoided: Size) -> Detour? {
   }
 
   meeting = try best
-  shots = @sides[0].way_back(meeting.place).reversed() + @sides[1].way_back(meeting.place)
-  Detour { shots, variance: meeting.variance }
+  if detour_below is some(limit) and limit <= meeting.variance { return none }
+  @sides[0].way_back(meeting.place).reversed() + @sides[1].way_back(meeting.place) + [avoided]
 }
 
 // Follows the shots from one side's nearest place, and keeps the best meeting with the other side.

@@ -3,7 +3,7 @@
 // All the fixed stations count as one place, since the step between any two is known. So a route
 // from one of them to another is a loop too.
 import graph
-import ./detours
+import ./detours { Circuit }
 import ./series
 import ./survey { Survey }
 
@@ -21,9 +21,6 @@ pub fn Step.end(self, cave: Survey) -> Size {
 // It ends where it starts, or else it runs from one fixed station to another.
 pub type Route = List<Step>
 
-// A loop's shots, in order around it. The last is walked from its second station to its first.
-type Circuit = List<Size>
-
 // Returns a set of loops in which none is a sum of the others, and of which every loop is a sum.
 // For each shot that's on a loop, it has a loop through that shot with the least total variance.
 pub fn find_loops(cave: Survey) -> List<Route> {
@@ -36,38 +33,49 @@ pub fn find_loops(cave: Survey) -> List<Route> {
   links = graph.Network.undirected(places.size, ends) else panic("a survey has under 2^30 shots")
   variances = cave.shots.map(shot => shot.reading.variance())
 
-  var finder = detours.Finder.new(links, ends, variances)
-  required = most_certain_loops(edit finder, variances, series.leaders(links))
-  full_set(edit finder, required, outward_shots(links, first_fixed))
+  finder = detours.Finder.new(links, ends, variances)
+  required = most_certain(candidate_loops(finder, places.size, ends, variances), ends.size)
+  full_set(finder, required, outward_shots(links, first_fixed))
     .map(circuit => as_surveyed(cave, steps_around(circuit, ends)))
 }
 
-// Finds each shot's most certain loop, and goes through those from the most certain to the least.
-// A shot that's on a loop that was already kept needs no other, since that one ties with its own.
-// So each kept loop has a shot that no earlier one has, and none can be a sum of the others.
-fn most_certain_loops(
-  edit finder: detours.Finder,
+// Returns loops that include a most certain one for every shot, from the most certain to the least.
+fn candidate_loops(
+  take whole: detours.Finder,
+  place_count: Size,
+  ends: [(Int, Int)],
   variances: [F64],
-  leaders: [Size?],
 ) -> List<Circuit> {
-  for shot, leader in leaders {
-    if leader is none { finder.remove(shot) }
-  }
-
   // Shots that are in series have the same loops, so one search does for them all.
-  var candidates = List<(F64, Size, List<Size>)>()
-  for shot, variance in variances {
-    if leaders[shot] == shot and finder.around(shot) is some(detour) {
-      candidates.push((variance + detour.variance, shot, detour.shots))
+  //
+  // If a series has over half the variance of its own loop, a shot that's off that loop has no use
+  // for it, since going around the rest of that loop is more certain. So it's set aside, which
+  // leaves the good shots that it cut across in longer series, or on no loop.
+  var finder = whole, found = List<Circuit>(), rest = List<Size>()
+  for shots in series.group(place_count, ends) {
+    own = shots.sum(shot => variances[shot])
+    if finder.loop_through(shots[0], below: 2.0 * own) is some(circuit) {
+      found.push(circuit)
+      finder.remove(shots[0])
+    } else {
+      rest.extend(shots)
     }
   }
 
-  candidates.sort_by(((variance, _, _)) => variance)
-  var kept = List<Circuit>(), is_judged = List.filled(variances.size, false)
-  for (_, shot, detour) in candidates {
-    if is_judged[shot] { continue }
-    circuit = detour + [shot]
-    for each in circuit { is_judged[each] = true }
+  for indexes in series.group(place_count, rest.map(shot => ends[shot])) {
+    found.push(finder.loop_through(rest[indexes[0]]) else panic("a series is on a loop"))
+  }
+
+  found.sorted_by(circuit => circuit.sum(shot => variances[shot]))
+}
+
+// Takes loops from the most certain to the least, and keeps the first one through each shot. Each
+// that's kept has a shot that no earlier one has, so none is a sum of the others, even if they tie.
+fn most_certain(take candidates: List<Circuit>, shot_count: Size) -> List<Circuit> {
+  var kept = List<Circuit>(), is_judged = List.filled(shot_count, false)
+  for circuit in take candidates {
+    if circuit.all(shot => is_judged[shot]) { continue }
+    for shot in circuit { is_judged[shot] = true }
     kept.push(circuit)
   }
 
@@ -84,7 +92,7 @@ fn most_certain_loops(
 //
 // Any order of `shots` would do, but taking the outermost first keeps the added loops short.
 fn full_set(
-  edit finder: detours.Finder,
+  take whole: detours.Finder,
   required: [Circuit],
   take shots: List<Size>,
 ) -> List<Circuit> {
@@ -93,7 +101,8 @@ fn full_set(
     for shot in circuit { needed_by[shot].add(index) }
   }
 
-  var listed = List<Circuit>(), waiting = shots, is_put_off = List.filled(needed_by.size, false)
+  var finder = whole, listed = List<Circuit>()
+  var waiting = shots, is_put_off = List.filled(needed_by.size, false)
   while waiting.pop() is some(shot) {
     if needed_by[shot].size > 1 {
       is_put_off[shot] = true
@@ -106,8 +115,8 @@ fn full_set(
         _ = needed_by[freed].swap_remove(index)
         if is_put_off[freed] and needed_by[freed].size == 1 { waiting.push(freed) }
       }
-    } else if finder.around(shot) is some(detour) {
-      listed.push(detour.shots + [shot])
+    } else if finder.loop_through(shot) is some(circuit) {
+      listed.push(circuit)
     }
 
     finder.remove(shot)

@@ -18,9 +18,10 @@ fn Chords.add(edit self, other: Chords, times: Int) {
   @tops += times * other.tops
 }
 
-// Gives each shot the one shot that stands for its series, or none if it's on no loop.
-pub fn leaders(links: graph.Network) -> List<Size?> {
-  order = links.graph.postorder(List.filled_by(links.graph.node_count, place => place))
+// Returns the shots of each series, as indexes of `ends`. A shot that's on no loop is in no series.
+pub fn group(place_count: Size, ends: [(Int, Int)]) -> List<List<Size>> {
+  links = graph.Network.undirected(place_count, ends) else panic("a survey has under 2^30 shots")
+  order = links.graph.postorder(List.filled_by(place_count, place => place))
   var ranks = List.filled(order.size, 0)
   for rank, place in order { ranks[place] = rank }
 
@@ -51,10 +52,10 @@ pub fn leaders(links: graph.Network) -> List<Size?> {
     }
   }
 
-  var first_under = Map<Chords, Size>(), found = List<Size?>()
+  var groups = Map<Chords, List<Size>>()
   for shot, chords in under {
-    found.push(if chords.count > 0 { first_under.get_or_insert(chords, shot) } else { none })
+    if chords.count > 0 { groups.get_or_insert(chords, []).push(shot) }
   }
 
-  found
+  groups.values()
 }

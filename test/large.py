@@ -20,6 +20,7 @@ class Cave:
         self.truth = [(500000.0, 5400000.0, 1000.0)]
         self.shots = []
         self.fixed = [0]
+        self.first_rough = None  # The shots from this one on claim 10,000 times the variance.
 
     def add_station(self, near, step):
         self.truth.append(tuple(a + b for a, b in zip(self.truth[near], step)))
@@ -77,10 +78,18 @@ def with_side_loops(cave):
     return cave
 
 
+def with_rough_resurvey(cave):
+    cave.first_rough = len(cave.shots)
+    cave.shots *= 2
+    return cave
+
+
 def write_notes(cave, reversed_shots):
     with open("notes", "w") as notes:
         print("*sd 0.05 1 1", file=notes)
         for index, (start, end) in enumerate(cave.shots):
+            if index == cave.first_rough:
+                print("*sd 5 100 100", file=notes)
             east, north, up = (b - a for a, b in zip(cave.truth[start], cave.truth[end]))
             tape = abs(math.hypot(east, north, up) + random.gauss(0, 0.05))
             bearing = math.degrees(math.atan2(east, north)) + random.gauss(0, 1)
@@ -126,6 +135,7 @@ limit = 10 * cpu_per_shot("no loops", passage)
 assert cpu_per_shot("one loop", one_loop(length)) < limit
 assert cpu_per_shot("one loop with side loops", with_side_loops(one_loop(length))) < limit
 assert cpu_per_shot("one passage with side loops", with_side_loops(passage)) < limit
+assert cpu_per_shot("one loop, surveyed twice", with_rough_resurvey(one_loop(length // 2))) < limit
 
 survey("branching", branching(int(100_000 * SCALE)))
 
