@@ -34,28 +34,30 @@ pub fn find_loops(cave: Survey) -> List<Route> {
   variances = cave.shots.map(shot => shot.reading.variance())
 
   finder = detours.Finder.new(links, ends, variances)
-  required = most_certain(candidate_loops(finder, places.size, ends, variances), ends.size)
+  required = most_certain_loops(finder, places.size, ends, variances)
   full_set(finder, required, outward_shots(links, first_fixed))
     .map(circuit => as_surveyed(cave, steps_around(circuit, ends)))
 }
 
-// Returns loops that include a most certain one for every shot, from the most certain to the least.
-fn candidate_loops(
+// Returns a most certain loop for every shot that's on one. None is a sum of the others.
+fn most_certain_loops(
   take whole: detours.Finder,
   place_count: Size,
   ends: [(Int, Int)],
   variances: [F64],
 ) -> List<Circuit> {
+  var finder = whole, best = BestLoops { by_shot: List.filled(ends.size, none) }
+
   // Shots that are in series have the same loops, so one search does for them all.
   //
   // If a series has over half the variance of its own loop, a shot that's off that loop has no use
   // for it, since going around the rest of that loop is more certain. So it's set aside, which
   // leaves the good shots that it cut across in longer series, or on no loop.
-  var finder = whole, found = List<Circuit>(), rest = List<Size>()
+  var rest = List<Size>()
   for shots in series.group(place_count, ends) {
     own = shots.sum(shot => variances[shot])
     if finder.loop_through(shots[0], below: 2.0 * own) is some(circuit) {
-      found.push(circuit)
+      best.offer(circuit, variances)
       finder.remove(shots[0])
     } else {
       rest.extend(shots)
@@ -63,23 +65,33 @@ fn candidate_loops(
   }
 
   for indexes in series.group(place_count, rest.map(shot => ends[shot])) {
-    found.push(finder.loop_through(rest[indexes[0]]) else panic("a series is on a loop"))
+    circuit = finder.loop_through(rest[indexes[0]]) else panic("a series is on a loop")
+    best.offer(circuit, variances)
   }
 
-  found.sorted_by(circuit => circuit.sum(shot => variances[shot]))
+  best.chosen()
 }
 
-// Takes loops from the most certain to the least, and keeps the first one through each shot. Each
-// that's kept has a shot that no earlier one has, so none is a sum of the others, even if they tie.
-fn most_certain(take candidates: List<Circuit>, shot_count: Size) -> List<Circuit> {
-  var kept = List<Circuit>(), is_judged = List.filled(shot_count, false)
-  for circuit in take candidates {
-    if circuit.all(shot => is_judged[shot]) { continue }
-    for shot in circuit { is_judged[shot] = true }
-    kept.push(circuit)
+// Each shot's most certain loop so far, as its variance and its index in `loops`.
+//
+// A tie goes to the earlier loop, so all the shots rank the loops in one order. Each chosen loop
+// then has a shot that's on none ranked above it, which is why none is a sum of the others.
+type BestLoops { by_shot: List<(F64, Size)?>, loops: List<Circuit> = [] }
+
+fn BestLoops.offer(edit self, take circuit: Circuit, variances: [F64]) {
+  variance = circuit.sum(shot => variances[shot])
+  var is_wanted = false
+  for shot in circuit {
+    if @by_shot[shot] is some((known, _)) and known <= variance { continue }
+    @by_shot[shot] = (variance, @loops.size)
+    is_wanted = true
   }
 
-  kept
+  if is_wanted { @loops.push(circuit) }
+}
+
+fn BestLoops.chosen(self) -> List<Circuit> {
+  Set.of(@by_shot.filter_map(each => each.map(((_, index)) => index))).map(index => @loops[index])
 }
 
 // Returns the required loops, and as many more as make a full set.
@@ -88,7 +100,7 @@ fn most_certain(take candidates: List<Circuit>, shot_count: Size) -> List<Circui
 // fewer, so it lists one loop through that shot, which no loop that's listed later can use. That's
 // the shot's required loop if it has one left, and otherwise its most certain among the shots that
 // remain. A shot that several required loops still need is put off until only one does. They can't
-// all be put off, since the last required loop has a shot that the others lack.
+// all be put off, since the lowest ranked of those that are left has a shot that the others lack.
 //
 // Any order of `shots` would do, but taking the outermost first keeps the added loops short.
 fn full_set(
