@@ -81,5 +81,8 @@ Only tested:
 - The suspects and their evidence, against editing the notes and measuring again.
 - Reading the notes, and writing the report and the maps.
 
-A branching cave of 100,000 shots (950 km) takes about 2 seconds, and a maze of 20,000 takes under
-one. Time grows faster than size: at 300,000 and 200,000 shots they take about 20 and 40 seconds.
+A branching cave of 100,000 shots (950 km) takes about a second, and a maze of 20,000 takes under
+one. Time grows faster than size: at 300,000 and 200,000 shots they take about 7 and 50 seconds.
+Mixing old and new trips makes little difference, unless a very long, very good loop is tied all
+along to a rough network with junctions of its own. With deviations 50 times apart, 60,000 shots of
+that shape take about 15 seconds.
