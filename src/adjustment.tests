@@ -1,4 +1,6 @@
+import ./books
 import ./caves { cave_of, is_at, random_notes }
+import ./model
 
 test "a shot with twice the deviation absorbs four times the correction" {
   positions = adjust(cave_of("""
@@ -45,7 +47,23 @@ test "a shot that's far more exact than its neighbors is refused, and never adju
   }
 }
 
-// The rest is a slow model, which shares no arithmetic with the program.
+test "the positions match a model of the book, with pitches, short shots and declinations" (
+  seed: u32,
+) {
+  for book in books.draw_many(seed, 10) {
+    cave = book.survey()
+    expected = model.positions(book)
+    for index, position in adjust(cave) {
+      match expected[books.station_number(cave.stations[index].name)] {
+        some(at) => expect is_at(position, at[0], at[1], at[2])
+        none => expect position is none
+      }
+    }
+  }
+}
+
+// The rest is a simpler model, for caves of ordinary shots that each have their own deviations. It
+// shares no arithmetic with the program.
 
 fn model_is_placed(cave: Survey) -> List<Bool> {
   var is_placed = cave.stations.map(station => station.fix is not none)

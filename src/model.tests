@@ -1,0 +1,106 @@
+// A slow model of the rules in NOTES.md. It works from a book's own numbers, and shares neither the
+// parser nor any arithmetic with the program.
+import arrays
+import ./books { Book, Entry, units }
+
+// One of a shot's three independent errors: its direction, and its deviation in meters.
+type Axis { direction: [F64; 3], deviation: F64 }
+
+// The first is along the shot, the second across it, and the third above it.
+fn axes(entry: Entry) -> [Axis; 3] {
+  b = units((entry.bearing else 0) + entry.declination).to_radians()
+  i = units(entry.slope).to_radians()
+  along = units(entry.kit.tape)
+  var across = units(entry.tape) * i.cos() * units(entry.kit.compass).to_radians()
+  var above = units(entry.tape) * units(entry.kit.clino).to_radians()
+  if entry.tape <= entry.kit.tape {
+    across = along
+    above = along
+  } else if 90_000 - entry.slope.abs() <= entry.kit.clino {
+    across = above
+  }
+
+  [
+    Axis { direction: [b.sin() * i.cos(), b.cos() * i.cos(), i.sin()], deviation: along },
+    Axis { direction: [b.cos(), -b.sin(), 0.0], deviation: across },
+    Axis { direction: [-b.sin() * i.sin(), -b.cos() * i.sin(), i.cos()], deviation: above },
+  ]
+}
+
+// For each station, the lowest-numbered one that shots join it to.
+pub fn pieces(book: Book) -> List<Size> {
+  var lowest: List<Size> = List.filled_by(book.fixes.size, station => station)
+  for _ in book.fixes {
+    for entry in book.entries {
+      both = min(lowest[entry.from], lowest[entry.to])
+      lowest[entry.from] = both
+      lowest[entry.to] = both
+    }
+  }
+
+  lowest
+}
+
+// Each station's place in the best fit, or none if its piece has no fixed station.
+pub fn positions(book: Book) -> List<[F64; 3]?> {
+  piece = pieces(book)
+  stations = List.filled_by(book.fixes.size, station => station)
+  fixed = stations.filter(station => book.fixes[station] is not none)
+  free = stations.filter(station => {
+    not fixed.has(station) and fixed.any(other => piece[other] == piece[station])
+  })
+
+  // Measuring from a fixed station keeps a national grid's millions out of the equations.
+  origin = book.fixes.filter_map(fix => fix).first() else [0, 0, 0]
+  size = 3 * free.size
+  var equations = List<List<F64>>()
+  for entry in book.entries {
+    for index, axis in axes(entry) {
+      var row = List.filled(size + 1, 0.0)
+      if index == 0 { row[size] = units(entry.tape) }
+      for (station, sign) in [(entry.from, -1.0), (entry.to, 1.0)] {
+        for k, part in axis.direction {
+          if free.find(station) is some(slot) { row[3 * slot + k] = sign * part }
+          if book.fixes[station] is some(at) { row[size] -= sign * part * units(at[k] - origin[k]) }
+        }
+      }
+
+      equations.push(row.map(term => term / axis.deviation))
+    }
+  }
+
+  solution = least_squares(equations, size)
+  var found = book.fixes.map(fix => fix.map(at => arrays.map(at, units)))
+  for slot, station in free {
+    found[station] = arrays.map([0, 1, 2], k => units(origin[k]) + solution[3 * slot + k])
+  }
+
+  found
+}
+
+// Each equation has a term for each unknown, and then its right side. This turns them into one
+// dense triangle by Givens rotations, which stay accurate when the weights are very unlike.
+fn least_squares(equations: [List<F64>], size: Size) -> List<F64> {
+  var triangle = List.filled(size, List.filled(size + 1, 0.0))
+  for equation in equations {
+    var row = copy equation
+    for i in 0..size {
+      if row[i] == 0.0 { continue }
+      length = triangle[i][i].hypot(row[i])
+      (cos, sin) = (triangle[i][i] / length, row[i] / length)
+      for j in i..=size {
+        upper = triangle[i][j]
+        triangle[i][j] = cos * upper + sin * row[j]
+        row[j] = cos * row[j] - sin * upper
+      }
+    }
+  }
+
+  var solution = triangle.map(row => row[size])
+  for i in reverse 0..size {
+    for j in i + 1..size { solution[i] -= triangle[i][j] * solution[j] }
+    solution[i] /= triangle[i][i]
+  }
+
+  solution
+}
