@@ -32,6 +32,7 @@ const file_count = 3
 // These run from a total station's to a sketch from memory.
 const kits = [
   Kit { tape: 2, compass: 50, clino: 50 },
+  Kit { tape: 5, compass: 600, clino: 200 },
   Kit { tape: 20, compass: 500, clino: 300 },
   Kit { tape: 50, compass: 1000, clino: 1500 },
   Kit { tape: 300, compass: 5000, clino: 3000 },

@@ -38,3 +38,15 @@ test "a plumbed shot's bearing makes no difference" {
 test "a shot of no length is as uncertain as the tape, in every direction" {
   expect is_close(spread(reading(0.0, 45.0, 10.0)), vec3(0.05, 0.05, 0.05))
 }
+
+test "a shot that's exactly one deviation from vertical is plumbed, whatever the deviation" {
+  for hundredths in 1..=3000 {
+    uncertainty = Uncertainty { tape: 0.05, compass: 0.5, clino: F64(hundredths) / 100.0 }
+    sideways = 10.0 * uncertainty.clino.to_radians()
+    for (further, is_plumbed) in [(0, true), (1, false)] {
+      inclination = F64(9000 - hundredths - further) / 100.0
+      shot = Reading { tape: 10.0, bearing: 0.0, inclination, uncertainty }
+      expect spread(shot).x.is_near(sideways, 1e-9) == is_plumbed
+    }
+  }
+}
