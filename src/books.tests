@@ -5,6 +5,7 @@ import random { Rng }
 import vectors { vec3 }
 import ./geometry { Vector }
 import ./notes
+import ./readings { Reversal }
 import ./survey { Survey }
 
 // The standard deviations of one set of instruments.
@@ -130,6 +131,28 @@ fn Trip.sight(self, edit rng: Rng, from: Size, to: Size, step: Vector) -> Entry 
 
 fn near_limit(edit rng: Rng, limit: Int) -> Int {
   [0, 0, limit - 1, limit, limit + 1][rng.below(5)]
+}
+
+pub fn Book.with_reversal(self, shot: Size, reversal: Reversal) -> Book {
+  var book = self
+  edit entry = book.entries[shot]
+  if reversal is not :inclination {
+    entry.bearing = entry.bearing.map(angle => (angle + 180_000) % 360_000)
+  }
+
+  if reversal is not :bearing { entry.slope = -entry.slope }
+  book
+}
+
+// Reverses up to three shots, and may misread a tape too.
+pub fn Book.with_blunders(self, edit rng: Rng) -> Book {
+  var book = self
+  for _ in 0..rng.between(1, 3) {
+    book = book.with_reversal(rng.below(@entries.size), Reversal.all[rng.below(3)])
+  }
+
+  if rng.chance(0.2) { book.entries[rng.below(@entries.size)].tape += 3000 }
+  book
 }
 
 // The name and the text of each file of notes. A setting is only written where it changes.

@@ -1,5 +1,7 @@
 import random
+import ./books
 import ./caves { cave_of, is_at, random_notes }
+import ./model
 
 test "a loop's error is where its readings end up, whichever way each shot was taken" {
   cave = cave_of("a b 10.1 90 0\nb c 10 0 0\nd c 10 90 0\nd e 10.2 180 0\ne a 0.3 - 90")
@@ -58,4 +60,14 @@ test "no rough trips hide a good survey's bad loop, in any order" (seed: u32) {
   rng.shuffle(edit lines)
   expect measure_loops(cave_of(lines.join("\n")))
     .any(each => each.closure.is_bad() and each.closure.error.length().is_near(3.0, 1e-6))
+}
+
+test "each loop's error and sigma match a model of the book" (seed: u32) {
+  for book in books.draw_many(seed, 10) {
+    for each in measure_loops(book.survey()) {
+      expected = model.misclosure(book, each.route)
+      expect is_at(each.closure.error, expected.error[0], expected.error[1], expected.error[2])
+      expect each.closure.sigmas.is_near(expected.sigmas, 1e-6 * (1.0 + expected.sigmas))
+    }
+  }
 }

@@ -2,6 +2,7 @@
 // parser nor any arithmetic with the program.
 import arrays
 import ./books { Book, Entry, units }
+import ./routes { Step }
 
 // One of a shot's three independent errors: its direction, and its deviation in meters.
 type Axis { direction: [F64; 3], deviation: F64 }
@@ -78,24 +79,43 @@ pub fn positions(book: Book) -> List<[F64; 3]?> {
   found
 }
 
-// Each equation has a term for each unknown, and then its right side. This turns them into one
-// dense triangle by Givens rotations, which stay accurate when the weights are very unlike.
-fn least_squares(equations: [List<F64>], size: Size) -> List<F64> {
-  var triangle = List.filled(size, List.filled(size + 1, 0.0))
-  for equation in equations {
-    var row = copy equation
-    for i in 0..size {
-      if row[i] == 0.0 { continue }
-      length = triangle[i][i].hypot(row[i])
-      (cos, sin) = (triangle[i][i] / length, row[i] / length)
-      for j in i..=size {
-        upper = triangle[i][j]
-        triangle[i][j] = cos * upper + sin * row[j]
-        row[j] = cos * row[j] - sin * upper
-      }
+// How far a loop's readings end up from where they should, in meters and in standard deviations.
+pub data Misclosure { error: [F64; 3], sigmas: F64 }
+
+pub fn misclosure(book: Book, route: [Step]) -> Misclosure {
+  var error = [0.0, 0.0, 0.0], spreads = List<List<F64>>()
+  for step in route {
+    entry = book.entries[step.shot]
+    sign = if step.is_forward { 1.0 } else { -1.0 }
+    for axis in axes(entry) {
+      spreads.push(axis.direction.map(part => part * axis.deviation))
     }
+
+    for k, part in axes(entry)[0].direction { error[k] += sign * part * units(entry.tape) }
   }
 
+  if book.fixes[ends(book, route[0]).0] is some(start)
+      and book.fixes[ends(book, route[route.size - 1]).1] is some(end) {
+    // Each is rounded to a float first, as any reader of the notes has to.
+    for k in 0..3 { error[k] -= units(end[k]) - units(start[k]) }
+  }
+
+  // The loop's covariance is RᵀR, so the error is as many deviations out as R⁻ᵀ makes it long.
+  root = triangle_of(spreads, 3, 3)
+  x = error[0] / root[0][0]
+  y = (error[1] - root[0][1] * x) / root[1][1]
+  z = (error[2] - root[0][2] * x - root[1][2] * y) / root[2][2]
+  Misclosure { error, sigmas: (x * x + y * y + z * z).sqrt() }
+}
+
+fn ends(book: Book, step: Step) -> (Size, Size) {
+  entry = book.entries[step.shot]
+  if step.is_forward { (entry.from, entry.to) } else { (entry.to, entry.from) }
+}
+
+// Each equation has a term for each unknown, and then its right side.
+fn least_squares(equations: [List<F64>], size: Size) -> List<F64> {
+  triangle = triangle_of(equations, size, size + 1)
   var solution = triangle.map(row => row[size])
   for i in reverse 0..size {
     for j in i + 1..size { solution[i] -= triangle[i][j] * solution[j] }
@@ -103,4 +123,25 @@ fn least_squares(equations: [List<F64>], size: Size) -> List<F64> {
   }
 
   solution
+}
+
+// Merges the rows into one dense triangle by Givens rotations, which stay accurate when the rows'
+// sizes are very unlike.
+fn triangle_of(rows: [List<F64>], height: Size, width: Size) -> List<List<F64>> {
+  var triangle = List.filled(height, List.filled(width, 0.0))
+  for given in rows {
+    var row = copy given
+    for i in 0..height {
+      if row[i] == 0.0 { continue }
+      length = triangle[i][i].hypot(row[i])
+      (cos, sin) = (triangle[i][i] / length, row[i] / length)
+      for j in i..width {
+        upper = triangle[i][j]
+        triangle[i][j] = cos * upper + sin * row[j]
+        row[j] = cos * row[j] - sin * upper
+      }
+    }
+  }
+
+  triangle
 }

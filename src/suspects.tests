@@ -1,5 +1,7 @@
 import random
-import ./caves { cave_of, random_notes }
+import ./books { Book }
+import ./caves { cave_of, mixed_notes, random_notes }
+import ./model
 import ./routes
 
 // Each suspect's line in the notes, what's wrong with it, and the verdict.
@@ -87,7 +89,7 @@ fn is_closure_of(closure: Closure, route: routes.Route, lines: Str) -> Bool {
 
 test "each edit that would close a bad loop is named, and its evidence comes true" (seed: u32) {
   var rng = random.new(seed)
-  var lines = random_notes(seed)
+  var lines = each(random_notes(seed), mixed_notes(seed))
   for _ in 0..rng.between(1, 3) {
     victim = rng.choice(cave_of(lines).shots) else panic("a shot")
     lines = with_reversal(lines, victim, Reversal.all[rng.below(3)])
@@ -121,4 +123,82 @@ test "each edit that would close a bad loop is named, and its evidence comes tru
       }
     }
   }
+}
+
+// Rounding can put a loop that's this near to 4 sigma on either side.
+const margin = 1e-5
+
+// Checks a book's suspects against the model, which reverses a shot by changing the book.
+fn checked_suspects(book: Book) -> List<Suspect> {
+  cave = book.survey()
+  loops = closures.measure_loops(cave)
+  found = find_suspects(cave, loops)
+  expect Set.of(found.map(suspect => suspect.shot)).size == found.size
+  for each in loops { expect_none_missed(book, each.route, found) }
+  for suspect in found { expect_fairly_accused(book, loops, suspect, found) }
+  found
+}
+
+fn expect_none_missed(book: Book, route: routes.Route, found: [Suspect]) {
+  if model.misclosure(book, route).sigmas < 4.0 + margin { return }
+  for step in route {
+    for reversal in Reversal.all {
+      if model.misclosure(book.with_reversal(step.shot, reversal), route).sigmas < 4.0 - margin {
+        expect found.any(suspect => suspect.shot == step.shot)
+      }
+    }
+  }
+}
+
+fn expect_fairly_accused(book: Book, loops: [Loop], suspect: Suspect, found: [Suspect]) {
+  // The evidence leaves out none of the shot's loops.
+  expect suspect.evidence.map(each => loops[each.loop_index].route)
+    == loops.map(each => each.route).filter(route => route.any(step => step.shot == suspect.shot))
+
+  var closes_one = false
+  for evidence in suspect.evidence {
+    var supposed = book
+    for shot in evidence.corrected_shots {
+      other = found.first_where(each => each.shot == shot) else panic("it isn't a suspect")
+      expect other.verdict is :probable and shot != suspect.shot
+      supposed = supposed.with_reversal(shot, other.reversal)
+    }
+
+    route = loops[evidence.loop_index].route
+    before = model.misclosure(supposed, route).sigmas
+    after = model.misclosure(supposed.with_reversal(suspect.shot, suspect.reversal), route).sigmas
+    expect evidence.before.sigmas.is_near(before, 1e-6 * (1.0 + before))
+    expect evidence.after.sigmas.is_near(after, 1e-6 * (1.0 + after))
+    if before > 4.0 - margin and after < 4.0 + margin { closes_one = true }
+    if before < 4.0 - margin and after > 4.0 + margin { expect suspect.verdict is :unlikely }
+  }
+
+  expect closes_one
+}
+
+test "just the shots that would close a bad loop are named, where good and rough trips mix" (
+  seed: u32,
+) {
+  var rng = random.new(seed)
+  for _ in 0..10 {
+    _ = checked_suspects(books.draw(edit rng).with_blunders(edit rng))
+  }
+}
+
+test "drawn blunders reach every verdict and reversal, and second reversals in a loop" {
+  var rng = random.new(0), found = List<Suspect>()
+  for _ in 0..1000 {
+    found.append(checked_suspects(books.draw(edit rng).with_blunders(edit rng)))
+  }
+
+  for verdict in Verdict.all {
+    expect found.count(suspect => suspect.verdict == verdict) > 20
+  }
+
+  for reversal in Reversal.all {
+    expect found.count(suspect => suspect.reversal == reversal) > 20
+  }
+
+  evidence = found.flat_map(suspect => suspect.evidence)
+  expect evidence.count(each => each.closes() and not each.corrected_shots.is_empty()) > 5
 }
