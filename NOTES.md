@@ -28,7 +28,10 @@ None.
 - A shot no longer than the tape's deviation has that deviation in every direction.
 - A station may be fixed twice, but only in exactly the same place. A fixed station needs no shots.
 - Notes with no shots, a shot from a station to itself, and a file that's given twice are refused.
-- A station's name can't begin with `*`, or hold a space, `#` or a control character.
+- A station's name can't begin with `*`, or hold a space, `#` or a control character. A no-break or
+  zero-width space is a mistake anywhere but in a comment, and so is a byte order mark that doesn't
+  begin its file.
+- A file's missing or wrong `*sd` is pointed out once, and not again for each shot that needs it.
 - Loops in unplaced passages are still measured and searched for suspects.
 - A shot is listed once, with its best reversal. Reversing both readings is only suggested if that
   fits clearly better than reversing one.

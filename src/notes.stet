@@ -7,6 +7,7 @@ import ./survey { Fix, Source, Survey }
 pub table Problem     | message: Str {
   not_utf8            | "the line isn't UTF-8 text"
   unprintable         | "the line has a control character in it"
+  invisible           | "the line has an invisible character or an unusual space in it"
   bad_shot            | "expected a shot: FROM TO TAPE BEARING INCLINATION"
   bad_name            | "a station's name can't begin with *"
   same_station        | "a shot has to join two different stations"
@@ -55,9 +56,7 @@ fn read_line(edit into: Survey, edit instruments: Instruments, line: [u8], sourc
   (before_comment, _) = line.cut('#')
   text = before_comment.utf8() else fail Problem.not_utf8
   words = text.words().list()
-  if words.any(word => word.char_list().any(char => char.is_unsafe_to_print())) {
-    fail Problem.unprintable
-  }
+  for word in words { check_characters(word) }
 
   match words {
     [] => {}
@@ -80,6 +79,15 @@ fn read_line(edit into: Survey, edit instruments: Instruments, line: [u8], sourc
       into.add_shot(from, to, parse_reading(tape, bearing, inclination, instruments), source)
     }
     else => fail Problem.bad_shot
+  }
+}
+
+// A character that doesn't show would make a new station of a known one, or a shot of a *fix. The
+// zero-width joiners are allowed, since some languages spell with them.
+fn check_characters(word: Str) {
+  for char in word.chars {
+    if char.is_unsafe_to_print() { fail Problem.unprintable }
+    if char.is_space() or char is '\u{200b}' | '\u{2060}' | '\u{feff}' { fail Problem.invisible }
   }
 }
 

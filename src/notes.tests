@@ -34,27 +34,29 @@ test "any line ending, a byte order mark and a comment in another encoding are a
   expect cave.shots.map(shot => shot.source.line) == [3]
 }
 
-table BadLine       | line: Str            | problem: Problem {
-  few_fields        | "a b 1 2"            | :bad_shot
-  many_fields       | "a b 1 2 3 4"        | :bad_shot
-  star_name         | "a *b 1 2 3"         | :bad_name
-  star_fix          | "*fix *b 1 2 3"      | :bad_name
-  to_itself         | "a a 1 2 3"          | :same_station
-  negative_tape     | "a b -1 2 3"         | :bad_tape
-  decimal_comma     | "a b 1,5 2 3"        | :bad_tape
-  infinite_tape     | "a b 1e999 2 3"      | :bad_tape
-  large_bearing     | "a b 1 360.1 3"      | :bad_bearing
-  negative_bearing  | "a b 1 -1 3"         | :bad_bearing
-  omitted_bearing   | "a b 1 - 89"         | :bad_bearing
-  steep             | "a b 1 2 -90.5"      | :bad_inclination
-  not_a_number      | "a b 1 2 nan"        | :bad_inclination
-  escape            | "a\u{1b}[2J b 1 2 3" | :unprintable
-  perfect_tape      | "*sd 0 1 1"          | :bad_uncertainty
-  short_uncertainty | "*sd 1 1"            | :bad_uncertainty
-  large_declination | "*declination 181"   | :bad_declination
-  short_fix         | "*fix a 1 2"         | :bad_fix
-  wordy_fix         | "*fix a 1 2 high"    | :bad_fix
-  misspelled        | "*fixx a 1 2 3"      | :unknown_instruction
+table BadLine       | line: Str              | problem: Problem {
+  few_fields        | "a b 1 2"              | :bad_shot
+  many_fields       | "a b 1 2 3 4"          | :bad_shot
+  star_name         | "a *b 1 2 3"           | :bad_name
+  star_fix          | "*fix *b 1 2 3"        | :bad_name
+  to_itself         | "a a 1 2 3"            | :same_station
+  negative_tape     | "a b -1 2 3"           | :bad_tape
+  decimal_comma     | "a b 1,5 2 3"          | :bad_tape
+  infinite_tape     | "a b 1e999 2 3"        | :bad_tape
+  large_bearing     | "a b 1 360.1 3"        | :bad_bearing
+  negative_bearing  | "a b 1 -1 3"           | :bad_bearing
+  omitted_bearing   | "a b 1 - 89"           | :bad_bearing
+  steep             | "a b 1 2 -90.5"        | :bad_inclination
+  not_a_number      | "a b 1 2 nan"          | :bad_inclination
+  escape            | "a\u{1b}[2J b 1 2 3"   | :unprintable
+  no_break_space    | "a\u{a0} b 1 2 3"      | :invisible
+  joined_files      | "\u{feff}*fix a 1 2 3" | :invisible
+  perfect_tape      | "*sd 0 1 1"            | :bad_uncertainty
+  short_uncertainty | "*sd 1 1"              | :bad_uncertainty
+  large_declination | "*declination 181"     | :bad_declination
+  short_fix         | "*fix a 1 2"           | :bad_fix
+  wordy_fix         | "*fix a 1 2 high"      | :bad_fix
+  misspelled        | "*fixx a 1 2 3"        | :unknown_instruction
 }
 
 test "a wrong line is named, with what's wrong with it" {
