@@ -13,7 +13,18 @@ pub data Analysis {
   suspects: List<suspects.Suspect>,  // likeliest first
 }
 
+// Fixed stations are where they were fixed, just the stations that are joined to one have
+// positions, and the rest are listed as unplaced.
+pub spec fn places_rightly(cave: Survey, found: Analysis) -> Bool {
+  network.keeps_fixes(cave, found.positions)
+    and network.follows_every_shot(cave, found.positions)
+    and network.invents_nothing(cave, found.positions)
+    and network.lists_unplaced(found.unplaced, found.positions)
+}
+
 pub fn analyze(cave: Survey) -> Analysis {
+  claim if succeeds { places_rightly(cave, result) }
+
   positions = adjustment.adjust(cave)
   unplaced = network.unplaced_passages(cave, positions)
   loops = closures.measure_loops(cave)

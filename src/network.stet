@@ -118,8 +118,20 @@ fn shots_by_station(cave: Survey) -> List<List<Size>> {
 // Stations that are joined to each other, and the shots that join them.
 pub data Passage { stations: List<Size> = [], shots: List<Size> = [] }
 
+// The passages hold every station that has no position, and no other.
+pub spec fn lists_unplaced(passages: [Passage], positions: [Vector?]) -> Bool {
+  (every index, position in positions {
+    position is not none or any passage in passages { passage.stations.has(index) }
+  })
+    and every passage in passages {
+      every index in passage.stations { index < positions.size and positions[index] is none }
+    }
+}
+
 // Groups the stations that have no position.
 pub fn unplaced_passages(cave: Survey, positions: [Vector?]) -> List<Passage> {
+  claim lists_unplaced(result, positions)
+
   var groups = graph.UnionFind.new()
   for shot in cave.shots { _ = groups.union(shot.from, shot.to) }
 

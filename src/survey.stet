@@ -22,7 +22,18 @@ pub type Survey {
   index_by_name: Map<Text, Size> = Map(),
 }
   claim every shot in @shots { shot.from < @stations.size and shot.to < @stations.size }
-  claim every _, index in @index_by_name { index < @stations.size }
+  claim every name, index in @index_by_name {
+    index < @stations.size and @stations[index].name == name
+  }
+  // No two stations have the same name.
+  claim every index, station in @stations { @index_by_name.get(station.name) == index }
+  // No later line drops or renames a station, or moves one that's fixed.
+  claim every method {
+    @stations.size >= old @stations.size and every index, known in old @stations {
+      @stations[index].name == known.name
+        and (known.fix is none or identical(@stations[index].fix, known.fix))
+    }
+  }
 
 // A station can't be fixed in two places.
 pub data FixedElsewhere { earlier: Source }
@@ -30,12 +41,27 @@ pub data FixedElsewhere { earlier: Source }
 pub fn Survey.new() -> Survey { Survey {} }
 
 pub fn Survey.add_shot(edit self, from: Str, to: Str, reading: Reading, take source: Source) {
+  claim @shots.size == old @shots.size + 1 and identical(@shots[..old @shots.size], old @shots)
+  claim @shots.last() is some(shot)
+    and @stations[shot.from].name == from
+    and @stations[shot.to].name == to
+    and identical(shot.reading, reading)
+    and shot.source == old source
+
   start = @find_or_add(from)
   end = @find_or_add(to)
   @shots.push(Shot { from: start, to: end, reading, source })
 }
 
 pub fn Survey.add_fix(edit self, name: Str, take fix: Fix) {
+  claim if succeeds {
+    any station in @stations {
+      station.name == name
+        and station.fix is some(kept)
+        and (identical(kept, old fix) or kept.position == old fix.position)
+    }
+  }
+
   index = @find_or_add(name)
   match @stations[index].fix {
     some(known) => if known.position != fix.position {
@@ -47,6 +73,7 @@ pub fn Survey.add_fix(edit self, name: Str, take fix: Fix) {
 
 fn Survey.find_or_add(edit self, name: Str) -> Size {
   claim result < @stations.size and @stations.size >= old @stations.size
+  claim @stations[result].name == name
 
   if @index_by_name.get(name) is some(index) { return index }
   @stations.push(Station { name })
