@@ -91,6 +91,13 @@ fn save_maps(options: Options, results: Results) {
 }
 
 fn run(options: Options) {
+  // What's printed is the report on the survey that was read, and nothing else.
+  claim if succeeds {
+    any read_survey(_) returned cave {
+      analysis.analyze(cave) returns found and io.printed() == report.write(cave, found).bytes
+    }
+  }
+
   cave = read_survey(options.notes) catch io.Error(e) { fail Failure.refused("{e}") }
   results = work_out(cave, options.facing) catch geometry.TooExtreme(_) {
     fail Failure.unusable_notes(

@@ -2,20 +2,31 @@
 import unicode
 import ./analysis { Analysis }
 import ./closures { Closure, Loop }
+import ./geometry { Vector }
 import ./network { Passage }
 import ./readings { Reading, Reversal }
 import ./routes
-import ./survey { Survey }
+import ./survey { Station, Survey }
 import ./suspects { Evidence, Suspect }
 
 pub fn write(cave: Survey, found: Analysis) -> Text {
+  proved require analysis.places_rightly(cave, found)
+
+  // It has the coordinates, and it names each station that has none.
+  claim result.contains(station_section(cave, found.positions))
+  claim every index, position in found.positions {
+    position is not none or any passage in found.unplaced {
+      passage.stations.has(index) and result.contains(stations_line(cave, passage))
+    }
+  }
+
   sections = [
     summary(cave, found),
     suspect_section(cave, found.suspects),
     unexplained_section(found),
     unplaced_section(cave, found.unplaced),
     loop_section(cave, found.loops),
-    station_section(cave, found),
+    station_section(cave, found.positions),
   ]
   sections.filter(section => not section.is_empty()).join("\n")
 }
@@ -103,6 +114,8 @@ fn unexplained_section(found: Analysis) -> Text {
 }
 
 fn unplaced_section(cave: Survey, passages: [Passage]) -> Text {
+  claim every passage in passages { result.contains(stations_line(cave, passage)) }
+
   if passages.is_empty() { return "" }
 
   var text = "UNPLACED PASSAGES (nothing joins them to a fixed station)\n"
@@ -110,10 +123,17 @@ fn unplaced_section(cave: Survey, passages: [Passage]) -> Text {
     shots = passage.shots.size.with_noun("shot", "shots")
     length = passage.shots.sum(index => cave.shots[index].reading.tape)
     text.add("{cave.shots[passage.shots[0]].source}: {shots}, {fixed_point(length, 2)} m\n")
-    text.add("  stations: {names(cave, passage.stations)}\n")
+    text.add(stations_line(cave, passage))
   }
 
   text
+}
+
+fn stations_line(cave: Survey, passage: Passage) -> Text {
+  claim result
+    == "  stations: " + passage.stations.map(index => cave.stations[index].name).join(" ") + "\n"
+
+  "  stations: {names(cave, passage.stations)}\n"
 }
 
 fn loop_section(cave: Survey, loops: [Loop]) -> Text {
@@ -149,25 +169,67 @@ fn names(cave: Survey, stations: [Size]) -> Text {
   stations.map(index => cave.stations[index].name).join(" ")
 }
 
-fn station_section(cave: Survey, found: Analysis) -> Text {
+fn station_section(cave: Survey, positions: [Vector?]) -> Text {
+  proved require network.keeps_fixes(cave, positions)
+  claim station_rows(cave, positions).size == 1
+    or result.contains(unicode.format_table(station_rows(cave, positions), station_columns))
+
+  rows = station_rows(cave, positions)
+  if rows.size == 1 {
+    return "No station could be placed. Give one a position with *fix.\n"
+  }
+
+  "STATIONS (meters)\n" + unicode.format_table(rows, station_columns)
+}
+
+const station_columns: List<unicode.Align> = [:left, :right, :right, :right]
+
+spec fn shows(row: [Text], station: Station, position: Vector) -> Bool {
+  row.size >= 4
+    and row[0] == station.name
+    and row[1] == fixed_point(position.x, 3)
+    and row[2] == fixed_point(position.y, 3)
+    and row[3] == fixed_point(position.z, 3)
+}
+
+fn station_rows(cave: Survey, positions: [Vector?]) -> List<List<Text>> {
+  proved require network.keeps_fixes(cave, positions)
+
+  // Below the heading, each placed station has a row, and there are no more rows than that.
+  claim result.size == 1 + positions.count(position => position is not none)
+  claim result[0] == ["station", "east", "north", "up"]
+  claim every index, station in cave.stations {
+    if positions[index] is some(position) {
+      any row in result[1..] { shows(row, station, position) }
+    }
+  }
+
+  // A fixed station's row has the position that it was given.
+  claim every station in cave.stations {
+    if station.fix is some(fix) {
+      any row in result[1..] { shows(row, station, fix.position) }
+    }
+  }
+
   var rows: List<List<Text>> = [["station", "east", "north", "up"]]
   for index, station in cave.stations {
-    position = found.positions[index] else continue
+    position = positions[index] else continue
     var row: List<Text> = [station.name]
     for meters in [position.x, position.y, position.z] { row.push(fixed_point(meters, 3)) }
     if station.fix is not none { row.push("fixed") }
     rows.push(row)
   }
 
-  if rows.size == 1 {
-    return "No station could be placed. Give one a position with *fix.\n"
-  }
-
-  "STATIONS (meters)\n" + unicode.format_table(rows, [:left, :right, :right, :right])
+  rows
 }
 
 // Like to_fixed, but it never gives "-0.00".
 pub fn fixed_point(number: F64, places: Int) -> Text {
+  require 0 <= places <= 100
+  claim result == number.to_fixed(places)
+    or ("-" + result == number.to_fixed(places)
+      and every byte in result.bytes { byte is not '1'..='9' })
+
   text = number.to_fixed(places)
   if text.trim_chars(zero_characters).is_empty() { text.trim_prefix("-") } else { text }
 }
