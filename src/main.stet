@@ -72,6 +72,14 @@ fn work_out(cave: Survey, facing: Bearing?) -> Results {
 }
 
 fn is_among(path: Path, files: [cli.File]) -> Bool {
+  claim if succeeds and not result {
+    every file in files {
+      any io.is_same_file(first, second) returned false {
+        identical(first, path) and identical(second, file.path())
+      }
+    }
+  }
+
   files.any(file => io.is_same_file(path, file.path()))
 }
 
@@ -95,6 +103,15 @@ fn run(options: Options) {
   claim if succeeds {
     any read_survey(_) returned cave {
       analysis.analyze(cave) returns found and io.printed() == report.write(cave, found).bytes
+    }
+  }
+
+  // Whatever is saved is a map of that survey.
+  claim before io.save(_, contents, _) {
+    any read_survey(_) returned cave {
+      analysis.analyze(cave) returns found and any view: views.View {
+        maps.draw(cave, found, view) returns map and contents == map.bytes
+      }
     }
   }
 

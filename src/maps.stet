@@ -3,6 +3,7 @@ import markup
 import unicode
 import vectors { vec2 }
 import ./analysis { Analysis }
+import ./geometry { Vector }
 import ./report { fixed_point }
 import ./survey { Survey }
 import ./views { Frame, Point, View, frame_width }
@@ -27,7 +28,19 @@ type Layout {
   detail: F64,
 }
 
+// Each station is where its position falls in the view, and one that has no position is nowhere.
+spec fn Layout.shows(self, positions: [Vector?], view: View) -> Bool {
+  @pixels.size == positions.size and every index, position in positions {
+    match position {
+      some(at) => @pixels[index] is some(pixel) and identical(pixel, @frame.pixel(view.project(at)))
+      none => @pixels[index] is none
+    }
+  }
+}
+
 fn Layout.new(cave: Survey, found: Analysis, view: View) -> Layout {
+  claim if succeeds { result.shows(found.positions, view) }
+
   placed = found.placed()
   frame = Frame.around(placed.map(position => view.project(position)))
   heights = placed.map(position => position.z).sorted_by(height => height)
@@ -44,11 +57,48 @@ fn Layout.new(cave: Survey, found: Analysis, view: View) -> Layout {
 
 pub fn draw(cave: Survey, found: Analysis, view: View) -> Text {
   require not cave.shots.is_empty()
+  proved require analysis.places_rightly(cave, found)
+  claim if succeeds {
+    result == page(cave, found, view, Layout(cave, found, view)).xml()
+  }
 
-  layout = Layout(cave, found, view)
+  page(cave, found, view, Layout(cave, found, view)).xml()
+}
+
+spec fn includes(whole: Html, part: Html) -> Bool {
+  opaque
+  whole.text().contains(part.text())
+}
+
+proof fn includes_parts_of_parts(whole: Html, middle: Html, part: Html) {
+  about includes(whole, middle), includes(middle, part)
+  claim if includes(whole, middle) and includes(middle, part) { includes(whole, part) }
+}
+
+fn page(cave: Survey, found: Analysis, view: View, layout: Layout) -> Html {
+  proved require analysis.places_rightly(cave, found), layout.shows(found.positions, view)
+
+  // Each placed shot has its line.
+  claim if succeeds {
+    every shot in cave.shots {
+      if found.positions[shot.from] is some(start) and found.positions[shot.to] is some(end) {
+        includes(result, passage_line(layout, shot, middle_height(start, end)))
+      }
+    }
+  }
+
+  // Each fixed station is marked at the position that it was given.
+  claim if succeeds {
+    every station in cave.stations {
+      if station.fix is some(fix) {
+        includes(result, triangle(layout.frame.pixel(view.project(fix.position))))
+      }
+    }
+  }
+
   width = number(left_margin + frame_width + right_margin)
   height = number(top_margin + layout.frame.height + bottom_margin)
-  page: Html = """
+  """
     <svg xmlns="http://www.w3.org/2000/svg" viewBox="0 0 {width} {height}" font-family="sans-serif" font-size="{number(font_pixels)}">
     <rect width="{width}" height="{height}" fill="#ffffff"/>
     <g transform="translate({number(left_margin)} {number(top_margin)})">
@@ -63,7 +113,6 @@ pub fn draw(cave: Survey, found: Analysis, view: View) -> Text {
     </svg>
 
     """
-  page.xml()
 }
 
 fn heading(found: Analysis, view: View) -> Html {
@@ -105,19 +154,60 @@ fn grid(frame: Frame, view: View) -> Html {
 }
 
 fn passages(cave: Survey, found: Analysis, layout: Layout) -> Html {
-  // The deepest are drawn first, so that a higher passage crosses over them.
-  var drawn = List<(F64, Html)>()
-  for shot in cave.shots {
-    start = found.positions[shot.from] else continue
-    end = found.positions[shot.to] else panic("a shot is placed at both ends or neither")
-    height = start.z / 2.0 + end.z / 2.0
-    span = layout.highest - layout.lowest
-    color = height_color(if span > 0.0 { (height - layout.lowest) / span } else { 0.5 })
-    drawn.push((height, shot_line(layout, shot, color, 0.5 + 2.0 * layout.detail)))
+  proved require layout.pixels.size == cave.stations.size == found.positions.size
+  claim every shot in cave.shots {
+    if found.positions[shot.from] is some(start) and found.positions[shot.to] is some(end) {
+      includes(result, passage_line(layout, shot, middle_height(start, end)))
+    }
   }
 
+  // The deepest are drawn first, so that a higher passage crosses over them.
+  var drawn = List<(F64, Html)>()
+  for done, shot in cave.shots {
+    invariant every earlier in cave.shots[..done] {
+      if found.positions[earlier.from] is some(from) and found.positions[earlier.to] is some(to) {
+        any pair in drawn {
+          identical(pair.1, passage_line(layout, earlier, middle_height(from, to)))
+        }
+      }
+    }
+
+    start = found.positions[shot.from] else continue
+    end = found.positions[shot.to] else panic("a shot is placed at both ends or neither")
+    height = middle_height(start, end)
+    drawn.push((height, passage_line(layout, shot, height)))
+  }
+
+  spec unsorted = drawn
   lines = drawn.sorted_by(((height, _)) => height).map(((_, html)) => html)
-  "<g id=\"passages\" stroke-linecap=\"round\">{lines}</g>"
+  prove every pair in unsorted {
+    any each in lines { identical(each, pair.1) }
+  }
+
+  prove every shot in cave.shots {
+    if found.positions[shot.from] is some(start) and found.positions[shot.to] is some(end) {
+      any each in lines {
+        identical(each, passage_line(layout, shot, middle_height(start, end)))
+      }
+    }
+  }
+
+  group("<g id=\"passages\" stroke-linecap=\"round\">", lines)
+}
+
+fn middle_height(start: Vector, end: Vector) -> F64 { start.z / 2.0 + end.z / 2.0 }
+
+fn passage_line(layout: Layout, shot: survey.Shot, height: F64) -> Html {
+  claim if layout.pixels.get(shot.from) is some(some(start))
+      and layout.pixels.get(shot.to) is some(some(end)) {
+    any color: Text {
+      any width: F64 { result == line(start, end, color, width) }
+    }
+  }
+
+  span = layout.highest - layout.lowest
+  color = height_color(if span > 0.0 { (height - layout.lowest) / span } else { 0.5 })
+  shot_line(layout, shot, color, 0.5 + 2.0 * layout.detail)
 }
 
 fn bad_loops(cave: Survey, found: Analysis, layout: Layout) -> Html {
@@ -152,6 +242,13 @@ fn suspect_shots(cave: Survey, found: Analysis, layout: Layout) -> Html {
 
 // Marks and names every fixed station, and then names each other station that there's room for.
 fn stations(cave: Survey, layout: Layout) -> Html {
+  proved require layout.pixels.size == cave.stations.size
+  claim every index, station in cave.stations {
+    if station.fix is not none and layout.pixels[index] is some(at) {
+      includes(result, triangle(at))
+    }
+  }
+
   var fixed = List<Html>(), others = List<Html>()
   var room = Room { cell_pixels: font_pixels * layout.detail / 2.0 }
   for index, station in cave.stations {
@@ -160,6 +257,12 @@ fn stations(cave: Survey, layout: Layout) -> Html {
       room.occupy(room.cells_under(corner, station.name, font_pixels))
       fixed.push(triangle(at))
       fixed.push(label(corner, station.name, "start"))
+    }
+  }
+
+  prove every index, station in cave.stations {
+    if station.fix is not none and layout.pixels[index] is some(at) {
+      any part in fixed { identical(part, triangle(at)) }
     }
   }
 
@@ -174,10 +277,19 @@ fn stations(cave: Survey, layout: Layout) -> Html {
     }
   }
 
-  """
+  marks = group("<g id=\"fixed\" font-weight=\"bold\">", fixed)
+  prove every index, station in cave.stations {
+    if station.fix is not none and layout.pixels[index] is some(at) {
+      includes(marks, triangle(at))
+    }
+  }
+
+  layers: Html = """
     <g id="names" fill="#333333" font-size="{number(small_font)}">{others}</g>
-    <g id="fixed" font-weight="bold">{fixed}</g>
+    {marks}
     """
+  prove includes(layers, marks)
+  layers
 }
 
 // The parts of the page that names already cover, as the cells of a fine grid.
@@ -231,6 +343,16 @@ fn key(layout: Layout) -> Html {
   }
 
   "<g id=\"key\">{parts}</g>"
+}
+
+fn group(opening_tag: Html, parts: [Html]) -> Html {
+  claim every part in parts { includes(result, part) }
+
+  contents = Html.join(parts)
+  prove every part in parts { includes(contents, part) }
+  whole: Html = "{opening_tag}{contents}</g>"
+  prove includes(whole, contents)
+  whole
 }
 
 fn line(start: Point, end: Point, color: Str, width: F64) -> Html {
