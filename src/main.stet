@@ -38,8 +38,18 @@ type Failure =
   | write_failed(Text)
 
 fn read_survey(files: [cli.File]) -> Survey {
+  // There's no survey unless every file was read without a mistake.
+  claim if succeeds {
+    notes.read.calls.size == files.size
+      and every notes.read(_, _, _) returned found { found.is_empty() }
+  }
+
   var cave = Survey.new(), mistakes = List<notes.Mistake>(), seen = Set<(Int, Int)>()
   for file in files {
+    invariant if mistakes.is_empty() {
+      every notes.read(_, _, _) returned found { found.is_empty() }
+    }
+
     // Reading a trip twice would give its shots twice their weight.
     if io.stat(file.path()) is some(stat) {
       if seen.has((stat.device, stat.inode)) {

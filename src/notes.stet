@@ -26,12 +26,43 @@ pub data Mistake { source: Source, message: Text }
 // What a file's earlier lines said about the shots below them.
 type Instruments { uncertainty: Uncertainty? = none, declination: Declination = 0.0 }
 
+spec fn words_of(line: [u8]) -> [[u8]] { line.cut('#').0.word_list() }
+
+// The line is blank, or it's a setting, or else the survey has its fix or its shot.
+spec fn is_accounted_for(cave: Survey, words: [[u8]], file: Str, line: Int) -> Bool {
+  if words.size == 0 or words[0] == "*sd" or words[0] == "*declination" { return true }
+  if words.size != 5 { return false }
+  if words[0] == "*fix" {
+    any station in cave.stations { station.name == words[1] and station.fix is not none }
+  } else {
+    any shot in cave.shots {
+      shot.source.file == file
+        and shot.source.line == line
+        and cave.stations[shot.from].name == words[0]
+        and cave.stations[shot.to].name == words[1]
+    }
+  }
+}
+
 // Adds one file's shots and fixes to the survey, and returns a mistake for each line that's wrong.
 pub fn read(edit into: Survey, file: Str, contents: [u8]) -> List<Mistake> {
+  // Notes that pass have had no line skipped.
+  claim if result.is_empty() {
+    every index, line in plain_lines(contents).parts('\n') {
+      is_accounted_for(into, words_of(line), file, index + 1)
+    }
+  }
+
   var instruments = Instruments {}, mistakes = List<Mistake>(), has_asked_for_uncertainty = false
-  unmarked = contents.strip_prefix("\u{feff}") else contents
-  lines = unmarked.replace("\r\n", "\n").replace("\r", "\n")
+  lines = plain_lines(contents)
   for index, line in lines.split('\n').list() {
+    invariant if has_asked_for_uncertainty { not mistakes.is_empty() }
+    invariant if mistakes.is_empty() {
+      every at in 0..index {
+        is_accounted_for(into, words_of(lines.parts('\n')[at]), file, at + 1)
+      }
+    }
+
     source = Source { file, line: index + 1 }
     read_line(edit into, edit instruments, line, source) catch failure {
       match failure {
@@ -52,7 +83,19 @@ pub fn read(edit into: Survey, file: Str, contents: [u8]) -> List<Mistake> {
   mistakes
 }
 
+// Drops a byte order mark, and makes every line ending an LF.
+fn plain_lines(contents: [u8]) -> List<u8> {
+  unmarked = contents.strip_prefix("\u{feff}") else contents
+  unmarked.replace("\r\n", "\n").replace("\r", "\n")
+}
+
 fn read_line(edit into: Survey, edit instruments: Instruments, line: [u8], source: Source) {
+  claim if succeeds {
+    is_accounted_for(into, words_of(line), source.file, source.line)
+  }
+
+  claim survey.extends(into, old into)
+
   (before_comment, _) = line.cut('#')
   text = before_comment.utf8() else fail Problem.not_utf8
   words = text.words().list()

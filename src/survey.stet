@@ -27,13 +27,18 @@ pub type Survey {
   }
   // No two stations have the same name.
   claim every index, station in @stations { @index_by_name.get(station.name) == index }
-  // No later line drops or renames a station, or moves one that's fixed.
-  claim every method {
-    @stations.size >= old @stations.size and every index, known in old @stations {
-      @stations[index].name == known.name
-        and (known.fix is none or identical(@stations[index].fix, known.fix))
+  claim every method { extends(self, old self) }
+
+// No shot has been dropped or changed, no station dropped or renamed, and no fixed station moved.
+pub spec fn extends(later: Survey, earlier: Survey) -> Bool {
+  later.shots.size >= earlier.shots.size
+    and (every index, shot in earlier.shots { identical(later.shots[index], shot) })
+    and later.stations.size >= earlier.stations.size
+    and every index, known in earlier.stations {
+      later.stations[index].name == known.name
+        and (known.fix is none or identical(later.stations[index].fix, known.fix))
     }
-  }
+}
 
 // A station can't be fixed in two places.
 pub data FixedElsewhere { earlier: Source }
