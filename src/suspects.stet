@@ -1,6 +1,6 @@
 // Looks for readings that were reversed, by trying each reversal on each shot of each bad loop.
 import ./closures { Closure, Loop, max_good_sigmas }
-import ./readings { Reversal }
+import ./readings { Reading, Reversal }
 import ./survey { Survey }
 
 // What a reversal would do to one of the loops that its shot is on.
@@ -41,23 +41,80 @@ type Crossing { loop_index: Size, is_forward: Bool }
 // A loop as it would be if the suspects on these shots were corrected.
 type Supposed { closure: Closure, corrected_shots: List<Size> = [] }
 
+// The loop is over 4 sigma, and wouldn't be with this reversal of one of its shots.
+spec fn would_close(
+  closure: Closure,
+  written: Reading,
+  reversal: Reversal,
+  is_forward: Bool,
+) -> Bool {
+  closure.sigmas > 4.0
+    and closure.replacing(written, written.reversed(reversal), is_forward) returns after
+    and after.sigmas <= 4.0
+}
+
+spec fn has_cause(suspect: Suspect) -> Bool {
+  any each in suspect.evidence { each.before.sigmas > 4.0 and not (each.after.sigmas > 4.0) }
+}
+
 // Returns each shot whose reversal would close a bad loop, the likeliest first.
 //
 // No one reversal closes a loop that has two in it. So it then supposes that the probable suspects
 // are corrected, and looks again at the loops that are still bad.
 pub fn find_suspects(cave: Survey, loops: [Loop]) -> List<Suspect> {
+  // No shot is missed.
+  claim if succeeds {
+    every each in loops {
+      every step in each.route {
+        every reversal: Reversal {
+          if cave.shots.get(step.shot) is some(shot)
+              and would_close(each.closure, shot.reading, reversal, step.is_forward) {
+            any suspect in result { suspect.shot == step.shot }
+          }
+        }
+      }
+    }
+  }
+
+  // None is accused without cause.
+  claim if succeeds {
+    every suspect in result { has_cause(suspect) }
+  }
+
   crossings = crossings_by_shot(cave, loops)
   var current = loops.map(each => Supposed { closure: each.closure })
   var named = Map<Size, Suspect>(), has_corrected = true
+  spec as_written = current
   while has_corrected {
+    invariant every shot, suspect in named { suspect.shot == shot and has_cause(suspect) }
+
+    // The first round names every shot that closes a loop as it was written.
+    invariant (has_corrected and identical(current, as_written))
+      or every shot in 0..cave.shots.size {
+        named.has(shot) or not could_close(cave, shot, crossings[shot], as_written)
+      }
+
     var found = List<Suspect>()
     for shot in 0..cave.shots.size {
+      invariant every suspect in found { has_cause(suspect) }
+      invariant every earlier in 0..shot {
+        named.has(earlier)
+          or not could_close(cave, earlier, crossings[earlier], current)
+          or any suspect in found { suspect.shot == earlier }
+      }
+
       if named.get(shot) is some(known) and known.verdict is :probable { continue }
       if examine(cave, shot, crossings[shot], current) is some(suspect) { found.push(suspect) }
     }
 
     has_corrected = false
-    for suspect in with_verdicts(found) {
+    spec named_before = named
+    judged = with_verdicts(found)
+    for done, suspect in judged {
+      invariant every shot, known in named { known.shot == shot and has_cause(known) }
+      invariant every shot in 0..cave.shots.size { named.has(shot) or not named_before.has(shot) }
+      invariant every earlier in judged[..done] { named.has(earlier.shot) }
+
       named[suspect.shot] = suspect
       if suspect.verdict is :probable {
         suppose_corrected(edit current, cave, suspect, crossings[suspect.shot])
@@ -66,7 +123,23 @@ pub fn find_suspects(cave: Survey, loops: [Loop]) -> List<Suspect> {
     }
   }
 
-  named.values().sorted_by(suspect => (Int(suspect.verdict), -suspect.score, suspect.shot))
+  ranked = named.values().sorted_by(suspect => (Int(suspect.verdict), -suspect.score, suspect.shot))
+  prove every shot, _ in named {
+    any suspect in ranked { suspect.shot == shot }
+  }
+
+  prove every each in loops {
+    every step in each.route {
+      every reversal: Reversal {
+        if cave.shots.get(step.shot) is some(shot)
+            and would_close(each.closure, shot.reading, reversal, step.is_forward) {
+          could_close(cave, step.shot, crossings[step.shot], as_written)
+        }
+      }
+    }
+  }
+
+  ranked
 }
 
 fn suppose_corrected(
@@ -85,6 +158,15 @@ fn suppose_corrected(
 }
 
 fn crossings_by_shot(cave: Survey, loops: [Loop]) -> List<List<Crossing>> {
+  claim result.size == cave.shots.size
+  claim every loop_index, each in loops {
+    every step in each.route {
+      step.shot < result.size and any crossing in result[step.shot] {
+        crossing.loop_index == loop_index and crossing.is_forward == step.is_forward
+      }
+    }
+  }
+
   var crossings = List.filled(cave.shots.size, List<Crossing>())
   for loop_index, each in loops {
     for step in each.route {
@@ -95,8 +177,24 @@ fn crossings_by_shot(cave: Survey, loops: [Loop]) -> List<List<Crossing>> {
   crossings
 }
 
+spec fn could_close(cave: Survey, shot: Int, crossings: [Crossing], current: [Supposed]) -> Bool {
+  0 <= shot < cave.shots.size and any crossing in crossings {
+    crossing.loop_index < current.size and any reversal: Reversal {
+      would_close(
+        current[crossing.loop_index].closure,
+        cave.shots[shot].reading,
+        reversal,
+        crossing.is_forward,
+      )
+    }
+  }
+}
+
 // Returns the best of this shot's reversals that close a bad loop, if any does.
 fn examine(cave: Survey, shot: Size, crossings: [Crossing], current: [Supposed]) -> Suspect? {
+  claim if succeeds and result is some(suspect) { suspect.shot == shot and has_cause(suspect) }
+  claim if succeeds and result is none { not could_close(cave, shot, crossings, current) }
+
   if not crossings.any(crossing => current[crossing.loop_index].closure.is_bad()) { return none }
 
   written = cave.shots[shot].reading
@@ -126,6 +224,14 @@ fn misfit(closure: Closure) -> F64 { min(closure.sigmas * closure.sigmas, max_mi
 
 // A suspect is probable if it's convincing, and clearly ahead on each loop that it closes.
 fn with_verdicts(take found: List<Suspect>) -> List<Suspect> {
+  claim every given in old found {
+    any suspect in result { suspect.shot == given.shot }
+  }
+
+  claim if every given in old found { has_cause(given) } {
+    every suspect in result { has_cause(suspect) }
+  }
+
   var ranked = found.sorted_by(suspect => -suspect.score)
 
   // For each loop, the suspects that close it without breaking another, best first.
