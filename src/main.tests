@@ -1,5 +1,7 @@
 // These tests run the real main on a simulated machine.
 import server/scenarios { CommandResult, read_file, run_command, start_command, write_file }
+import ./books
+import ./outputs
 
 const entrance_trip = """
   *sd 0.05 1 1
@@ -442,6 +444,23 @@ test "both maps are saved, where and how the options say" with scenarios {
     expect run_command("one --maps out/2027 --facing 270").exit_code == 0
     expect read_file("out/2027/side.svg") is some(svg) and svg.contains("facing bearing 270")
     expect run_command("one --facing 361").exit_code == 2
+  })
+}
+
+test "the report and both maps show the model's positions, and the rest are reported unplaced" (
+  seed: u32,
+) with scenarios {
+  with_tool(() => {
+    facing = F64(seed % 360)
+    for book in books.draw_many(seed, 3) {
+      for (name, text) in book.files() { write_file(name, text) }
+      ran = run_command(book.files().map(file => file.0).join(" ") + " --facing {facing}")
+      expect ran.exit_code == 0 and ran.stderr == ""
+      outputs.expect_report_of(book, ran.stdout)
+      outputs.expect_map_of(book, read_file("maps/overhead.svg") else panic("no map"), none)
+      outputs.expect_map_of(book, read_file("maps/side.svg") else panic("no map"), facing)
+      for (name, text) in book.files() { expect read_file(name) == text }
+    }
   })
 }
 
