@@ -393,6 +393,35 @@ test "a rough shortcut doesn't hide a bad loop in an unplaced passage" with scen
   })
 }
 
+test "fixed stations stay put even if shots of no length say that they're one" with scenarios {
+  with_tool(() => {
+    write_file(
+      "three",
+      "*sd 0.05 1 1\n*fix a 0 0 0\n*fix b 3 0 0\n*fix c 0 0 -1\na b 0 0 0\na c 0 0 0",
+    )
+    expect run_command("three").stdout == """
+      2 shots, 0.00 m in all
+      3 stations: 3 fixed, 0 unplaced
+      2 loops: 2 bad
+
+      UNEXPLAINED BAD LOOPS (check their distances, station names, fixes and *sd lines)
+      No single reversal accounts for loops 1, 2.
+
+      LOOPS (errors in meters, before adjustment; bad above 4 sigma)
+      loop  length   east  north    up  error  %  sigma       route
+         1    0.00  -3.00   0.00  0.00   3.00  -   60.0  BAD  a b (fixed to fixed)
+         2    0.00   0.00   0.00  1.00   1.00  -   20.0  BAD  a c (fixed to fixed)
+
+      STATIONS (meters)
+      station   east  north      up
+      a        0.000  0.000   0.000  fixed
+      b        3.000  0.000   0.000  fixed
+      c        0.000  0.000  -1.000  fixed
+
+      """
+  })
+}
+
 test "with no fixed station, nothing is placed" with scenarios {
   with_tool(() => {
     ran = run_command("two")

@@ -42,6 +42,10 @@ ln -s notes.txt linked/side.svg
 expect_exit 2 "$PROGRAM" linked/notes.txt --maps linked
 expect_text err 'would overwrite the notes'
 cmp "$sample/trip1.txt" linked/notes.txt
+mkdir hard
+ln trip2.txt hard/overhead.svg
+expect_exit 2 "$PROGRAM" trip1.txt trip2.txt --maps hard
+expect_text err 'would overwrite the notes'
 cmp "$sample/trip2.txt" trip2.txt
 
 expect_exit 2 "$PROGRAM" missing
