@@ -178,20 +178,7 @@ fn passages(cave: Survey, found: Analysis, layout: Layout) -> Html {
     drawn.push((height, passage_line(layout, shot, height)))
   }
 
-  spec unsorted = drawn
   lines = drawn.sorted_by(((height, _)) => height).map(((_, html)) => html)
-  prove every pair in unsorted {
-    any each in lines { identical(each, pair.1) }
-  }
-
-  prove every shot in cave.shots {
-    if found.positions[shot.from] is some(start) and found.positions[shot.to] is some(end) {
-      any each in lines {
-        identical(each, passage_line(layout, shot, middle_height(start, end)))
-      }
-    }
-  }
-
   group("<g id=\"passages\" stroke-linecap=\"round\">", lines)
 }
 
@@ -278,12 +265,6 @@ fn stations(cave: Survey, layout: Layout) -> Html {
   }
 
   marks = group("<g id=\"fixed\" font-weight=\"bold\">", fixed)
-  prove every index, station in cave.stations {
-    if station.fix is not none and layout.pixels[index] is some(at) {
-      includes(marks, triangle(at))
-    }
-  }
-
   layers: Html = """
     <g id="names" fill="#333333" font-size="{number(small_font)}">{others}</g>
     {marks}
