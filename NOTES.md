@@ -36,6 +36,7 @@ None.
 - A shot is listed once, with its best reversal. Reversing both readings is only suggested if that
   fits clearly better than reversing one.
 - Numbers too extreme for 64-bit floats, such as a deviation of 1e-12 beside one of 0.05, end the
-  run with an error and no results.
+  run with an error and no results. That can begin where deviations, in meters, are some ten million
+  times apart.
 - The maps are saved before the report is printed, and replace earlier ones. They leave out a name
   that would overlap another, unless its station is fixed.

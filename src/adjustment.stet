@@ -90,14 +90,25 @@ fn pulls(
   unknowns: [Size?],
   count: Size,
 ) -> List<Vector> {
-  var totals = List.filled(count, zero_vector)
+  var totals = List.filled(count, Total {})
   for shot in observations {
     start = positions[shot.from] else panic("an observation's ends are placed")
     end = positions[shot.to] else panic("an observation's ends are placed")
     pull = shot.weight.apply(shot.offset - (end - start))
-    if unknowns[shot.from] is some(from) { totals[from] -= pull }
-    if unknowns[shot.to] is some(to) { totals[to] += pull }
+    if unknowns[shot.from] is some(from) { totals[from].add(-pull) }
+    if unknowns[shot.to] is some(to) { totals[to].add(pull) }
   }
 
-  totals
+  totals.map(total => total.rounded + total.lost)
+}
+
+// A sum that keeps what rounding takes from it, by Knuth's two-sum. Very exact shots that disagree
+// pull so hard against each other that a rough shot's pull would otherwise vanish beside theirs.
+type Total { rounded: Vector = zero_vector, lost: Vector = zero_vector }
+
+fn Total.add(edit self, term: Vector) {
+  sum = @rounded + term
+  added = sum - @rounded
+  @lost += (@rounded - (sum - added)) + (term - added)
+  @rounded = sum
 }

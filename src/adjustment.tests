@@ -1,3 +1,4 @@
+import random
 import ./books
 import ./caves { cave_of, is_at, random_notes }
 import ./model
@@ -47,10 +48,27 @@ test "a shot that's far more exact than its neighbors is refused, and never adju
   }
 }
 
+test "a total station's tiny or nearly vertical shot can hang from a very rough one" {
+  rough = "*fix a 0 0 0\n*sd 3 30 20\na b 43.989 - -90\n*sd 0.002 0.05 0.05\n"
+  cave = cave_of(rough + each("b c 0.003 118.279 -0.009", "b c 0.252 144.362 -89.949"))
+  step = cave.shots[1].reading.offset()
+  expect is_at(adjust(cave)[2], step.x, step.y, step.z - 43.989)
+}
+
+test "very exact shots that disagree don't drown out the rough ones that they hang from" {
+  rough = "*fix a 0 0 0\n*sd 3 30 20\na b 40 - -90\na b 40.3 - -90\n"
+  for bearing in 0..180 {
+    exact = "*sd 1e-7 1e-5 1e-5\nb c 5 {bearing} 0\nc b 5 {bearing} 0"
+    expect is_at(adjust(cave_of(rough + exact))[1], 0.0, 0.0, -40.15)
+  }
+}
+
 test "the positions match a model of the book, with pitches, short shots and declinations" (
   seed: u32,
 ) {
-  for book in books.draw_many(seed, 10) {
+  var rng = random.new(seed)
+  honest = books.draw_many(seed, 10)
+  for book in honest + honest.map(each => each.with_blunders(edit rng)) {
     cave = book.survey()
     expected = model.positions(book)
     for index, position in adjust(cave) {

@@ -5,25 +5,33 @@
 import ./geometry { Matrix, TooExtreme, Vector, inverse_root, zero_matrix }
 
 // A symmetric matrix. Each block that's off the diagonal is kept in both its row and its column.
-pub type Equations { diagonal: List<Matrix>, rows: List<Map<Size, Matrix>> }
+//
+// It keeps each row's sum in place of its diagonal block. Otherwise eliminating one end of a very
+// heavy link would subtract that weight from the other's block, and lose the light ones in
+// rounding.
+pub type Equations { row_sums: List<Matrix>, rows: List<Map<Size, Matrix>> }
 
 pub fn Equations.new(unknowns: Size) -> Equations {
   Equations {
-    diagonal: List.filled(unknowns, zero_matrix),
+    row_sums: List.filled(unknowns, zero_matrix),
     rows: List.filled(unknowns, Map<Size, Matrix>()),
   }
 }
 
 // Adds an observation of one unknown, with a symmetric weight.
-pub fn Equations.anchor(edit self, unknown: Size, weight: Matrix) { @diagonal[unknown] += weight }
+pub fn Equations.anchor(edit self, unknown: Size, weight: Matrix) { @row_sums[unknown] += weight }
 
 // Adds an observation of the difference between two unknowns, with a symmetric weight.
 pub fn Equations.link(edit self, first: Size, second: Size, weight: Matrix) {
   require first != second
 
-  @diagonal[first] += weight
-  @diagonal[second] += weight
   @subtract_off_diagonal(first, second, weight)
+}
+
+fn Equations.diagonal(self, unknown: Size) -> Matrix {
+  var rest = @row_sums[unknown]
+  for _, block in @rows[unknown] { rest -= block }
+  rest
 }
 
 fn Equations.subtract_off_diagonal(edit self, row: Size, column: Size, block: Matrix) {
@@ -35,18 +43,22 @@ fn Equations.subtract_off_diagonal(edit self, row: Size, column: Size, block: Ma
 // `couplings` has `root` times its block for each neighbor that was eliminated later.
 type Pivot { unknown: Size, root: Matrix, couplings: List<(Size, Matrix)> }
 
-// Elimination subtracts from a diagonal block. If almost nothing of `original` is left, then what's
-// left is mostly rounding error, and would give a wrong answer that looks settled.
-fn Pivot.is_rounding_noise(self, original: Matrix) -> Bool {
-  inverse_trace = @root.x.length_squared() + @root.y.length_squared() + @root.z.length_squared()
-  (original.x.x + original.y.y + original.z.z) * inverse_trace > 1e14
+// Past these, a light weight is mostly lost in a heavy one's rounding error, which would give a
+// wrong answer that looks settled. The second includes the links that were eliminated earlier.
+const max_ratio_in_pivot = 1e14
+const max_ratio_at_unknown = 1e18
+
+// About how many times the heaviest direction of `block` outweighs the lightest of a pivot.
+fn weight_ratio(block: Matrix, root: Matrix) -> F64 {
+  inverse_trace = root.x.length_squared() + root.y.length_squared() + root.z.length_squared()
+  (block.x.x + block.y.y + block.z.z) * inverse_trace
 }
 
 pub type Factors { pivots: List<Pivot> }
 
 // Every unknown has to be anchored, or linked through others to one that is.
 pub fn factor(take equations: Equations) -> Factors {
-  original_diagonal = copy equations.diagonal
+  original_diagonal = List.filled_by(equations.rows.size, unknown => equations.diagonal(unknown))
   var left = equations, pivots = List<Pivot>(), is_eliminated = List.filled(left.rows.size, false)
 
   // This holds (neighbor count, unknown). An entry whose count is out of date is ignored.
@@ -57,7 +69,10 @@ pub fn factor(take equations: Equations) -> Factors {
     if is_eliminated[unknown] or neighbor_count != left.rows[unknown].size { continue }
     is_eliminated[unknown] = true
     pivot = left.eliminate(unknown)
-    if pivot.is_rounding_noise(original_diagonal[unknown]) { fail TooExtreme {} }
+    if weight_ratio(original_diagonal[unknown], pivot.root) > max_ratio_at_unknown {
+      fail TooExtreme {}
+    }
+
     for (neighbor, _) in pivot.couplings {
       candidates.push((left.rows[neighbor].size, neighbor), (a, b) => a < b)
     }
@@ -69,13 +84,17 @@ pub fn factor(take equations: Equations) -> Factors {
 }
 
 fn Equations.eliminate(edit self, unknown: Size) -> Pivot {
-  root = inverse_root(@diagonal[unknown])
+  diagonal = @diagonal(unknown)
+  root = inverse_root(diagonal)
+  if weight_ratio(diagonal, root) > max_ratio_in_pivot { fail TooExtreme {} }
+
+  row_sum = root * @row_sums[unknown]
   row = replace(edit @rows[unknown], Map())
   couplings = row.map((neighbor, block) => (neighbor, root * block))
   for index, (neighbor, coupling) in couplings {
     transposed = coupling.transpose()
     _ = @rows[neighbor].swap_remove(unknown)
-    @diagonal[neighbor] -= transposed * coupling
+    @row_sums[neighbor] -= transposed * row_sum
     for (other, other_coupling) in couplings[..index] {
       @subtract_off_diagonal(neighbor, other, transposed * other_coupling)
     }
