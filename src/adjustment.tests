@@ -48,6 +48,11 @@ test "a shot that's far more exact than its neighbors is refused, and never adju
   }
 }
 
+test "a shot that's far more exact along its length than across it is refused" {
+  expect adjust(cave_of("*fix a 0 0 0\n*sd 1e-8 1 1\na b 10 33 7")) fails TooExtreme {}
+  expect adjust(cave_of("*fix a 0 0 0\n*sd 1e-6 1 1\na b 10 33 7")) succeeds
+}
+
 test "a total station's tiny or nearly vertical shot can hang from a very rough one" {
   rough = "*fix a 0 0 0\n*sd 3 30 20\na b 43.989 - -90\n*sd 0.002 0.05 0.05\n"
   cave = cave_of(rough + each("b c 0.003 118.279 -0.009", "b c 0.252 144.362 -89.949"))
