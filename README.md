@@ -64,22 +64,50 @@ real mistake is a misread tape or compass.
 
 ## What's proved and what's tested
 
-Proved, of the positions that the adjustment returns:
-- Every fixed station is exactly where it was fixed.
+The numbers are those of the rules in NOTES.md. The proofs of results cover the runs that give one.
+That sound notes do give one is only tested.
+
+**Positions (1 and 3).** Proved:
+- Once a station is fixed, no later line moves it, and the adjustment leaves it exactly there.
 - A station has a position if, and only if, shots join it to a fixed one.
+- The printed table has a row for each such station, with its name and its position to the
+  millimeter, and no more rows than that. Every other station is named in an unplaced passage, and
+  those passages hold no placed station.
+- Whatever is saved is a map of the same survey. It has a line for each placed shot, between the
+  points where its ends' positions fall on the page, and a mark for each fixed station where its
+  given position falls.
 
-It's also proved that the program only reads files, makes folders and saves files, and that it never
-saves to a path unless a check has said that it isn't one of the notes. That check is only tested.
+These stop at the layout of the table, the arithmetic that turns a position into a point on the
+page, and the SVG text for a line or a mark. Those are only tested, by reading the report and the
+maps back on generated caves. So is that both maps are saved, and that they show nothing unplaced.
 
-Checked on every run: the adjustment has settled to 0.01 mm, and hasn't been lost in rounding.
-Otherwise there's an error and no coordinates.
+**Your notes (2).** It's proved that the program only reads files, makes folders and saves files,
+and that it never saves to a path until the system has said that it isn't the same file as any in a
+list. That the list is your notes is only tested, with links too.
+
+**Suspects (6).** It's proved that every shot whose reversal would close a listed bad loop is a
+suspect, and that every suspect has evidence of a loop that goes from bad to good. Both go by the
+program's own sigmas. Those sigmas, the truth of the evidence, and that only probable suspects are
+taken as corrected are only tested, against a slow model. The ranking and the report's words for
+them are tested by examples.
+
+**Reading the notes (7).** It's proved that notes only pass if every line is blank, a comment, an
+`*sd` or a `*declination`, or else has given the survey a fix or a shot for the stations that it
+names. Splitting a file into lines, the numbers that are read and which lines are pointed out are
+only tested, against a model on generated notes that are full of slips.
+
+Checked on every run: the adjustment's last step is at most 0.01 mm, and its weights aren't so
+unlike that rounding would swamp them. Otherwise there's an error and no coordinates.
 
 Only tested:
-- The least squares fit, against a slow, dense model on generated caves.
-- That each shot's most certain loop is listed, against a slow model on generated caves.
-- That the loops are independent and complete, and that their sigmas suit honest readings.
-- The suspects and their evidence, against editing the notes and measuring again.
-- Reading the notes, and writing the report and the maps.
+- The least squares fit (4), against a slow, dense model on generated caves.
+- That the loops are independent and complete (5), and that their sigmas suit honest readings.
+- That each shot's most certain loop is listed (8), against a slow model on generated caves.
+- The rest of the report and the maps.
+
+The generated caves have plumbed, short and zero-length shots, declinations, blunders, and trips
+whose deviations are up to 1,500 times apart. The model of the fit and the sigmas
+(`src/model.tests`) works from the generated numbers, and doesn't use the program's parser.
 
 A branching cave of 100,000 shots (950 km) takes about a second, and a maze of 20,000 takes under
 one. Time grows faster than size: at 300,000 and 200,000 shots they take about 7 and 50 seconds.
