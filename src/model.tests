@@ -1,6 +1,5 @@
 // A slow model of the rules in NOTES.md. It works from a book's own numbers, and shares neither the
 // parser nor any arithmetic with the program.
-import arrays
 import ./books { Book, Entry, units }
 import ./routes { Step }
 
@@ -71,9 +70,11 @@ pub fn positions(book: Book) -> List<[F64; 3]?> {
   }
 
   solution = least_squares(equations, size)
-  var found = book.fixes.map(fix => fix.map(at => arrays.map(at, units)))
+  var found = book.fixes.map(fix => fix.map(at => [units(at[0]), units(at[1]), units(at[2])]))
   for slot, station in free {
-    found[station] = arrays.map([0, 1, 2], k => units(origin[k]) + solution[3 * slot + k])
+    var at = [0.0, 0.0, 0.0]
+    for k in 0..3 { at[k] = units(origin[k]) + solution[3 * slot + k] }
+    found[station] = at
   }
 
   found
