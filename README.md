@@ -88,8 +88,8 @@ list. That the list is your notes is only tested, with links too.
 **Suspects (6).** It's proved that every shot whose reversal would close a listed bad loop is a
 suspect, and that every suspect has evidence of a loop that goes from bad to good. Both go by the
 program's own sigmas. Those sigmas, the truth of the evidence, and that only probable suspects are
-taken as corrected are only tested, against a slow model. The ranking and the report's words for
-them are tested by examples.
+taken as corrected are only tested, against a slow model. The ranking, and that the report lists
+each suspect, are tested by examples.
 
 **Reading the notes (7).** It's proved that notes only pass if every line is blank, a comment, an
 `*sd` or a `*declination`, or else has given the survey a fix or a shot for the stations that it

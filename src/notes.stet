@@ -46,6 +46,8 @@ spec fn is_accounted_for(cave: Survey, words: [[u8]], file: Str, line: Int) -> B
 
 // Adds one file's shots and fixes to the survey, and returns a mistake for each line that's wrong.
 pub fn read(edit into: Survey, file: Str, contents: [u8]) -> List<Mistake> {
+  claim survey.extends(into, old into)
+
   // Notes that pass have had no line skipped.
   claim if result.is_empty() {
     every index, line in plain_lines(contents).parts('\n') {
