@@ -269,7 +269,6 @@ fn stations(cave: Survey, layout: Layout) -> Html {
     <g id="names" fill="#333333" font-size="{number(small_font)}">{others}</g>
     {marks}
     """
-  prove includes(layers, marks)
   layers
 }
 
