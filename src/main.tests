@@ -293,6 +293,25 @@ test "a rough shortcut doesn't hide a misread tape" with scenarios {
   })
 }
 
+test "a rough shortcut doesn't hide a bad loop whose shots all have backsights" with scenarios {
+  with_tool(() => {
+    // The tape from b to c was misread, and both of its sights use that one reading.
+    foresights = good_trip.replace("0 -6", "0 6").replace("20.01 90", "21.61 90")
+    backsights = """
+      b a 20.11 180 -6
+      c b 21.61 270 2
+      d c 20.01 0 2
+      e d 10.01 90 2
+      a e 10.01 90 2
+      """
+    write_file("old.txt", rough_shortcut)
+    write_file("new.txt", "{foresights}\n{backsights}")
+    printed = run_command(each("new.txt", "old.txt new.txt", "new.txt old.txt")).stdout
+    expect printed.contains(" loops: 1 bad\n")
+    expect printed.contains("1.59  1.9    6.4  BAD  a b c d e a\n")
+  })
+}
+
 test "a rough shot to a third fix doesn't hide a bad route between two" with scenarios {
   with_tool(() => {
     write_file(
