@@ -42,10 +42,11 @@ test "honest loops are as large as their sigmas say, and are seldom called bad" 
 }
 
 test "no rough trips hide a good survey's bad loop, in any order" (seed: u32) {
-  // This is a ring of 10 m shots, one of which is read as 13 m.
+  // This is a ring of 10 m shots, one of which is read as 13 m. Each may be read several times.
   var rng = random.new(seed)
   sides = rng.between(3, 12)
-  var lines = List.filled_by(sides, at => {
+  var lines = List.filled_by(sides * each(1, 2, 3), index => {
+    at = index % sides
     tape = if at == 0 { 13 } else { 10 }
     "*sd 0.02 0.5 0.3\ns{at} s{(at + 1) % sides} {tape} {360.0 * F64(at) / F64(sides)} 0"
   })

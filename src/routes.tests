@@ -133,3 +133,51 @@ test "every shot's most certain loop is listed" (seed: u32) {
     }
   }
 }
+
+// A slow model, which walks every loop there is. It gives each as bits, with its total variance.
+fn every_loop(cave: Survey) -> Map<u64, F64> {
+  variances = List.filled_by(cave.shots.size, shot => total_variance(cave, [shot]))
+
+  // All the fixed stations are place 0.
+  place_of = List.filled_by(cave.stations.size, at => {
+    if cave.stations[at].fix is none { at + 1 } else { 0 }
+  })
+
+  ends = cave.shots.map(shot => (place_of[shot.from], place_of[shot.to]))
+  var found = Map<u64, F64>()
+  for last, (start, end) in ends {
+    // Each walk has where it's got to, the places that it has left, its shots and their variance.
+    var walks: List<(Int, u64, u64, F64)> = [(start, 0, u64(1) << last, variances[last])]
+    while walks.pop() is some((here, passed, shots, variance)) {
+      if here == end {
+        found[shots] = variance
+        continue
+      }
+
+      for shot, (from, to) in ends[..last] {
+        if from != here and to != here { continue }
+        there = if from == here { to } else { from }
+        left = passed | (u64(1) << here)
+        if left & (u64(1) << there) != 0 { continue }
+        walks.push((there, left, shots | (u64(1) << shot), variance + variances[shot]))
+      }
+    }
+  }
+
+  found
+}
+
+test "every loop is listed, or is a sum of listed ones that are at least as certain" (seed: u32) {
+  cave = cave_of(each(random_notes(seed), mixed_notes(seed)))
+  loops = every_loop(cave)
+  listed = find_loops(cave).map(route => route.sum(step => u64(1) << step.shot))
+  variances = listed.map(shots => loops.get(shots) else panic("it isn't a loop"))
+  for shots, variance in loops {
+    var parts = List<u64>()
+    for index, part in listed {
+      if variances[index] <= variance * (1.0 + 1e-12) { parts.push(part) }
+    }
+
+    expect rank(parts + [shots]) == parts.size
+  }
+}
