@@ -10,7 +10,8 @@ None.
    reported.
 4. The coordinates are the weighted least squares fit of all my shots at once, so less certain shots
    absorb more of the correction.
-5. Every loop is listed or is a sum of listed ones, and no listed loop is a sum of the others.
+5. Every loop is listed or is a sum of listed ones that are each at least as certain, and no listed
+   loop is a sum of the others.
 6. If reversing one shot would close a listed bad loop, that shot is named. No shot is accused
    unless reversing it would close one, as written or with the probable suspects corrected.
 7. A line that can't be understood is pointed out, and never skipped or guessed at.
@@ -19,8 +20,7 @@ None.
 ## Other rules
 - Known positions are exact, so two rough GPS fixes can make the route between them a bad loop.
 - The maps, like the coordinates, use a suspect reading as it was written.
-- Which of several tied loops is listed, and which loops fill out the set, can depend on the order
-  of the notes.
+- Which of several tied loops is listed can depend on the order of the notes.
 - Shots' errors are independent, and come from the instruments as first-order errors along, across
   and above the shot.
 - A shot within one clinometer deviation of vertical is plumbed: it's as uncertain sideways as the

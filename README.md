@@ -43,10 +43,10 @@ coordinates. A loop's *sigma* is its error divided by what your instruments woul
 in that direction, and it's *bad* above 4. A route between two fixed stations counts as a loop.
 
 For every shot that's on a loop, the most certain loop through it is listed. That's the one with the
-least total of its shots' variances, east, north and up together, or any one of those that tie. So a
-good survey is judged by its own loops, even where a rough trip cuts across them. More loops are
-added if they're needed to make a full set: every loop is listed or is a sum of listed ones, and no
-listed loop is a sum of the others.
+least total of its shots' variances, east, north and up together, or any one of those that tie. More
+loops are added if they're needed to make a full set: every loop is listed or is a sum of listed ones
+that are each at least as certain, and no listed loop is a sum of the others. So a rough trip that
+cuts across a good loop only takes its place if it makes loops that are as certain as that one.
 
 **Only listed loops are judged.** "0 bad" doesn't cover a loop that's only a sum of listed ones,
 which can be over 4 sigma though each of its parts is under.
@@ -102,7 +102,8 @@ unlike that rounding would swamp them. Otherwise there's an error and no coordin
 Only tested:
 - The least squares fit (4), against a slow, dense model on generated caves.
 - That the loops are independent and complete (5), and that their sigmas suit honest readings.
-- That each shot's most certain loop is listed (8), against a slow model on generated caves.
+- That each shot's most certain loop is listed (8), and that no loop is passed over for less certain
+  ones (5), against slow models on generated caves.
 - The rest of the report and the maps.
 
 The generated caves have plumbed, short and zero-length shots, declinations, blunders, and trips
@@ -110,7 +111,7 @@ whose deviations are up to 1,500 times apart. The model of the fit and the sigma
 (`src/model.tests`) works from the generated numbers, and doesn't use the program's parser.
 
 A branching cave of 100,000 shots (950 km) takes about a second, and a maze of 20,000 takes under
-one. Time grows faster than size: at 300,000 and 200,000 shots they take about 7 and 50 seconds.
-Mixing old and new trips makes little difference, unless a very long, very good loop is tied all
-along to a rough network with junctions of its own. With deviations 50 times apart, 60,000 shots of
-that shape take about 15 seconds.
+one. Time grows faster than size: at 300,000 and 200,000 shots they take about 3 and 20 seconds.
+Backsights, and mixing old and new trips, make little difference, unless two very long, very good
+surveys are joined all along by very rough shots alone. With deviations 50 times apart, 60,000 shots
+of that shape take about 40 seconds.

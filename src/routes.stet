@@ -2,9 +2,7 @@
 //
 // All the fixed stations count as one place, since the step between any two is known. So a route
 // from one of them to another is a loop too.
-import graph
-import ./detours { Circuit }
-import ./series
+import ./detours { Circuit, Gate }
 import ./survey { Survey }
 
 // A shot, walked from its first station to its second or the other way.
@@ -21,8 +19,12 @@ pub fn Step.end(self, cave: Survey) -> Size {
 // It ends where it starts, or else it runs from one fixed station to another.
 pub type Route = List<Step>
 
-// Returns a set of loops in which none is a sum of the others, and of which every loop is a sum.
-// For each shot that's on a loop, it has a loop through that shot with the least total variance.
+// Returns the most certain set of loops in which none is a sum of the others, and of which every
+// loop is a sum. The parts of that sum are each at least as certain as the loop itself, so for each
+// shot that's on a loop, the set has a loop through that shot with the least total variance.
+//
+// This is de Pina's method for a minimum cycle basis. Each turn lists the most certain loop through
+// one gate. No earlier loop goes through that gate, so no sum of them could take this one's place.
 pub fn find_loops(cave: Survey) -> List<Route> {
   first_fixed = cave.stations.find_where(station => station.fix is not none)
   places = List.filled_by(cave.stations.size, index => {
@@ -30,146 +32,72 @@ pub fn find_loops(cave: Survey) -> List<Route> {
   })
 
   ends = cave.shots.map(shot => (places[shot.from], places[shot.to]))
-  links = graph.Network.undirected(places.size, ends) else panic("a survey has under 2^30 shots")
-  variances = cave.shots.map(shot => shot.reading.variance())
-
-  finder = detours.Finder.new(links, ends, variances)
-  required = most_certain_loops(finder, places.size, ends, variances)
-  full_set(finder, required, outward_shots(links, first_fixed))
-    .map(circuit => as_surveyed(cave, steps_around(circuit, ends)))
-}
-
-// Returns a most certain loop for every shot that's on one. None is a sum of the others.
-fn most_certain_loops(
-  take whole: detours.Finder,
-  place_count: Size,
-  ends: [(Int, Int)],
-  variances: [F64],
-) -> List<Circuit> {
-  var finder = whole, best = BestLoops { by_shot: List.filled(ends.size, none) }
-
-  // Shots that are in series have the same loops, so one search does for them all.
-  //
-  // If a series has over half the variance of its own loop, a shot that's off that loop has no use
-  // for it, since going around the rest of that loop is more certain. So it's set aside, which
-  // leaves the good shots that it cut across in longer series, or on no loop.
-  var rest = List<Size>()
-  for shots in series.group(place_count, ends) {
-    own = shots.sum(shot => variances[shot])
-    if finder.loop_through(shots[0], below: 2.0 * own) is some(circuit) {
-      best.offer(circuit, variances)
-      finder.remove(shots[0])
-    } else {
-      rest.extend(shots)
-    }
+  var finder = detours.Finder(places.size, ends, cave.shots.map(shot => shot.reading.variance()))
+  var gates = Gates(ends.size, finder.closing_shots(first_fixed else 0)), found = List<Route>()
+  while gates.take_smallest() is some(gate) {
+    circuit = finder.loop_through(gate)
+    gates.close_to(circuit.shots, gate)
+    found.push(as_surveyed(cave, steps_around(circuit, ends)))
   }
 
-  for indexes in series.group(place_count, rest.map(shot => ends[shot])) {
-    circuit = finder.loop_through(rest[indexes[0]]) else panic("a series is on a loop")
-    best.offer(circuit, variances)
-  }
-
-  best.chosen()
+  found
 }
 
-// Each shot's most certain loop so far, as its variance and its index in `loops`.
-//
-// A tie goes to the earlier loop, so all the shots rank the loops in one order. Each chosen loop
-// then has a shot that's on none ranked above it, which is why none is a sum of the others.
-type BestLoops { by_shot: List<(F64, Size)?>, loops: List<Circuit> = [] }
+// A gate for each loop that's still to be found. No loop that has been found goes through any.
+type Gates {
+  waiting: List<Gate?>,
+  by_shot: List<Set<Size>>,     // the waiting gates that each shot is in
+  by_size: Heap<(Size, Size)>,  // (size, index), where one whose size is out of date is ignored
+}
 
-fn BestLoops.offer(edit self, take circuit: Circuit, variances: [F64]) {
-  variance = circuit.sum(shot => variances[shot])
-  var is_wanted = false
+fn Gates.new(shot_count: Size, closing_shots: [Size]) -> Gates {
+  var gates = Gates { waiting: [], by_shot: List.filled(shot_count, Set<Size>()), by_size: Heap() }
+  for index, shot in closing_shots {
+    gates.waiting.push(Set.of([shot]))
+    gates.by_shot[shot].add(index)
+    gates.by_size.push((1, index), (a, b) => a < b)
+  }
+
+  gates
+}
+
+// Any order would do, but each of a gate's shots costs a search, and this keeps the gates small.
+fn Gates.take_smallest(edit self) -> Gate? {
+  while @by_size.pop((a, b) => a < b) is some((size, index)) {
+    if @waiting[index]?.size != size { continue }
+    gate = @waiting[index].take() else panic("it has a size")
+    for shot in gate { _ = @by_shot[shot].swap_remove(index) }
+    return gate
+  }
+
+  none
+}
+
+// The circuit goes through `used`. So it doesn't go through the sum of that and another such gate.
+fn Gates.close_to(edit self, circuit: [Size], used: Gate) {
+  var passed = Set<Size>()
   for shot in circuit {
-    if @by_shot[shot] is some((known, _)) and known <= variance { continue }
-    @by_shot[shot] = (variance, @loops.size)
-    is_wanted = true
+    for index in @by_shot[shot] { toggle(edit passed, index) }
   }
 
-  if is_wanted { @loops.push(circuit) }
-}
-
-fn BestLoops.chosen(self) -> List<Circuit> {
-  Set.of(@by_shot.filter_map(each => each.map(((_, index)) => index))).map(index => @loops[index])
-}
-
-// Returns the required loops, and as many more as make a full set.
-//
-// It takes the survey apart, a shot at a time. Removing a shot that's on a loop leaves one loop
-// fewer, so it lists one loop through that shot, which no loop that's listed later can use. That's
-// the shot's required loop if it has one left, and otherwise its most certain among the shots that
-// remain. A shot that several required loops still need is put off until only one does. They can't
-// all be put off, since the lowest ranked of those that are left has a shot that the others lack.
-//
-// Any order of `shots` would do, but taking the outermost first keeps the added loops short.
-fn full_set(
-  take whole: detours.Finder,
-  required: [Circuit],
-  take shots: List<Size>,
-) -> List<Circuit> {
-  var needed_by = List.filled(shots.size, Set<Size>())
-  for index, circuit in required {
-    for shot in circuit { needed_by[shot].add(index) }
-  }
-
-  var finder = whole, listed = List<Circuit>()
-  var waiting = shots, is_put_off = List.filled(needed_by.size, false)
-  while waiting.pop() is some(shot) {
-    if needed_by[shot].size > 1 {
-      is_put_off[shot] = true
-      continue
+  for index in passed {
+    edit gate = @waiting[index] else panic("by_shot only has waiting gates")
+    for shot in used {
+      toggle(edit gate, shot)
+      toggle(edit @by_shot[shot], index)
     }
 
-    if needed_by[shot].keys() is [index] {
-      listed.push(required[index])
-      for freed in required[index] {
-        _ = needed_by[freed].swap_remove(index)
-        if is_put_off[freed] and needed_by[freed].size == 1 { waiting.push(freed) }
-      }
-    } else if finder.loop_through(shot) is some(circuit) {
-      listed.push(circuit)
-    }
-
-    finder.remove(shot)
+    @by_size.push((gate.size, index), (a, b) => a < b)
   }
-
-  listed.reversed()
 }
 
-// Lists each shot once, as soon as a walk outward from `first` has reached both its places.
-fn outward_shots(links: graph.Network, first: Size?) -> List<Size> {
-  var is_reached = List.filled(links.graph.node_count, false), shots = Set<Size>()
-  for here in outward_order(links.graph, first) {
-    is_reached[here] = true
-    for index, there in links.successors(here) {
-      if is_reached[there] { shots.add(links.out_edges(here)[index]) }
-    }
-  }
-
-  shots.keys()
+fn toggle(edit set: Set<Size>, item: Size) {
+  if not set.swap_remove(item) { set.add(item) }
 }
 
-// Lists the places breadth first from `first`, and then each piece that isn't joined to it.
-fn outward_order(links: graph.Graph, first: Size?) -> List<u32> {
-  var is_listed = List.filled(links.node_count, false), order = List<u32>()
-  if first is some(start) {
-    // allow(slow-guard): it only checks a list of one
-    order = links.mark_reached(edit is_listed, [start], (_, _) => true)
-  }
-
-  for start in 0..links.node_count {
-    if not is_listed[start] {
-      order.append(links.mark_reached(edit is_listed, [start], (_, _) => true))
-    }
-  }
-
-  order
-}
-
-fn steps_around(circuit: [Size], ends: [(Int, Int)]) -> Route {
-  var route = List<Step>(), place = ends[circuit[circuit.size - 1]].0
-  for shot in circuit {
+fn steps_around(circuit: Circuit, ends: [(Int, Int)]) -> Route {
+  var route = List<Step>(), place: Int = circuit.start
+  for shot in circuit.shots {
     (from, to) = ends[shot]
     route.push(Step { shot, is_forward: from == place })
     place = if from == place { to } else { from }

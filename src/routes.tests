@@ -1,3 +1,4 @@
+import random
 import ./caves { cave_of, mixed_notes, random_notes }
 
 // Takes shots such as "a b", whose readings don't matter here.
@@ -48,6 +49,22 @@ test "a maze's loops are still its cells where a cell is no shot's most certain 
   expect find_loops(cave_of(lines)).map(route => route.size) == List.filled(25, 4)
 }
 
+test "a large maze's loops are its cells, in any order and with any backsights" (seed: u32) {
+  var rng = random.new(seed), lines = List<Text>()
+  for i in 0..20 {
+    for j in 0..19 {
+      for ends in ["{i}.{j} {i}.{j + 1}", "{j}.{i} {j + 1}.{i}"] {
+        // Six of the shortest are still less certain than four of the longest.
+        lines.append(List.filled(rng.between(1, 2), "{ends} {10.0 + 2.0 * rng.float()} 0 0"))
+      }
+    }
+  }
+
+  rng.shuffle(edit lines)
+  sizes = find_loops(cave_of(lines.join("\n"))).map(route => route.size)
+  expect sizes.sorted() == List.filled(lines.size - 760, 2) + List.filled(361, 4)
+}
+
 test "loops that tie aren't all listed if one is a sum of the others" {
   expect loops_in("", ["a b", "a b", "a b"]).size == 2
   expect loops_in("", ["a b", "a c", "a d", "b c", "b d", "c d"]).size == 3
@@ -72,7 +89,10 @@ fn rank(sets: [u64]) -> Int {
 }
 
 test "the loops are real and independent, and there are no others" (seed: u32) {
-  cave = cave_of(each(random_notes(seed), mixed_notes(seed)))
+  mixed = mixed_notes(seed)
+  vanishing = mixed.replace("0.05 1 1", "1e-200 1e-200 1e-200")
+  overflowing = mixed.replace("0.05 1 1", "1e200 1 1")
+  cave = cave_of(each(random_notes(seed), mixed, vanishing, overflowing))
   loops = find_loops(cave)
   for route in loops {
     expect Set.of(route.map(step => step.start(cave))).size == route.size

@@ -84,6 +84,11 @@ def with_rough_resurvey(cave):
     return cave
 
 
+def with_backsights(cave):
+    cave.shots += [(end, start) for start, end in cave.shots]
+    return cave
+
+
 def write_notes(cave, reversed_shots):
     with open("notes", "w") as notes:
         print("*sd 0.05 1 1", file=notes)
@@ -136,6 +141,7 @@ assert cpu_per_shot("one loop", one_loop(length)) < limit
 assert cpu_per_shot("one loop with side loops", with_side_loops(one_loop(length))) < limit
 assert cpu_per_shot("one passage with side loops", with_side_loops(passage)) < limit
 assert cpu_per_shot("one loop, surveyed twice", with_rough_resurvey(one_loop(length // 2))) < limit
+assert cpu_per_shot("one loop with backsights", with_backsights(one_loop(length // 2))) < limit
 
 survey("branching", branching(int(100_000 * SCALE)))
 
