@@ -441,6 +441,17 @@ test "fixed stations stay put even if shots of no length say that they're one" w
   })
 }
 
+test "a name that looks the same closes its loop, however it was typed" with scenarios {
+  with_tool(() => {
+    retyped = each("Ho\u{308}hle", "H\u{f6}h\u{ad}le", "H\u{f6}hle\u{200d}")
+    write_file(
+      "three",
+      "*sd 0.05 1 1\n*fix H\u{f6}hle 0 0 0\nH\u{f6}hle b 10 0 0\nb {retyped} 13 180 0",
+    )
+    expect run_command("three").stdout.contains("2 stations: 1 fixed, 0 unplaced\n1 loop: 1 bad\n")
+  })
+}
+
 test "with no fixed station, nothing is placed" with scenarios {
   with_tool(() => {
     ran = run_command("two")

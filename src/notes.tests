@@ -51,6 +51,7 @@ table BadLine       | line: Str              | problem: Problem {
   escape            | "a\u{1b}[2J b 1 2 3"   | :unprintable
   no_break_space    | "a\u{a0} b 1 2 3"      | :invisible
   joined_files      | "\u{feff}*fix a 1 2 3" | :invisible
+  hidden_star       | "\u{ad}*fix a 1 2 3"   | :invisible
   perfect_tape      | "*sd 0 1 1"            | :bad_uncertainty
   short_uncertainty | "*sd 1 1"              | :bad_uncertainty
   large_declination | "*declination 181"     | :bad_declination
