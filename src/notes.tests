@@ -1,3 +1,6 @@
+import random
+import unicode
+
 // Reads notes that begin with an *sd line, and returns each mistake as the user sees it.
 fn mistakes_in(lines: [u8]) -> List<Text> {
   var cave = Survey.new()
@@ -81,4 +84,59 @@ test "uncertainties are never guessed, and are asked for once" {
   mistakes = read(edit cave, "two", "b c 1 2 3\nc d 1 2 3")
   expect mistakes.map(mistake => mistake.message) == [Problem.no_uncertainty.message]
   expect read(edit cave, "three", "*sd 1 1\nc d 1 2 3").size == 1
+}
+
+// These are all of Unicode's characters that don't show.
+fn unseen_characters() -> List<Char> {
+  var found = List<Char>()
+  for code in 0..=0x10ffff {
+    if Char.of(u32(code)) is some(char) and unicode.is_default_ignorable(char) { found.push(char) }
+  }
+
+  found
+}
+
+// It gives how many stations, fixes and shots the notes have, or none if a line is pointed out.
+fn counts_in(lines: Str) -> (Int, Int, Int)? {
+  var cave = Survey.new()
+  if not read(edit cave, "trip", "*sd 0.1 1 1\n{lines}").is_empty() { return none }
+  (cave.stations.size, cave.stations.count(station => station.fix is not none), cave.shots.size)
+}
+
+test "a character that doesn't show is pointed out or makes no difference, wherever it is" {
+  plain = "*fix a1 1 2 3\na1 b 1 2 3\nb a1 1 2 3"
+  for char in unseen_characters() {
+    for at in 0..=plain.size {
+      expect counts_in("{plain[..at]}{char}{plain[at..]}") is none | some((2, 1, 2))
+    }
+  }
+}
+
+// Each row has the ways to type one letter. The last is Persian, with and without a non-joiner.
+const spellings: List<List<Text>> = [
+  ["o"],
+  ["O"],
+  ["\u{f6}", "o\u{308}", "o\u{ad}\u{308}"],
+  ["\u{1ec7}", "e\u{323}\u{302}", "e\u{302}\u{323}", "\u{ea}\u{323}"],
+  ["\u{c5}", "\u{212b}", "A\u{30a}"],
+  ["\u{d55c}", "\u{1112}\u{1161}\u{11ab}"],
+  ["\u{845b}", "\u{845b}\u{e0100}"],
+  ["\u{647}", "\u{647}\u{200c}"],
+]
+
+test "two names are one station just if they have the same letters" (seed: u32) {
+  var rng = random.new(seed)
+  for _ in 0..50 {
+    first = List.filled_by(rng.between(1, 3), _ => rng.below(spellings.size))
+    second = first.map(letter => if rng.chance(0.3) { rng.below(spellings.size) } else { letter })
+    names = [first, second].map(letters => {
+      letters.map(letter => spellings[letter][rng.below(spellings[letter].size)]).join("")
+    })
+
+    is_same = first == second
+    expect counts_in("x {names[0]} 1 2 3\nx {names[1]} 1 2 3")
+      == (if is_same { 2 } else { 3 }, 0, 2)
+    expect (counts_in("{names[0]} {names[1]} 1 2 3") is none) == is_same
+    expect (counts_in("*fix {names[0]} 1 2 3\n*fix {names[1]} 1 2 4") is none) == is_same
+  }
 }
