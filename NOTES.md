@@ -30,7 +30,10 @@ None.
 - Notes with no shots, a shot from a station to itself, and a file that's given twice are refused.
 - A station's name can't begin with `*`, or hold a space, `#` or a control character. A no-break or
   zero-width space is a mistake anywhere but in a comment, and so is a byte order mark that doesn't
-  begin its file.
+  begin its file, and any other invisible character that begins a word.
+- Names are the same whichever way their accents were typed, and whatever other invisible characters
+  are in them. The first spelling is the one that's shown. Letters of different alphabets, such as a
+  Latin and a Cyrillic `a`, are never the same.
 - A file's missing or wrong `*sd` is pointed out once, and not again for each shot that needs it.
 - Loops in unplaced passages are still measured and searched for suspects.
 - A shot is listed once, with its best reversal. Reversing both readings is only suggested if that

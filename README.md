@@ -93,8 +93,8 @@ each suspect, are tested by examples.
 
 **Reading the notes (7).** It's proved that notes only pass if every line is blank, a comment, an
 `*sd` or a `*declination`, or else has given the survey a fix or a shot for the stations that it
-names. Splitting a file into lines, the numbers that are read and which lines are pointed out are
-only tested, against a model on generated notes that are full of slips.
+names. Splitting a file into lines, the numbers that are read, which spellings count as one name and
+which lines are pointed out are only tested, on generated notes that are full of slips.
 
 Checked on every run: the adjustment's last step is at most 0.01 mm, and its weights aren't so
 unlike that rounding would swamp them. Otherwise there's an error and no coordinates.

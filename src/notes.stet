@@ -1,4 +1,5 @@
 // Reads survey notes. README.md describes their format.
+import unicode
 import vectors { vec3 }
 import ./geometry { Vector }
 import ./readings { Bearing, Declination, Deviation, Distance, Inclination, Reading, Uncertainty }
@@ -28,18 +29,22 @@ type Instruments { uncertainty: Uncertainty? = none, declination: Declination = 
 
 spec fn words_of(line: [u8]) -> [[u8]] { line.cut('#').0.word_list() }
 
+spec fn names(word: [u8], station: survey.Station) -> Bool {
+  any name: Text { name == word and station.is_called(name) }
+}
+
 // The line is blank, or it's a setting, or else the survey has its fix or its shot.
 spec fn is_accounted_for(cave: Survey, words: [[u8]], file: Str, line: Int) -> Bool {
   if words.size == 0 or words[0] == "*sd" or words[0] == "*declination" { return true }
   if words.size != 5 { return false }
   if words[0] == "*fix" {
-    any station in cave.stations { station.name == words[1] and station.fix is not none }
+    any station in cave.stations { names(words[1], station) and station.fix is not none }
   } else {
     any shot in cave.shots {
       shot.source.file == file
         and shot.source.line == line
-        and cave.stations[shot.from].name == words[0]
-        and cave.stations[shot.to].name == words[1]
+        and names(words[0], cave.stations[shot.from])
+        and names(words[1], cave.stations[shot.to])
     }
   }
 }
@@ -120,19 +125,22 @@ fn read_line(edit into: Survey, edit instruments: Instruments, line: [u8], sourc
     [first, ..] if first.starts_with("*") => fail Problem.unknown_instruction
     [from, to, tape, bearing, inclination] => {
       check_name(to)
-      if from == to { fail Problem.same_station }
+      if survey.name_key(from) == survey.name_key(to) { fail Problem.same_station }
       into.add_shot(from, to, parse_reading(tape, bearing, inclination, instruments), source)
     }
     else => fail Problem.bad_shot
   }
 }
 
-// A character that doesn't show would make a new station of a known one, or a shot of a *fix. The
-// zero-width joiners are allowed, since some languages spell with them.
+// An unusual space may have been meant to part two words, and any invisible character that begins
+// one would make a shot of a *fix. Others are allowed, since some languages spell with them.
 fn check_characters(word: Str) {
+  var is_first = true
   for char in word.chars {
     if char.is_unsafe_to_print() { fail Problem.unprintable }
     if char.is_space() or char is '\u{200b}' | '\u{2060}' | '\u{feff}' { fail Problem.invisible }
+    if is_first and unicode.is_default_ignorable(char) { fail Problem.invisible }
+    is_first = false
   }
 }
 

@@ -1,4 +1,5 @@
 // The stations and shots of all the trips, joined by the stations' names.
+import unicode
 import ./geometry { Vector }
 import ./readings { Reading }
 
@@ -13,20 +14,33 @@ pub Source is Shown {
 pub data Fix { position: Vector, source: Source }
 pub data Station { name: Text, fix: Fix? = none }
 
+// Two names are one station's if they have the same key. It leaves out what doesn't show: invisible
+// characters, and whether an accented letter was typed as one character or several.
+pub fn name_key(name: Str) -> Text {
+  var visible = ""
+  for char in name.chars {
+    if not unicode.is_default_ignorable(char) { visible.push_char(char) }
+  }
+
+  unicode.nfc(visible)
+}
+
+pub spec fn Station.is_called(self, name: Str) -> Bool { name_key(@name) == name_key(name) }
+
 // `from` and `to` are indexes of the survey's stations.
 pub data Shot { from: Size, to: Size, reading: Reading, source: Source }
 
 pub type Survey {
   pub readonly stations: List<Station> = [],  // in the order that the notes first name them
   pub readonly shots: List<Shot> = [],
-  index_by_name: Map<Text, Size> = Map(),
+  index_by_key: Map<Text, Size> = Map(),
 }
   claim every shot in @shots { shot.from < @stations.size and shot.to < @stations.size }
-  claim every name, index in @index_by_name {
-    index < @stations.size and @stations[index].name == name
+  claim every key, index in @index_by_key {
+    index < @stations.size and name_key(@stations[index].name) == key
   }
   // No two stations have the same name.
-  claim every index, station in @stations { @index_by_name.get(station.name) == index }
+  claim every index, station in @stations { @index_by_key.get(name_key(station.name)) == index }
   claim every method { extends(self, old self) }
 
 // No shot has been dropped or changed, no station dropped or renamed, and no fixed station moved.
@@ -48,8 +62,8 @@ pub fn Survey.new() -> Survey { Survey {} }
 pub fn Survey.add_shot(edit self, from: Str, to: Str, reading: Reading, take source: Source) {
   claim @shots.size == old @shots.size + 1 and identical(@shots[..old @shots.size], old @shots)
   claim @shots.last() is some(shot)
-    and @stations[shot.from].name == from
-    and @stations[shot.to].name == to
+    and @stations[shot.from].is_called(from)
+    and @stations[shot.to].is_called(to)
     and identical(shot.reading, reading)
     and shot.source == old source
 
@@ -61,7 +75,7 @@ pub fn Survey.add_shot(edit self, from: Str, to: Str, reading: Reading, take sou
 pub fn Survey.add_fix(edit self, name: Str, take fix: Fix) {
   claim if succeeds {
     any station in @stations {
-      station.name == name
+      station.is_called(name)
         and station.fix is some(kept)
         and (identical(kept, old fix) or kept.position == old fix.position)
     }
@@ -78,10 +92,11 @@ pub fn Survey.add_fix(edit self, name: Str, take fix: Fix) {
 
 fn Survey.find_or_add(edit self, name: Str) -> Size {
   claim result < @stations.size and @stations.size >= old @stations.size
-  claim @stations[result].name == name
+  claim @stations[result].is_called(name)
 
-  if @index_by_name.get(name) is some(index) { return index }
+  key = name_key(name)
+  if @index_by_key.get(key) is some(index) { return index }
   @stations.push(Station { name })
-  @index_by_name[name] = @stations.size - 1
+  @index_by_key[key] = @stations.size - 1
   @stations.size - 1
 }
