@@ -66,6 +66,14 @@ test "a second reversal in a loop is found once another loop has exposed the fir
     == ["2 bearing probable", "4 inclination probable"]
 }
 
+test "a sound shot isn't probable for closing a loop that two probable reversals explain" {
+  // Reversing the third side would close the triangle too, as its mirror image.
+  two_wrong = "a b 12.65 180 18.4\nb c 9.06 90 -6.3\nc a 15.3 36.9 -11.3\n"
+  side_loops = "*sd 0.05 3 1\na d 5 0 0\nd b 8.06 0 29.7\nc e 12.37 180 -14\ne a 9 270 0"
+  expect suspects_in(two_wrong + side_loops).sorted()
+    == ["2 bearing probable", "3 bearing possible", "4 bearing probable"]
+}
+
 // Reverses a shot's line of the notes by editing its text, as the surveyor would.
 fn with_reversal(lines: Str, shot: survey.Shot, reversal: Reversal) -> Text {
   var edited = lines.lines().map(line => copy line)
