@@ -144,7 +144,30 @@ fn checked_suspects(book: Book) -> List<Suspect> {
   expect Set.of(found.map(suspect => suspect.shot)).size == found.size
   for each in loops { expect_none_missed(book, each.route, found) }
   for suspect in found { expect_fairly_accused(book, loops, suspect, found) }
+  expect_advice_works(book, loops, found)
   found
+}
+
+fn with_probable_corrected(book: Book, found: [Suspect]) -> Book {
+  var mended = book
+  for suspect in found {
+    if suspect.verdict is :probable {
+      mended = mended.with_reversal(suspect.shot, suspect.reversal)
+    }
+  }
+
+  mended
+}
+
+// If the surveyor makes all the probable corrections, each closes a loop that it was said to.
+fn expect_advice_works(book: Book, loops: [Loop], found: [Suspect]) {
+  mended = with_probable_corrected(book, found)
+  for suspect in found {
+    if suspect.verdict is not :probable { continue }
+    expect suspect.evidence.any(each => {
+      each.closes() and model.misclosure(mended, loops[each.loop_index].route).sigmas < 4.0 + margin
+    })
+  }
 }
 
 fn expect_none_missed(book: Book, route: routes.Route, found: [Suspect]) {
