@@ -56,7 +56,8 @@ reversed. Suspects are ranked by verdict, and then by how much they improve all 
 
 - **probable:** it closes its loops well, and no other shot comes near. These are then taken as
   corrected, to look for a second reversal in the loops that are still bad.
-- **possible:** another shot does about as well or better, or the improvement is modest.
+- **possible:** another shot does about as well or better, or the improvement is modest, or it only
+  closes loops that correcting other likely suspects would change.
 - **unlikely:** it would also break a good loop.
 
 Check a suspect against the book or the cave. In a long loop, some reversal can fit by luck when the

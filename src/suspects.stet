@@ -222,7 +222,8 @@ fn examine(cave: Survey, shot: Size, crossings: [Crossing], current: [Supposed])
 
 fn misfit(closure: Closure) -> F64 { min(closure.sigmas * closure.sigmas, max_misfit) }
 
-// A suspect is probable if it's convincing, and clearly ahead on each loop that it closes.
+// A suspect is probable if it's convincing, and clearly ahead on each loop that it closes, and one
+// of those loops has no other such suspect on it.
 fn with_verdicts(take found: List<Suspect>) -> List<Suspect> {
   claim every given in old found {
     any suspect in result { suspect.shot == given.shot }
@@ -249,6 +250,7 @@ fn with_verdicts(take found: List<Suspect>) -> List<Suspect> {
     }
   }
 
+  var probable_by_loop = Map<Size, Int>()
   for edit suspect in ranked {
     if suspect.verdict is :unlikely or suspect.score < convincing_score { continue }
     has_rival = suspect.evidence.any(each => {
@@ -259,7 +261,20 @@ fn with_verdicts(take found: List<Suspect>) -> List<Suspect> {
         )
     })
 
-    if not has_rival { suspect.verdict = :probable }
+    if has_rival { continue }
+    suspect.verdict = :probable
+    for each in suspect.evidence { probable_by_loop.increment(each.loop_index) }
+  }
+
+  // Closing a loop shows nothing if another correction is about to change it. A suspect that has no
+  // other evidence is examined again, once that one is taken as corrected.
+  for edit suspect in ranked {
+    if suspect.verdict is not :probable { continue }
+    if not suspect.evidence.any(
+      each => each.closes() and probable_by_loop.get(each.loop_index) == 1
+    ) {
+      suspect.verdict = :possible
+    }
   }
 
   ranked
