@@ -135,6 +135,19 @@ test "evidence says which other suspect it takes as corrected" with scenarios {
   })
 }
 
+test "a loop isn't unexplained if its two reversals were each found by another loop"
+    with scenarios {
+  with_tool(() => {
+    two_wrong = "a b 12.65 180 18.4\nb x 6.4 38.7 0\nx c 7.14 135 -8\nc a 15.3 36.9 -11.3"
+    write_file("three", "*sd 0.05 1 1\n{two_wrong}")
+    write_file("four", "*sd 0.05 3 1\na d 5 0 0\nd b 8.06 0 29.7\nc e 12.37 180 -14\ne a 9 270 0")
+    printed = run_command("three four").stdout
+    expect printed.contains("3 loops: 3 bad")
+    expect printed.contains("probable: a to b") and printed.contains("probable: c to a")
+    expect not printed.contains("UNEXPLAINED")
+  })
+}
+
 // A good loop, but for the sign of its first inclination.
 const good_trip = """
   *sd 0.02 0.5 0.3
