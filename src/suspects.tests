@@ -1,7 +1,9 @@
 import random
+import ./analysis
 import ./books { Book }
 import ./caves { cave_of, mixed_notes, random_notes }
 import ./model
+import ./report
 import ./routes
 
 // Each suspect's line in the notes, what's wrong with it, and the verdict.
@@ -232,4 +234,31 @@ test "drawn blunders reach every verdict and reversal, and second reversals in a
 
   evidence = found.flat_map(suspect => suspect.evidence)
   expect evidence.count(each => each.closes() and not each.corrected_shots.is_empty()) > 5
+}
+
+test "the report calls a bad loop unexplained just if no suspect's correction would close it" (
+  seed: u32,
+) {
+  var rng = random.new(seed)
+  for _ in 0..40 {
+    book = books.draw(edit rng).with_blunders(edit rng)
+    cave = book.survey()
+    found = analysis.analyze(cave)
+    printed = report.write(cave, found)
+      .lines()
+      .filter_map(line => line.strip_prefix("No single reversal accounts for "))
+      .flat_map(rest => rest.words().filter_map(word => word.trim_chars(ascii_set(",.")).to_int()))
+
+    mended = with_probable_corrected(book, found.suspects)
+    evidence = found.suspects
+      .filter(suspect => suspect.verdict is not :unlikely)
+      .flat_map(suspect => suspect.evidence)
+    for index, each in found.loops {
+      least =
+        min(model.misclosure(book, each.route).sigmas, model.misclosure(mended, each.route).sigmas)
+      if least.is_near(4.0, margin) { continue }
+      has_closer = evidence.any(shown => shown.loop_index == index and shown.closes())
+      expect printed.has(index + 1) == (least > 4.0 and not has_closer)
+    }
+  }
 }
