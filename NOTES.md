@@ -38,6 +38,8 @@ None.
 - Loops in unplaced passages are still measured and searched for suspects.
 - A shot is listed once, with its best reversal. Reversing both readings is only suggested if that
   fits clearly better than reversing one.
+- A bad loop is unexplained unless the probable corrections close it together, or a suspect that
+  isn't unlikely closes it.
 - Numbers too extreme for 64-bit floats, such as a deviation of 1e-12 beside one of 0.05, end the
   run with an error and no results. That can begin where deviations, in meters, are some ten million
   times apart.

@@ -11,6 +11,7 @@ pub data Analysis {
   unplaced: List<network.Passage>,
   loops: List<closures.Loop>,        // worst first
   suspects: List<suspects.Suspect>,  // likeliest first
+  unexplained: List<Size>,           // indexes of the bad loops that the suspects don't account for
 }
 
 // Fixed stations are where they were fixed, just the stations that are joined to one have
@@ -28,7 +29,9 @@ pub fn analyze(cave: Survey) -> Analysis {
   positions = adjustment.adjust(cave)
   unplaced = network.unplaced_passages(cave, positions)
   loops = closures.measure_loops(cave)
-  Analysis { positions, unplaced, loops, suspects: suspects.find_suspects(cave, loops) }
+  named = suspects.find_suspects(cave, loops)
+  unexplained = suspects.unexplained_loops(cave, loops, named)
+  Analysis { positions, unplaced, loops, suspects: named, unexplained }
 }
 
 // The positions of just the stations that have one.

@@ -23,7 +23,7 @@ pub fn write(cave: Survey, found: Analysis) -> Text {
   sections = [
     summary(cave, found),
     suspect_section(cave, found.suspects),
-    unexplained_section(found),
+    unexplained_section(found.unexplained),
     unplaced_section(cave, found.unplaced),
     loop_section(cave, found.loops),
     station_section(cave, found.positions),
@@ -91,20 +91,8 @@ fn describe_error(closure: Closure) -> Text {
 // Rounding hides what adding 180 does to a bearing's last bits.
 fn degrees(angle: F64) -> Text { "{angle.round_to(6)}" }
 
-fn unexplained_section(found: Analysis) -> Text {
-  var is_unexplained = found.loops.map(each => each.closure.is_bad())
-  for suspect in found.suspects {
-    if suspect.verdict is :unlikely { continue }
-    for evidence in suspect.evidence {
-      if evidence.closes() { is_unexplained[evidence.loop_index] = false }
-    }
-  }
-
-  var numbers = List<Text>()
-  for index in 0..found.loops.size {
-    if is_unexplained[index] { numbers.push("{index + 1}") }
-  }
-
+fn unexplained_section(loop_indexes: [Size]) -> Text {
+  numbers = loop_indexes.map(index => "{index + 1}")
   if numbers.is_empty() { return "" }
   """
     UNEXPLAINED BAD LOOPS (check their distances, station names, fixes and *sd lines)

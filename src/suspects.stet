@@ -142,6 +142,28 @@ pub fn find_suspects(cave: Survey, loops: [Loop]) -> List<Suspect> {
   ranked
 }
 
+// Returns the indexes of the bad loops that the probable suspects don't close together, and that no
+// probable or possible one closes by its evidence.
+pub fn unexplained_loops(cave: Survey, loops: [Loop], found: [Suspect]) -> List<Size> {
+  crossings = crossings_by_shot(cave, loops)
+  var mended = loops.map(each => Supposed { closure: each.closure }), closed = Set<Size>()
+  for suspect in found {
+    if suspect.verdict is :unlikely { continue }
+    for evidence in suspect.evidence {
+      if evidence.closes() { closed.add(evidence.loop_index) }
+    }
+
+    if suspect.verdict is :probable {
+      suppose_corrected(edit mended, cave, suspect, crossings[suspect.shot])
+    }
+  }
+
+  indexes: List<Size> = List.filled_by(loops.size, index => index)
+  indexes.filter(index => {
+    loops[index].closure.is_bad() and mended[index].closure.is_bad() and not closed.has(index)
+  })
+}
+
 fn suppose_corrected(
   edit loops: [Supposed],
   cave: Survey,
