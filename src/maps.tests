@@ -55,6 +55,11 @@ test "names that would overlap are left out, but never a fixed station's" {
   expect layer(svg, "fixed").count("<path") == 2
 }
 
+test "a long name at the east end is written to the left of its station" {
+  svg = map_of("*fix a 0 0 0\na main.north.traverse.104 98 90 0", :overhead)
+  expect layer(svg, "names").contains(`x="1036" y="116" text-anchor="end">main.north.traverse.104<`)
+}
+
 test "a name can't add markup to the map" {
   svg = map_of("*fix <script>& 0 0 0\n<script>& b 1 0 0", :overhead)
   expect svg.contains("&lt;script&gt;&amp;") and not svg.contains("<script")
