@@ -1,4 +1,6 @@
+import random
 import ./caves { cave_of }
+import ./outputs { attribute }
 
 fn map_of(lines: Str, view: View) -> Text {
   cave = cave_of(lines)
@@ -58,6 +60,31 @@ test "names that would overlap are left out, but never a fixed station's" {
 test "a long name at the east end is written to the left of its station" {
   svg = map_of("*fix a 0 0 0\na main.north.traverse.104 98 90 0", :overhead)
   expect layer(svg, "names").contains(`x="1036" y="116" text-anchor="end">main.north.traverse.104<`)
+}
+
+test "every name fits on the page" (seed: u32) {
+  var rng = random.new(seed), lines = ""
+  for index in 0..20 {
+    name = "{"x".repeat(rng.below(40))}{index}"
+    lines.add(
+      if index == 0 or rng.chance(0.3) {
+        "*fix {name} {rng.between(-100, 100)} 0 0\n"
+      } else {
+        "{name} hub {rng.below(100)} {rng.below(360)} 0\n"
+      }
+    )
+  }
+
+  svg = map_of("{lines}*fix hub 0 0 0\nhub end 1 0 0", each(View.overhead, :side(0.0)))
+  for (id, font) in [("fixed", 12.0), ("names", attribute(layer(svg, "names"), "font-size"))] {
+    for text in layer(svg, id).split_text("<text").list()[1..] {
+      // A digit of the usual sans-serif fonts is at most this wide.
+      name = text.cut('<').0.cut('>').1 else panic("a tag ends")
+      width = 0.64 * font * F64(name.size)
+      left = 80.0 + attribute(text, "x") - if text.contains(`"end"`) { width } else { 0.0 }
+      expect left >= 0.0 and left + width <= 1200.0
+    }
+  }
 }
 
 test "a name can't add markup to the map" {

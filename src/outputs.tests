@@ -55,7 +55,7 @@ fn elements(svg: Str, layer: Str, tag: Str) -> List<Text> {
   between(svg, "<g id=\"{layer}\"", "</g>").split_text("<{tag}").list()[1..].map(each => copy each)
 }
 
-fn attribute(element: Str, name: Str) -> F64 { number(between(element, " {name}=\"", "\"")) }
+pub fn attribute(element: Str, name: Str) -> F64 { number(between(element, " {name}=\"", "\"")) }
 
 fn spot(element: Str, x: Str, y: Str) -> Spot { vec2(attribute(element, x), attribute(element, y)) }
 
