@@ -240,10 +240,10 @@ fn stations(cave: Survey, layout: Layout) -> Html {
   var room = Room { cell_pixels: font_pixels * layout.detail / 2.0 }
   for index, station in cave.stations {
     if station.fix is not none and layout.pixels[index] is some(at) {
-      corner = at + vec2(8.0, -6.0)
-      room.occupy(room.cells_under(corner, station.name, font_pixels))
+      tag = Tag.beside(at, vec2(8.0, -6.0), station.name, font_pixels)
+      room.occupy(room.cells_under(tag))
       fixed.push(triangle(at))
-      fixed.push(label(corner, station.name, "start"))
+      fixed.push(tag.label(station.name))
     }
   }
 
@@ -256,11 +256,11 @@ fn stations(cave: Survey, layout: Layout) -> Html {
   small_font = 0.85 * font_pixels * layout.detail
   for index, station in cave.stations {
     if station.fix is none and layout.pixels[index] is some(at) {
-      corner = at + vec2(4.0, -4.0) * layout.detail
-      cells = room.cells_under(corner, station.name, small_font)
+      tag = Tag.beside(at, vec2(4.0, -4.0) * layout.detail, station.name, small_font)
+      cells = room.cells_under(tag)
       if cells.any(cell => room.occupied.has(cell)) { continue }
       room.occupy(cells)
-      others.push(label(corner, station.name, "start"))
+      others.push(tag.label(station.name))
     }
   }
 
@@ -272,16 +272,33 @@ fn stations(cave: Survey, layout: Layout) -> Html {
   layers
 }
 
+// Where a station's name goes. Its width is an estimate, since the viewer picks the font.
+type Tag { bottom_left: Point, width: F64, font: F64, is_on_left: Bool }
+
+// A name is to the right of its station, unless it would run off the page there.
+fn Tag.beside(station: Point, gap: Point, name: Str, font: F64) -> Tag {
+  width = 0.65 * font * F64(unicode.display_width(name))
+  is_on_left = station.x + gap.x + width > frame_width + right_margin
+  left = if is_on_left { station.x - gap.x - width } else { station.x + gap.x }
+  Tag { bottom_left: vec2(left, station.y + gap.y), width, font, is_on_left }
+}
+
+fn Tag.label(self, name: Str) -> Html {
+  if @is_on_left {
+    label(@bottom_left + vec2(@width, 0.0), name, "end")
+  } else {
+    label(@bottom_left, name, "start")
+  }
+}
+
 // The parts of the page that names already cover, as the cells of a fine grid.
 type Room { cell_pixels: F64, occupied: Set<(Int, Int)> = Set() }
 
-// `corner` is the bottom left of the name. Its width is an estimate, since the viewer picks the
-// font.
-fn Room.cells_under(self, corner: Point, name: Str, font: F64) -> List<(Int, Int)> {
-  width = 0.65 * font * F64(unicode.display_width(name))
+fn Room.cells_under(self, tag: Tag) -> List<(Int, Int)> {
+  corner = tag.bottom_left
   var cells = List<(Int, Int)>()
-  for column in @cell(corner.x)..=@cell(corner.x + width) {
-    for row in @cell(corner.y - 0.8 * font)..=@cell(corner.y) { cells.push((column, row)) }
+  for column in @cell(corner.x)..=@cell(corner.x + tag.width) {
+    for row in @cell(corner.y - 0.8 * tag.font)..=@cell(corner.y) { cells.push((column, row)) }
   }
 
   cells
