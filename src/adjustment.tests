@@ -71,6 +71,14 @@ test "very exact shots that disagree don't drown out the rough ones that they ha
 test "the positions match a model of the book, with pitches, short shots and declinations" (
   seed: u32,
 ) {
+  expect_model_matches(seed)
+}
+
+test "they match where a flipped shot pulls very exact ones 400 m out of place" {
+  expect_model_matches(4_078_998_926)
+}
+
+fn expect_model_matches(seed: u32) {
   var rng = random.new(seed)
   honest = books.draw_many(seed, 10)
   for book in honest + honest.map(each => each.with_blunders(edit rng)) {

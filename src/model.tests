@@ -117,9 +117,35 @@ fn ends(book: Book, step: Step) -> (Size, Size) {
 // Each equation has a term for each unknown, and then its right side.
 fn least_squares(equations: [List<F64>], size: Size) -> List<F64> {
   triangle = triangle_of(equations, size, size + 1)
-  var solution = triangle.map(row => row[size])
-  for i in reverse 0..size {
-    for j in i + 1..size { solution[i] -= triangle[i][j] * solution[j] }
+  rough = solved_upward(triangle, triangle.map(row => row[size]))
+
+  // Where exact shots disagree wildly, rounding leaves that a micron out. So it's corrected by the
+  // slope that remains, whose huge terms cancel exactly if their whole parts are added separately.
+  var wholes = List.filled(size, 0.0), fractions = List.filled(size, 0.0)
+  for row in equations {
+    var residual = row[size]
+    for j in 0..size { residual -= row[j] * rough[j] }
+    for j in 0..size {
+      term = row[j] * residual
+      wholes[j] += term.round()
+      fractions[j] += term - term.round()
+    }
+  }
+
+  var slope = List.filled_by(size, i => wholes[i] + fractions[i])
+  for i in 0..size {
+    for j in 0..i { slope[i] -= triangle[j][i] * slope[j] }
+    slope[i] /= triangle[i][i]
+  }
+
+  correction = solved_upward(triangle, slope)
+  List.filled_by(size, i => rough[i] + correction[i])
+}
+
+fn solved_upward(triangle: [List<F64>], take right_side: List<F64>) -> List<F64> {
+  var solution = right_side
+  for i in reverse 0..solution.size {
+    for j in i + 1..solution.size { solution[i] -= triangle[i][j] * solution[j] }
     solution[i] /= triangle[i][i]
   }
 
