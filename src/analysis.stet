@@ -26,6 +26,11 @@ pub spec fn places_rightly(cave: Survey, found: Analysis) -> Bool {
 pub fn analyze(cave: Survey) -> Analysis {
   claim if succeeds { places_rightly(cave, result) }
 
+  // The suspects are all of those for the listed loops, so find_suspects's claims are about these.
+  claim if succeeds {
+    suspects.find_suspects(cave, result.loops) returns all and identical(result.suspects, all)
+  }
+
   positions = adjustment.adjust(cave)
   unplaced = network.unplaced_passages(cave, positions)
   loops = closures.measure_loops(cave)
