@@ -1,7 +1,23 @@
 # Notes
 
 ## Open questions about the spec
-None.
+1. Should a shot's error allow for the tape's swing? It's first-order today, which is too strict when
+   the tape is far better than the angles. Of honest 20 m shots at `*sd 0.05 5 5` that were checked
+   by a good resurvey, 27% were called bad, where 0.1% should be. With a laser's `*sd 0.003 0.5 0.5`,
+   one reversed 10 m backsight puts its station 69 m out, though its loop is called bad. Adding the
+   second-order term would ease both, but would change coordinates and sigmas.
+2. Should a shot of length 0 make two names exactly one station? Today it bends like any other. With
+   `*sd 0.3 3 3`, it put a fixed station's other name 1 m from it, and made a 1 m error look ok.
+3. Should a copy of a trip be refused? Today only the same file is. A copy doubles its shots' weight
+   and confirms their blunders, so the sample's probable suspect becomes unlikely.
+4. Should loops be judged in each direction? "Most certain" adds east, north and up together, so a
+   shortcut at `*sd 0.05 0.5 2.5` can hide a 4 m flip in a loop at `*sd 0.02 3 0.2`, with "0 bad".
+   Testing each shot against the whole adjustment would catch more, including what's only in a sum
+   of listed loops.
+5. Should "probable" take more evidence in a long loop? With a tape misread by 10 m, a sound shot
+   was called probable in 1% of 10-shot loops, 6% of 30-shot ones and 27% of 100-shot ones.
+6. Should `-` as a station mean a splay shot to the wall, as in other programs? Today it's a name
+   like any other, so all such shots meet at one station, and make bad loops.
 
 ## Rules that must always hold
 1. A station whose position I gave never moves.
@@ -44,4 +60,5 @@ None.
   run with an error and no results. That can begin where deviations, in meters, are some ten million
   times apart.
 - The maps are saved before the report is printed, and replace earlier ones. They leave out a name
-  that would overlap another, unless its station is fixed.
+  that would overlap another, unless its station is fixed. A name that would run off the page is
+  written to the left of its station.

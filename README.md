@@ -28,8 +28,10 @@ and capitals matter. `#` begins a comment.
     a1       a2  14.00        -          -90   # a plumbed shot needs no bearing
 
 `*sd` and `*declination` apply to the shots below them in the same file, until they're given again.
-Each file needs an `*sd` above its first shot. To say that two names are one station, join them with
-a shot of length 0.
+Each file needs an `*sd` above its first shot.
+
+To tie two names together, join them with a shot of length 0. It bends as far as the tape's deviation
+allows, so to keep them in one place, put it under a line such as `*sd 0.0001 1 1`.
 
 ## The report
 
@@ -61,7 +63,8 @@ reversed. Suspects are ranked by verdict, and then by how much they improve all 
 - **unlikely:** it would also break a good loop.
 
 Check a suspect against the book or the cave. In a long loop, some reversal can fit by luck when the
-real mistake is a misread tape or compass.
+real mistake is a misread tape or compass. And if your tape is far better than your angles, as with
+`*sd 0.05 5 5`, a short, honest loop can be called bad.
 
 ## What's proved and what's tested
 
@@ -89,8 +92,9 @@ list. That the list is your notes is only tested, with links too.
 **Suspects (6).** It's proved that every shot whose reversal would close a listed bad loop is a
 suspect, and that every suspect has evidence of a loop that goes from bad to good. Both go by the
 program's own sigmas. Those sigmas, the truth of the evidence, and that only probable suspects are
-taken as corrected are only tested, against a slow model. The ranking, and that the report lists
-each suspect, are tested by examples.
+taken as corrected are only tested, against a slow model. So are that the probable corrections work
+when they're all made together, and which loops are called unexplained. The ranking, and that the
+report lists each suspect, are tested by examples.
 
 **Reading the notes (7).** It's proved that notes only pass if every line is blank, a comment, an
 `*sd` or a `*declination`, or else has given the survey a fix or a shot for the stations that it
@@ -102,7 +106,8 @@ unlike that rounding would swamp them. Otherwise there's an error and no coordin
 
 Only tested:
 - The least squares fit (4), against a slow, dense model on generated caves.
-- That the loops are independent and complete (5), and that their sigmas suit honest readings.
+- That the loops are independent and complete (5), and that their sigmas suit honest readings from
+  a tape that's good to 2 to 12 cm and angles that are good to about a degree.
 - That each shot's most certain loop is listed (8), and that no loop is passed over for less certain
   ones (5), against slow models on generated caves.
 - The rest of the report and the maps.
