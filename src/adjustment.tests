@@ -68,6 +68,40 @@ test "very exact shots that disagree don't drown out the rough ones that they ha
   }
 }
 
+test "whatever the tape, a slip moves a station by no more than three times what it's out by" (
+  seed: u32,
+) {
+  var rng = random.new(seed)
+  for _ in 0..100 {
+    tape_sd = [0.0001, 0.003, 0.05][rng.below(3)]
+    angle_sd = [0.5, 2.0, 5.0][rng.below(3)]
+    sound = [
+      5.0 + 30.0 * rng.float(),
+      10.0 + 160.0 * rng.float(),
+      20.0 * rng.normal().clamp(-1.5, 1.5),
+    ]
+
+    // The backsight is a little off in each angle, and one of its readings may be anything.
+    var back = [sound[0], sound[1] + 180.0 + rng.float(), rng.float() - sound[2]]
+    match rng.below(4) {
+      0 => back[0] = 60.0 * rng.float()
+      1 => back[1] -= 180.0
+      2 => back[1] = 360.0 * rng.float()
+      else => back[2] = -back[2]
+    }
+
+    cave = cave_of("""
+      *sd {tape_sd} {angle_sd} {angle_sd}
+      *fix a 0 0 0
+      a b {sound[0]} {sound[1]} {sound[2]}
+      b a {back[0]} {back[1]} {back[2]}
+      """)
+    (first, second) = (cave.shots[0].reading.offset(), -cave.shots[1].reading.offset())
+    expect adjust(cave)[1] is some(b)
+      and (b - (first + second) / 2.0).length() <= 3.0 * (first - second).length()
+  }
+}
+
 test "the positions match a model of the book, with pitches, short shots and declinations" (
   seed: u32,
 ) {
@@ -110,7 +144,7 @@ fn model_is_placed(cave: Survey) -> List<Bool> {
 }
 
 // Each instrument gives one equation: how the shot's ends, seen along an axis, should differ. It's
-// divided by that instrument's deviation in meters. This returns (axis, difference) for each.
+// divided by the shot's deviation along that axis. This returns (axis, difference) for each.
 fn model_equations(shot: survey.Shot) -> List<([F64; 3], F64)> {
   tape = shot.reading.tape
   sd = shot.reading.uncertainty
@@ -118,8 +152,9 @@ fn model_equations(shot: survey.Shot) -> List<([F64; 3], F64)> {
   i = shot.reading.inclination.to_radians()
   swing = tape * i.cos() * sd.compass.to_radians()
   tilt = tape * sd.clino.to_radians()
+  along = max(sd.tape, max(0.2 * swing, 0.2 * tilt))
   [
-    ([b.sin() * i.cos() / sd.tape, b.cos() * i.cos() / sd.tape, i.sin() / sd.tape], tape / sd.tape),
+    ([b.sin() * i.cos() / along, b.cos() * i.cos() / along, i.sin() / along], tape / along),
     ([b.cos() / swing, -b.sin() / swing, 0.0], 0.0),
     ([-b.sin() * i.sin() / tilt, -b.cos() * i.sin() / tilt, i.cos() / tilt], 0.0),
   ]

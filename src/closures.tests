@@ -41,6 +41,22 @@ test "honest loops are as large as their sigmas say, and are seldom called bad" 
   expect bad * 200 < squares.size
 }
 
+test "honest shots with a good tape and rough angles are seldom called bad when resurveyed well" {
+  var rng = random.new(0), lines = ""
+  tape_sd = each(0.003, 0.05)
+  angle_sd = each(2.0, 5.0)
+  for shot in 0..2000 {
+    truth = [5.0 + 30.0 * rng.float(), 40.0 + 280.0 * rng.float(), 100.0 * rng.float() - 50.0]
+    for sd in [[tape_sd, angle_sd, angle_sd], [0.02, 0.5, 0.5]] {
+      read = List.filled_by(3, k => truth[k] + sd[k] * rng.normal())
+      lines.add("*sd {sd[0]} {sd[1]} {sd[2]}\na{shot} b{shot} {read[0]} {read[1]} {read[2]}\n")
+    }
+  }
+
+  loops = measure_loops(cave_of(lines))
+  expect loops.size == 2000 and loops.count(each => each.closure.is_bad()) < 20
+}
+
 test "no rough trips hide a good survey's bad loop, in any order" (seed: u32) {
   // This is a ring of 10 m shots, one of which is read as 13 m. Each may be read several times.
   var rng = random.new(seed)

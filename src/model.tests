@@ -10,7 +10,7 @@ type Axis { direction: [F64; 3], deviation: F64 }
 fn axes(entry: Entry) -> [Axis; 3] {
   b = units((entry.bearing else 0) + entry.declination).to_radians()
   i = units(entry.slope).to_radians()
-  along = units(entry.kit.tape)
+  var along = units(entry.kit.tape)
   var across = units(entry.tape) * i.cos() * units(entry.kit.compass).to_radians()
   var above = units(entry.tape) * units(entry.kit.clino).to_radians()
   if entry.tape <= entry.kit.tape {
@@ -18,6 +18,10 @@ fn axes(entry: Entry) -> [Axis; 3] {
     above = along
   } else if 90_000 - entry.slope.abs() <= entry.kit.clino {
     across = above
+  }
+
+  for sideways in [across, above] {
+    if 5.0 * along < sideways { along = 0.2 * sideways }
   }
 
   [

@@ -1,3 +1,5 @@
+import ./books
+
 fn reading(tape: Distance, bearing: Bearing, inclination: Inclination) -> Reading {
   uncertainty = Uncertainty { tape: 0.05, compass: 2.0, clino: 1.0 }
   Reading { tape, bearing, inclination, uncertainty }
@@ -48,5 +50,30 @@ test "a shot that's exactly one deviation from vertical is plumbed, whatever the
       shot = Reading { tape: 10.0, bearing: 0.0, inclination, uncertainty }
       expect spread(shot).x.is_near(sideways, 1e-9) == is_plumbed
     }
+  }
+}
+
+// The variance of a shot's offset in one direction.
+fn variance_toward(shot: Reading, way: Vector) -> F64 { way.dot(shot.covariance().apply(way)) }
+
+test "no shot is more than five times as certain along its length as in any other direction" (
+  seed: u32,
+) {
+  for shot in books.draw_many(seed, 10).flat_map(book => book.survey().shots) {
+    (heading, inclination) = (shot.reading.heading(), shot.reading.inclination)
+    along = variance_toward(shot.reading, direction(heading, inclination))
+    for turn in 0..12 {
+      for rise in 0..6 {
+        way = direction(heading + 30.0 * F64(turn), inclination + 30.0 * F64(rise))
+        expect variance_toward(shot.reading, way) <= 25.0 * along * (1.0 + 1e-12)
+      }
+    }
+  }
+}
+
+test "loops are chosen by the same deviations that they're judged by" (seed: u32) {
+  for shot in books.draw_many(seed, 10).flat_map(book => book.survey().shots) {
+    total = spread(shot.reading).length_squared()
+    expect shot.reading.variance().is_near(total, 1e-12 * total)
   }
 }
