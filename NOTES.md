@@ -1,11 +1,6 @@
 # Notes
 
 ## Open questions about the spec
-1. Should a shot's error allow for the tape's swing? It's first-order today, which is too strict when
-   the tape is far better than the angles. Of honest 20 m shots at `*sd 0.05 5 5` that were checked
-   by a good resurvey, 27% were called bad, where 0.1% should be. With a laser's `*sd 0.003 0.5 0.5`,
-   one reversed 10 m backsight puts its station 69 m out, though its loop is called bad. Adding the
-   second-order term would ease both, but would change coordinates and sigmas.
 2. Should a shot of length 0 make two names exactly one station? Today it bends like any other. With
    `*sd 0.3 3 3`, it put a fixed station's other name 1 m from it, and made a 1 m error look ok.
 3. Should a copy of a trip be refused? Today only the same file is. A copy doubles its shots' weight
@@ -25,7 +20,8 @@
 3. A station gets coordinates if, and only if, shots join it to a known position. The rest are
    reported.
 4. The coordinates are the weighted least squares fit of all my shots at once, so less certain shots
-   absorb more of the correction.
+   absorb more of the correction. No shot is taken as more than five times as certain along its
+   length as it is sideways.
 5. Every loop is listed or is a sum of listed ones that are each at least as certain, and no listed
    loop is a sum of the others.
 6. If reversing one shot would close a listed bad loop, that shot is named. No shot is accused
@@ -37,8 +33,7 @@
 - Known positions are exact, so two rough GPS fixes can make the route between them a bad loop.
 - The maps, like the coordinates, use a suspect reading as it was written.
 - Which of several tied loops is listed can depend on the order of the notes.
-- Shots' errors are independent, and come from the instruments as first-order errors along, across
-  and above the shot.
+- Shots' errors are independent, and so are a shot's own errors along, across and above it.
 - A shot within one clinometer deviation of vertical is plumbed: it's as uncertain sideways as the
   clinometer makes it, in every direction, whatever the compass's deviation.
 - A shot no longer than the tape's deviation has that deviation in every direction.

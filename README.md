@@ -33,6 +33,18 @@ Each file needs an `*sd` above its first shot.
 To tie two names together, join them with a shot of length 0. It bends as far as the tape's deviation
 allows, so to keep them in one place, put it under a line such as `*sd 0.0001 1 1`.
 
+## How far a shot is trusted
+
+A shot has three deviations in meters. The tape gives the one along it, the compass the one across
+it, and the clinometer the one above it. If the one along it is less than a fifth of the larger of
+the other two, it's raised to that fifth. So a level 20 m shot at `*sd 0.003 0.5 0.5` is good to
+175 mm sideways, and is taken as good to 35 mm along its length, and not 3. That covers plumbed shots
+too, but not a shot that's no longer than the tape's deviation. It holds for the coordinates, the
+sigmas, the suspects and the choice of the most certain loops.
+
+**A blunder still bends the map,** since every reading is used as it was written. A reversed 10 m
+backsight can put its station about 20 m too low. Mend the bad loops before you trust the coordinates.
+
 ## The report
 
     SUSPECT READINGS (likeliest first; the coordinates still use them as written)
@@ -63,8 +75,8 @@ reversed. Suspects are ranked by verdict, and then by how much they improve all 
 - **unlikely:** it would also break a good loop.
 
 Check a suspect against the book or the cave. In a long loop, some reversal can fit by luck when the
-real mistake is a misread tape or compass. And if your tape is far better than your angles, as with
-`*sd 0.05 5 5`, a short, honest loop can be called bad.
+real mistake is a misread tape or compass. And with very rough angles, a short, honest loop is a
+little likelier to be called bad: about 1 in 200 at `*sd 0.05 5 5`, and 1 in 35 at `*sd 0.05 10 10`.
 
 ## What's proved and what's tested
 
@@ -105,9 +117,11 @@ Checked on every run: the adjustment's last step is at most 0.01 mm, and its wei
 unlike that rounding would swamp them. Otherwise there's an error and no coordinates.
 
 Only tested:
-- The least squares fit (4), against a slow, dense model on generated caves.
+- The least squares fit (4), against a slow, dense model on generated caves, and that none of their
+  shots is over five times as certain along its length as in any other direction.
 - That the loops are independent and complete (5), and that their sigmas suit honest readings from
-  a tape that's good to 2 to 12 cm and angles that are good to about a degree.
+  a tape that's good to 2 to 12 cm and angles that are good to about a degree. With angles
+  of 2 and 5 degrees, it's only tested that under 1 in 100 honest resurveyed shots are called bad.
 - That each shot's most certain loop is listed (8), and that no loop is passed over for less certain
   ones (5), against slow models on generated caves.
 - The rest of the report and the maps.

@@ -48,9 +48,15 @@ test "a shot that's far more exact than its neighbors is refused, and never adju
   }
 }
 
-test "a shot that's far more exact along its length than across it is refused" {
-  expect adjust(cave_of("*fix a 0 0 0\n*sd 1e-8 1 1\na b 10 33 7")) fails TooExtreme {}
-  expect adjust(cave_of("*fix a 0 0 0\n*sd 1e-6 1 1\na b 10 33 7")) succeeds
+test "a shot that's far more exact across its length than along it is refused" {
+  expect adjust(cave_of("*fix a 0 0 0\n*sd 0.2 1e-7 1\na b 10 33 7")) fails TooExtreme {}
+  expect adjust(cave_of("*fix a 0 0 0\n*sd 0.2 1e-5 1\na b 10 33 7")) succeeds
+}
+
+test "a tape is never too exact for the angles beside it" {
+  cave = cave_of("*fix a 0 0 0\n*sd {each("1e-6", "1e-8", "1e-200")} 1 1\na b 10 33 7")
+  step = cave.shots[0].reading.offset()
+  expect is_at(adjust(cave)[1], step.x, step.y, step.z)
 }
 
 test "a total station's tiny or nearly vertical shot can hang from a very rough one" {
@@ -68,6 +74,8 @@ test "very exact shots that disagree don't drown out the rough ones that they ha
   }
 }
 
+// This is for shots within 30 degrees of level, with a compass and a clinometer that are equally
+// good. A shot that's far looser one way sideways than the other can be pushed further that way.
 test "whatever the tape, a slip moves a station by no more than three times what it's out by" (
   seed: u32,
 ) {
@@ -108,7 +116,7 @@ test "the positions match a model of the book, with pitches, short shots and dec
   expect_model_matches(seed)
 }
 
-test "they match where a flipped shot pulls very exact ones 400 m out of place" {
+test "they match where a flipped shot pulls very exact ones 100 m out of place" {
   expect_model_matches(4_078_998_926)
 }
 

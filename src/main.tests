@@ -183,17 +183,17 @@ test "a rough shortcut doesn't hide a bad loop, whichever file comes first" with
       STATIONS (meters)
       station    east   north      up
       a         0.000   0.000   0.000  fixed
-      c        20.030  20.064  -0.399
-      b        -0.008  20.121  -0.902
-      d        20.026   0.026   0.100
-      e        10.013   0.013   0.050
+      c        20.028  20.060  -0.399
+      b        -0.006  20.110  -0.901
+      d        20.026   0.023   0.100
+      e        10.013   0.012   0.050
 
       """
     expect run_command("old.txt new.txt") == CommandResult { stdout: printed }
 
     // Only the stations' order follows the files'.
-    b_row = "b        -0.008  20.121  -0.902\n"
-    c_row = "c        20.030  20.064  -0.399\n"
+    b_row = "b        -0.006  20.110  -0.901\n"
+    c_row = "c        20.028  20.060  -0.399\n"
     expect run_command("new.txt old.txt")
       == CommandResult { stdout: printed.replace(c_row + b_row, b_row + c_row) }
   })
@@ -218,7 +218,7 @@ test "a rough shortcut doesn't make a good loop bad" with scenarios {
         station    east   north     up
         a         0.000   0.000  0.000  fixed
         c        20.004  20.000  1.396
-        b         0.007  20.000  2.098
+        b         0.006  20.000  2.098
         d        20.008   0.002  0.698
         e        10.004   0.001  0.349
 
@@ -265,10 +265,10 @@ test "a rough survey of the same stations doesn't hide a bad loop" with scenario
         STATIONS (meters)
         station    east   north      up
         a         0.000   0.000   0.000  fixed
-        b        -0.015  20.124  -0.878
-        c        20.022  20.068  -0.385
-        d        20.027   0.029   0.103
-        e        10.013   0.029   0.048
+        b        -0.012  20.116  -0.877
+        c        20.019  20.064  -0.384
+        d        20.027   0.027   0.103
+        e        10.013   0.027   0.048
 
         """,
     }
@@ -290,16 +290,16 @@ test "a rough shortcut doesn't hide a misread tape" with scenarios {
 
         LOOPS (errors in meters, before adjustment; bad above 4 sigma)
         loop  length  east  north     up  error    %  sigma       route
-           1   81.75  1.59   0.00  -0.05   1.59  1.9    6.4  BAD  a b c d e a
+           1   81.75  1.59   0.00  -0.05   1.59  1.9    6.3  BAD  a b c d e a
            2   68.35  0.01   0.02  -0.90   0.90  1.3    0.6  ok   a c d e a
 
         STATIONS (meters)
         station    east   north     up
         a         0.000   0.000  0.000  fixed
-        c        20.746  19.959  1.366
-        b        -0.840  19.998  2.117
-        d        20.027  -0.038  0.685
-        e        10.014  -0.019  0.343
+        c        20.733  19.958  1.367
+        b        -0.825  19.997  2.116
+        d        20.027  -0.037  0.686
+        e        10.013  -0.019  0.343
 
         """,
     }
@@ -321,7 +321,7 @@ test "a rough shortcut doesn't hide a bad loop whose shots all have backsights" 
     write_file("new.txt", "{foresights}\n{backsights}")
     printed = run_command(each("new.txt", "old.txt new.txt", "new.txt old.txt")).stdout
     expect printed.contains(" loops: 1 bad\n")
-    expect printed.contains("1.59  1.9    6.4  BAD  a b c d e a\n")
+    expect printed.contains("1.59  1.9    6.3  BAD  a b c d e a\n")
   })
 }
 
@@ -356,12 +356,12 @@ test "a rough shot to a third fix doesn't hide a bad route between two" with sce
         SUSPECT READINGS (likeliest first; the coordinates still use them as written)
         1. probable: q to r, at new.txt:4
            Flipping inclination 4.8 to -4.8
-           closes loop 1: 2.00 m (16.9 sigma) becomes 0.02 m (0.2 sigma)
+           closes loop 1: 2.00 m (16.7 sigma) becomes 0.02 m (0.2 sigma)
            leaves loop 2 ok: 1.67 m (1.4 sigma) becomes 0.55 m (0.5 sigma)
 
         LOOPS (errors in meters, before adjustment; bad above 4 sigma)
         loop  length   east  north    up  error    %  sigma       route
-           1   40.29   0.00   0.00  2.00   2.00  5.0   16.9  BAD  top p q r low (fixed to fixed)
+           1   40.29   0.00   0.00  2.00   2.00  5.0   16.7  BAD  top p q r low (fixed to fixed)
            2   42.04  -0.39   0.01  1.62   1.67  4.0    1.4  ok   mid q r low (fixed to fixed)
 
         STATIONS (meters)
@@ -369,9 +369,9 @@ test "a rough shot to a third fix doesn't hide a bad route between two" with sce
         top      100.000  200.000  50.000  fixed
         low      140.000  200.000  46.000  fixed
         mid      120.000  222.000  47.000  fixed
-        q        119.888  200.001  45.832
-        p        102.035  200.000  49.984
-        r        131.965  200.000  46.250
+        q        119.910  200.001  45.809
+        p        102.024  200.000  49.985
+        r        131.976  200.000  46.246
 
         """,
     }
@@ -647,8 +647,11 @@ test "files that are missing, empty or repeated are refused" with scenarios {
 test "numbers that the arithmetic can't cope with give an error, and no coordinates"
     with scenarios {
   with_tool(() => {
-    extreme =
-      each("*sd 1 1 1\nb c 1e300 0 0", "*sd 1e-200 1 1\nb c 1 0 0", "*sd 1 1e200 1\nb c 2 0 0")
+    extreme = each(
+      "*sd 1 1 1\nb c 1e300 0 0",
+      "*sd 1e-200 1e-200 1e-200\nb c 1 0 0",
+      "*sd 1 1e200 1\nb c 2 0 0",
+    )
     write_file("three", extreme)
     ran = run_command("one three")
     expect ran.exit_code == 1 and ran.stdout == "" and ran.stderr.contains("too extreme")

@@ -23,13 +23,13 @@ pub data Reading {
 pub fn Reading.offset(self) -> Vector { direction(@heading(), @inclination) * @tape }
 
 // How far off `offset` may be. The tape's error lies along the shot, the clinometer's tilts it, and
-// the compass's swings it sideways, so the last two grow with the shot's length.
+// the compass's swings it sideways. Those are its three deviations: `stretch`, `tilt` and `swing`.
 pub fn Reading.covariance(self) -> Matrix {
   if @has_no_direction() {
     return Matrix.identity() * (@uncertainty.tape * @uncertainty.tape)
   }
 
-  covariance_along(direction(@heading(), @inclination) * @uncertainty.tape)
+  covariance_along(direction(@heading(), @inclination) * @stretch())
     + covariance_along(direction(@heading(), @inclination + 90.0) * @tilt())
     + covariance_along(direction(@heading() + 90.0, 0.0) * @swing())
 }
@@ -37,12 +37,16 @@ pub fn Reading.covariance(self) -> Matrix {
 // The variances of `offset` east, north and up, together. That's the same along any three square
 // axes, and the shot's own give a total that reversing a reading can't change, even by rounding.
 pub fn Reading.variance(self) -> F64 {
-  along = @uncertainty.tape * @uncertainty.tape
-  if @has_no_direction() { 3.0 * along } else { along + @tilt() * @tilt() + @swing() * @swing() }
+  if @has_no_direction() { return 3.0 * (@uncertainty.tape * @uncertainty.tape) }
+  @stretch() * @stretch() + @tilt() * @tilt() + @swing() * @swing()
 }
 
 // A shot that's lost in the tape's own error only says "about the same place".
 fn Reading.has_no_direction(self) -> Bool { @tape <= @uncertainty.tape }
+
+// A shot is at most five times as certain along its length as it is sideways. If it were much
+// stiffer, the fit would swing a station far out to the side to save a little length.
+fn Reading.stretch(self) -> F64 { max(@uncertainty.tape, max(@tilt(), @swing()) / 5.0) }
 
 fn Reading.tilt(self) -> F64 { @tape * @uncertainty.clino.to_radians() }
 

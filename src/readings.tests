@@ -27,14 +27,25 @@ test "the declination is added to the bearing" {
 }
 
 test "each instrument blurs a shot in its own direction" {
-  expect is_close(spread(reading(10.0, 0.0, 0.0)), vec3(0.349066, 0.05, 0.174533))
-  expect is_close(spread(reading(20.0, 90.0, 0.0)), vec3(0.05, 0.698132, 0.349066))
+  expect is_close(spread(reading(5.0, 0.0, 0.0)), vec3(0.174533, 0.05, 0.087266))
+  expect is_close(spread(reading(10.0, 0.0, 0.0)), vec3(0.349066, 0.069813, 0.174533))
+  expect is_close(spread(reading(20.0, 90.0, 0.0)), vec3(0.139626, 0.698132, 0.349066))
   expect is_close(spread(reading(10.0, 0.0, 60.0)), vec3(0.174533, 0.153203, 0.097419))
 }
 
 test "a plumbed shot's bearing makes no difference" {
   shot = reading(10.0, each(0.0, 37.0), each(90.0, -90.0))
   expect is_close(spread(shot), vec3(0.174533, 0.174533, 0.05))
+}
+
+test "a long plumbed shot's length is a fifth as uncertain as its foot, whatever the compass" {
+  expect is_close(spread(reading(40.0, 37.0, -90.0)), vec3(0.698132, 0.698132, 0.139626))
+}
+
+test "a shot that's no longer than the tape's deviation keeps it, however rough the angles" {
+  uncertainty = Uncertainty { tape: 0.05, compass: 360.0, clino: 360.0 }
+  shot = Reading { ..reading(0.05, 45.0, 10.0), uncertainty }
+  expect is_close(spread(shot), vec3(0.05, 0.05, 0.05))
 }
 
 test "a shot of no length is as uncertain as the tape, in every direction" {
