@@ -35,6 +35,11 @@ sed '18s/225\.0/045.0/' trip2.txt > mended.txt
 expect_exit 0 "$PROGRAM" trip1.txt mended.txt
 expect_text out '3 loops: 0 bad'
 
+# A backup of a trip would confirm its blunder.
+cp trip2.txt backup.txt
+expect_exit 2 "$PROGRAM" trip1.txt trip2.txt backup.txt
+expect_text err 'backup.txt is a copy of trip2.txt'
+
 # The notes are safe from a map under another name too.
 mkdir linked
 cp trip1.txt linked/notes.txt
