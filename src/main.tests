@@ -1,7 +1,9 @@
 // These tests run the real main on a simulated machine.
+import random
 import server/scenarios { CommandResult, read_file, run_command, start_command, write_file }
 import ./books
 import ./outputs
+import ./trips
 
 const entrance_trip = """
   *sd 0.05 1 1
@@ -669,6 +671,23 @@ test "a copy of a trip is refused, with no report and no maps" with scenarios {
   })
 }
 
+test "a file is refused just if it has an earlier one's shots, however each is written" (seed: u32)
+    with scenarios {
+  with_tool(() => {
+    var rng = random.new(seed)
+    for _ in 0..5 {
+      drawn = trips.draw(edit rng)
+      for index, rows in drawn { write_file("trip{index}", trips.written(edit rng, rows)) }
+      ran = run_command(List.filled_by(drawn.size, index => "trip{index}").join(" "))
+      match trips.first_copy(drawn) {
+        some((repeat, original)) => expect ran == copy_refusal("trip{repeat}", "trip{original}")
+        none => expect ran.exit_code == 0
+          and ran.stdout.starts_with("{drawn.sum(rows => rows.size)} shot")
+      }
+    }
+  })
+}
+
 test "mistakes are reported in place of a copy, whether they come before it or after"
     with scenarios {
   with_tool(() => {
@@ -742,6 +761,13 @@ test "the report and both maps show the model's positions, and the rest are repo
     for book in books.draw_many(seed, 3) {
       for (name, text) in book.files() { write_file(name, text) }
       ran = run_command(book.files().map(file => file.0).join(" ") + " --facing {facing}")
+
+      // Once in a great while, two files that have one plumbed shot each agree to the millimeter.
+      if trips.first_copy(trips.of_book(book)) is some((repeat, original)) {
+        expect ran == copy_refusal("trip{repeat}", "trip{original}")
+        continue
+      }
+
       expect ran.exit_code == 0 and ran.stderr == ""
       outputs.expect_report_of(book, ran.stdout)
       outputs.expect_map_of(book, read_file("maps/overhead.svg") else panic("no map"), none)
