@@ -3,8 +3,6 @@
 ## Open questions about the spec
 2. Should a shot of length 0 make two names exactly one station? Today it bends like any other. With
    `*sd 0.3 3 3`, it put a fixed station's other name 1 m from it, and made a 1 m error look ok.
-3. Should a copy of a trip be refused? Today only the same file is. A copy doubles its shots' weight
-   and confirms their blunders, so the sample's probable suspect becomes unlikely.
 4. Should loops be judged in each direction? "Most certain" adds east, north and up together, so a
    shortcut at `*sd 0.05 0.5 2.5` can hide a 4 m flip in a loop at `*sd 0.02 3 0.2`, with "0 bad".
    Testing each shot against the whole adjustment would catch more, including what's only in a sum
@@ -28,6 +26,7 @@
    unless reversing it would close one, as written or with the probable suspects corrected.
 7. A line that can't be understood is pointed out, and never skipped or guessed at.
 8. Every shot on a loop is judged by its most certain loop, in whatever order I give my notes.
+9. No trip counts twice because I gave a copy of its file.
 
 ## Other rules
 - Known positions are exact, so two rough GPS fixes can make the route between them a bad loop.
@@ -39,6 +38,8 @@
 - A shot no longer than the tape's deviation has that deviation in every direction.
 - A station may be fixed twice, but only in exactly the same place. A fixed station needs no shots.
 - Notes with no shots, a shot from a station to itself, and a file that's given twice are refused.
+- Only the first copy is named, with the file that it copies. In telling a copy, a plumbed shot's
+  bearing of `-` is the same as 0, but 360 isn't.
 - A station's name can't begin with `*`, or hold a space, `#` or a control character. A no-break or
   zero-width space is a mistake anywhere but in a comment, and so is a byte order mark that doesn't
   begin its file, and any other invisible character that begins a word.

@@ -12,7 +12,8 @@ It prints a report, and saves `overhead.svg` and `side.svg` in `maps/`, or in th
 gives. Both maps show the center line colored by height, with bad loops and probable suspects marked.
 
 It exits with 0 if it made a report, even one with bad loops, with 1 for mistakes in the notes, with
-2 for a wrong command line or a file that can't be read, and with 3 if output couldn't be written.
+2 for a wrong command line or a file that can't be read, is given twice or is a copy of another, and
+with 3 if output couldn't be written.
 
 ## Notes
 
@@ -32,6 +33,12 @@ Each file needs an `*sd` above its first shot.
 
 To tie two names together, join them with a shot of length 0. It bends as far as the tape's deviation
 allows, so to keep them in one place, put it under a line such as `*sd 0.0001 1 1`.
+
+A copy of a trip is refused, since it would confirm that trip's blunders. A file is a copy if it has
+shots, and they're exactly an earlier file's: the same stations and the same three readings, by value,
+in the same order. Comments, spacing and lines that begin with `*` don't count. If the notes also have
+mistakes, only those are reported. **A copy of part of a trip, or one with a reading changed, is taken
+as a resurvey,** so its shots count twice.
 
 ## How far a shot is trusted
 
@@ -112,6 +119,10 @@ report lists each suspect, are tested by examples.
 `*sd` or a `*declination`, or else has given the survey a fix or a shot for the stations that it
 names. Splitting a file into lines, the numbers that are read, which spellings count as one name and
 which lines are pointed out are only tested, on generated notes that are full of slips.
+
+**Copies (9).** It's proved that there's no survey unless the search for a copy found none, and that
+the search finds one if, and only if, one list of shots repeats an earlier one. That those lists are
+your files' shots, and that the message names the right two, are only tested, on generated trips.
 
 Checked on every run: the adjustment's last step is at most 0.01 mm, and its weights aren't so
 unlike that rounding would swamp them. Otherwise there's an error and no coordinates.

@@ -3,6 +3,7 @@ import cli
 import io
 import system
 import ./analysis
+import ./copies
 import ./geometry
 import ./maps
 import ./notes
@@ -44,7 +45,13 @@ fn read_survey(files: [cli.File]) -> Survey {
       and every notes.read(_, _, _) returned found { found.is_empty() }
   }
 
+  // Nor is there one unless its files were searched for a copy, and none was found.
+  claim if succeeds {
+    any copies.find_copy(searched) returned none { searched.size == files.size }
+  }
+
   var cave = Survey.new(), mistakes = List<notes.Mistake>(), seen = Set<(Int, Int)>()
+  var spans = List<(Size, Size)>()  // where each file's shots start and end in the survey
   for file in files {
     invariant if mistakes.is_empty() {
       every notes.read(_, _, _) returned found { found.is_empty() }
@@ -59,12 +66,19 @@ fn read_survey(files: [cli.File]) -> Survey {
       seen.add((stat.device, stat.inode))
     }
 
+    start = cave.shots.size
     mistakes.append(notes.read(edit cave, file.text(), io.read(file.path())))
+    spans.push((start, cave.shots.size))
   }
 
   if not mistakes.is_empty() { fail Failure.wrong_notes(mistakes) }
   if cave.shots.is_empty() {
     fail Failure.unusable_notes("the notes have no shots in them")
+  }
+
+  if copies.find_copy(spans.map(((start, end)) => cave.shots[start..end])) is some(found) {
+    (repeat, original) = (files[found.repeat].text(), files[found.original].text())
+    fail Failure.refused("{repeat} is a copy of {original}: it has exactly the same shots")
   }
 
   cave

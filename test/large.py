@@ -143,6 +143,17 @@ assert cpu_per_shot("one passage with side loops", with_side_loops(passage)) < l
 assert cpu_per_shot("one loop, surveyed twice", with_rough_resurvey(one_loop(length // 2))) < limit
 assert cpu_per_shot("one loop with backsights", with_backsights(one_loop(length // 2))) < limit
 
+# Many files that differ only in their last shots, and a copy of one. Each is compared in full.
+trips = [f"trip{index}" for index in range(int(2000 * SCALE))]
+start = "*sd 0.05 1 1\n" + "".join(f"{at} {at + 1} 10 0 0\n" for at in range(49))
+for name in trips + ["backup"]:
+    with open(name, "w") as notes:
+        print(f"{start}49 {trips[-1] if name == 'backup' else name} 10 0 0", file=notes)
+before = os.times().children_user
+refusal = subprocess.run([os.environ["PROGRAM"], *trips, "backup"], capture_output=True, text=True)
+assert refusal.returncode == 2 and f"backup is a copy of {trips[-1]}:" in refusal.stderr
+assert (os.times().children_user - before) / (50 * len(trips)) < limit
+
 survey("branching", branching(int(100_000 * SCALE)))
 
 cave = maze(int(10_000 * SCALE))
