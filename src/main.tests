@@ -635,6 +635,26 @@ test "mistakes in any file are all listed, and there's no report" with scenarios
   })
 }
 
+const splay_message =
+  "a name of only - and . marks a splay shot, not a station, so put # before the line"
+
+test "each splay shot is pointed out, though a name may have - or . in it" with scenarios {
+  with_tool(() => {
+    walls = "*sd 0.05 1 1\n*fix a 0 0 0\na b 10 0 0\na - 1.5 90 0\nb - 2 270 0\n"
+    write_file("walls.txt", walls)
+    expect run_command("walls.txt")
+      == failure(1, "walls.txt:4: {splay_message}\nwalls.txt:5: {splay_message}\n")
+
+    dots = "*sd 0.05 1 1\n*fix -1 0 0 0\n-1 a.2 10 0 0\n.. a.2 1.5 90 0\n"
+    write_file("dots.txt", dots)
+    expect run_command("dots.txt") == failure(1, "dots.txt:4: {splay_message}\n")
+
+    // The message's advice works.
+    write_file("dots.txt", dots.replace("..", "#.."))
+    expect run_command("dots.txt").stdout.contains("2 stations: 1 fixed, 0 unplaced\n")
+  })
+}
+
 test "files that are missing, empty or repeated are refused" with scenarios {
   with_tool(() => {
     write_file("empty", "# nothing yet")
