@@ -112,6 +112,13 @@ test "a character that doesn't show is pointed out or makes no difference, where
   }
 }
 
+test "a character that doesn't show can't make a station of a splay, wherever it is" {
+  splay = each("a -. 1 2 3", "-. a 1 2 3", "*fix -. 1 2 3")
+  for char in unseen_characters() {
+    for at in 0..=splay.size { expect counts_in("{splay[..at]}{char}{splay[at..]}") is none }
+  }
+}
+
 // Each row has the ways to type one letter. The last is Persian, with and without a non-joiner.
 const spellings: List<List<Text>> = [
   ["o"],

@@ -4,14 +4,17 @@ import random { Rng }
 import ./notes
 import ./survey { Survey }
 
-// A garbled word spoils its line wherever it stands. Any other can be a name, unless it has a star.
+// A garbled word spoils its line wherever it stands. Any other can be a name, unless it has a star
+// or is a splay's.
 data Word { text: List<u8>, number: F64? = none, is_garbled: Bool = false }
 
 fn word(text: [u8]) -> Word { Word { text } }
 fn garbled(text: [u8]) -> Word { Word { text, is_garbled: true } }
 fn Word.has_star(self) -> Bool { @text[0] == '*' }
+fn Word.is_splay(self) -> Bool { splays.any(splay => @text == splay) }
 
-const names = ["a", "A", "b", "é", "sd", "fix", "x*"]
+const names = ["a", "A", "b", "é", "sd", "fix", "x*", "-1", "a.2", "-a-"]
+const splays = ["-", "--", ".", "..", "...", "-.", ".-.-"]
 const stars = ["*sd", "*fix", "*declination", "*", "*SD", "*Fix", "*decl", "*fixed", "*sd,", "**sd"]
 
 // These fall on both sides of every limit.
@@ -71,10 +74,11 @@ fn number_in(edit rng: Rng, low: F64, high: F64) -> Word {
 }
 
 fn any_word(edit rng: Rng) -> Word {
-  match rng.below(6) {
+  match rng.below(7) {
     0 => word(pick(edit rng, names))
     1 => word(pick(edit rng, stars))
     2 | 3 => word(pick(edit rng, near_numbers))
+    4 => word(pick(edit rng, splays))
     else => number_in(edit rng, -1e9, 1e9)
   }
 }
@@ -165,7 +169,7 @@ fn Understood.accept(edit self, edit settings: Settings, words: [Word], place: S
     return is_right
   }
 
-  if words.size != 5 or words[1].has_star() { return false }
+  if words.size != 5 or words[1].has_star() or words[1].is_splay() { return false }
   if words[0].text == "*fix" {
     position = words[2..].filter_map(each => each.number)
     return position.size == 3 and @fixes.get_or_insert(words[1].text, position) == position
@@ -175,7 +179,7 @@ fn Understood.accept(edit self, edit settings: Settings, words: [Word], place: S
 }
 
 fn Understood.accept_shot(edit self, edit settings: Settings, words: [Word], place: Str) -> Bool {
-  if words[0].has_star() or words[0].text == words[1].text { return false }
+  if words[0].has_star() or words[0].is_splay() or words[0].text == words[1].text { return false }
   tape = words[2].number else return false
   slope = words[4].number else return false
   is_omitted = words[3].text == "-" and (slope == 90.0 or slope == -90.0)

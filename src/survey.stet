@@ -27,6 +27,11 @@ pub fn name_key(name: Str) -> Text {
 
 pub spec fn Station.is_called(self, name: Str) -> Bool { name_key(@name) == name_key(name) }
 
+// Lasers write a name that shows only - and . for the end of a shot to the wall.
+pub spec fn is_splay(name: Str) -> Bool {
+  every byte in name_key(name).bytes { byte == '-' or byte == '.' }
+}
+
 // `from` and `to` are indexes of the survey's stations.
 pub data Shot { from: Size, to: Size, reading: Reading, source: Source }
 
@@ -41,6 +46,8 @@ pub type Survey {
   }
   // No two stations have the same name.
   claim every index, station in @stations { @index_by_key.get(name_key(station.name)) == index }
+  // A splay shot never becomes a station.
+  claim every station in @stations { not is_splay(station.name) }
   claim every method { extends(self, old self) }
 
 // No shot has been dropped or changed, no station dropped or renamed, and no fixed station moved.
