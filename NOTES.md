@@ -9,8 +9,6 @@
    of listed loops.
 5. Should "probable" take more evidence in a long loop? With a tape misread by 10 m, a sound shot
    was called probable in 1% of 10-shot loops, 6% of 30-shot ones and 27% of 100-shot ones.
-6. Should `-` as a station mean a splay shot to the wall, as in other programs? Today it's a name
-   like any other, so all such shots meet at one station, and make bad loops.
 
 ## Rules that must always hold
 1. A station whose position I gave never moves.
@@ -27,6 +25,7 @@
 7. A line that can't be understood is pointed out, and never skipped or guessed at.
 8. Every shot on a loop is judged by its most certain loop, in whatever order I give my notes.
 9. No trip counts twice because I gave a copy of its file.
+10. A splay shot never becomes a station.
 
 ## Other rules
 - Known positions are exact, so two rough GPS fixes can make the route between them a bad loop.

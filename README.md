@@ -34,6 +34,10 @@ Each file needs an `*sd` above its first shot.
 To tie two names together, join them with a shot of length 0. It bends as far as the tape's deviation
 allows, so to keep them in one place, put it under a line such as `*sd 0.0001 1 1`.
 
+Splay shots, which lasers record to the wall, aren't used. A name that's made only of `-` and `.` is
+pointed out as a mistake, at either end of a shot or in a `*fix`, so put `#` before those lines. Names
+such as `-1` and `a.2` are good.
+
 A copy of a trip is refused, since it would confirm that trip's blunders. A file is a copy if it has
 shots, and they're exactly an earlier file's: the same stations and the same three readings, by value,
 in the same order. Comments, spacing and lines that begin with `*` don't count. If the notes also have
@@ -123,6 +127,10 @@ which lines are pointed out are only tested, on generated notes that are full of
 **Copies (9).** It's proved that there's no survey unless the search for a copy found none, and that
 the search finds one if, and only if, one list of shots repeats an earlier one. That those lists are
 your files' shots, and that the message names the right two, are only tested, on generated trips.
+
+**Splays (10).** It's proved that no station has a name made only of `-` and `.`, leaving aside
+invisible characters. Which characters those are, what the message says, and that other names are
+accepted are only tested.
 
 Checked on every run: the adjustment's last step is at most 0.01 mm, and its weights aren't so
 unlike that rounding would swamp them. Otherwise there's an error and no coordinates.

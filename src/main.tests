@@ -635,8 +635,7 @@ test "mistakes in any file are all listed, and there's no report" with scenarios
   })
 }
 
-const splay_message =
-  "a name of only - and . marks a splay shot, not a station, so put # before the line"
+const splay_message = "a name of only - and . is for a splay shot, so put # before the line"
 
 test "each splay shot is pointed out, though a name may have - or . in it" with scenarios {
   with_tool(() => {

@@ -11,6 +11,7 @@ pub table Problem     | message: Str {
   invisible           | "the line has an invisible character or an unusual space in it"
   bad_shot            | "expected a shot: FROM TO TAPE BEARING INCLINATION"
   bad_name            | "a station's name can't begin with *"
+  splay               | "a name of only - and . is for a splay shot, so put # before the line"
   same_station        | "a shot has to join two different stations"
   bad_tape            | "the tape distance has to be a number of meters, 0 or more"
   bad_bearing         | "the bearing has to be from 0 to 360, or - if the inclination is 90 or -90"
@@ -124,6 +125,7 @@ fn read_line(edit into: Survey, edit instruments: Instruments, line: [u8], sourc
     ["*fix", ..] => fail Problem.bad_fix
     [first, ..] if first.starts_with("*") => fail Problem.unknown_instruction
     [from, to, tape, bearing, inclination] => {
+      check_name(from)
       check_name(to)
       if survey.name_key(from) == survey.name_key(to) { fail Problem.same_station }
       into.add_shot(from, to, parse_reading(tape, bearing, inclination, instruments), source)
@@ -146,6 +148,7 @@ fn check_characters(word: Str) {
 
 fn check_name(name: Str) {
   if name.starts_with("*") { fail Problem.bad_name }
+  if survey.name_key(name).bytes.all(byte => byte is '-' | '.') { fail Problem.splay }
 }
 
 fn parse_reading(tape: Str, bearing: Str, inclination: Str, instruments: Instruments) -> Reading {

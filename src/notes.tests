@@ -42,6 +42,10 @@ table BadLine       | line: Str              | problem: Problem {
   many_fields       | "a b 1 2 3 4"          | :bad_shot
   star_name         | "a *b 1 2 3"           | :bad_name
   star_fix          | "*fix *b 1 2 3"        | :bad_name
+  splay_to          | "a - 1 2 3"            | :splay
+  splay_from        | ".. a 1 - 90"          | :splay
+  splay_at_both     | "- - 1 2 3"            | :splay
+  splay_fix         | "*fix .-. 1 2 3"       | :splay
   to_itself         | "a a 1 2 3"            | :same_station
   negative_tape     | "a b -1 2 3"           | :bad_tape
   decimal_comma     | "a b 1,5 2 3"          | :bad_tape
@@ -84,6 +88,12 @@ test "uncertainties are never guessed, and are asked for once" {
   mistakes = read(edit cave, "two", "b c 1 2 3\nc d 1 2 3")
   expect mistakes.map(mistake => mistake.message) == [Problem.no_uncertainty.message]
   expect read(edit cave, "three", "*sd 1 1\nc d 1 2 3").size == 1
+}
+
+test "every splay is pointed out, even in a file that has no *sd" {
+  var cave = Survey.new()
+  expect read(edit cave, "trip", "a - 1 2 3\na b 1 2 3\nb - 1 2 3").map(mistake => mistake.message)
+    == [Problem.splay.message, Problem.no_uncertainty.message, Problem.splay.message]
 }
 
 // These are all of Unicode's characters that don't show.

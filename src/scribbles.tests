@@ -13,7 +13,7 @@ fn garbled(text: [u8]) -> Word { Word { text, is_garbled: true } }
 fn Word.has_star(self) -> Bool { @text[0] == '*' }
 fn Word.is_splay(self) -> Bool { splays.any(splay => @text == splay) }
 
-const names = ["a", "A", "b", "é", "sd", "fix", "x*", "-1", "a.2", "-a-"]
+const names = ["a", "A", "b", "é", "sd", "fix", "x*", "a.2", "-a-"]
 const splays = ["-", "--", ".", "..", "...", "-.", ".-.-"]
 const stars = ["*sd", "*fix", "*declination", "*", "*SD", "*Fix", "*decl", "*fixed", "*sd,", "**sd"]
 
@@ -23,6 +23,7 @@ const numbers = [
   ("-0", 0.0),
   ("0.001", 0.001),
   ("-0.001", -0.001),
+  ("-1", -1.0),
   (".5", 0.5),
   ("+7", 7.0),
   ("045", 45.0),

@@ -67,6 +67,7 @@ pub data FixedElsewhere { earlier: Source }
 pub fn Survey.new() -> Survey { Survey {} }
 
 pub fn Survey.add_shot(edit self, from: Str, to: Str, reading: Reading, take source: Source) {
+  proved require not is_splay(from), not is_splay(to)
   claim @shots.size == old @shots.size + 1 and identical(@shots[..old @shots.size], old @shots)
   claim @shots.last() is some(shot)
     and @stations[shot.from].is_called(from)
@@ -80,6 +81,7 @@ pub fn Survey.add_shot(edit self, from: Str, to: Str, reading: Reading, take sou
 }
 
 pub fn Survey.add_fix(edit self, name: Str, take fix: Fix) {
+  proved require not is_splay(name)
   claim if succeeds {
     any station in @stations {
       station.is_called(name)
@@ -98,6 +100,7 @@ pub fn Survey.add_fix(edit self, name: Str, take fix: Fix) {
 }
 
 fn Survey.find_or_add(edit self, name: Str) -> Size {
+  proved require not is_splay(name)
   claim result < @stations.size and @stations.size >= old @stations.size
   claim @stations[result].is_called(name)
 
