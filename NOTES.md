@@ -1,14 +1,7 @@
 # Notes
 
 ## Open questions about the spec
-2. Should a shot of length 0 make two names exactly one station? Today it bends like any other. With
-   `*sd 0.3 3 3`, it put a fixed station's other name 1 m from it, and made a 1 m error look ok.
-4. Should loops be judged in each direction? "Most certain" adds east, north and up together, so a
-   shortcut at `*sd 0.05 0.5 2.5` can hide a 4 m flip in a loop at `*sd 0.02 3 0.2`, with "0 bad".
-   Testing each shot against the whole adjustment would catch more, including what's only in a sum
-   of listed loops.
-5. Should "probable" take more evidence in a long loop? With a tape misread by 10 m, a sound shot
-   was called probable in 1% of 10-shot loops, 6% of 30-shot ones and 27% of 100-shot ones.
+None.
 
 ## Rules that must always hold
 1. A station whose position I gave never moves.

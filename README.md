@@ -31,8 +31,10 @@ and capitals matter. `#` begins a comment.
 `*sd` and `*declination` apply to the shots below them in the same file, until they're given again.
 Each file needs an `*sd` above its first shot.
 
-To tie two names together, join them with a shot of length 0. It bends as far as the tape's deviation
-allows, so to keep them in one place, put it under a line such as `*sd 0.0001 1 1`.
+To tie two names together, join them with a shot of length 0. That's a measurement, and bends like any
+other, as far as the tape's deviation allows. So it can take up a loop's error, and leave a fixed
+station's other name somewhere else. To keep them in one place, put it under a line such as
+`*sd 0.0001 1 1`.
 
 Splay shots, which lasers record to the wall, aren't used. A name that's made only of `-` and `.` is
 pointed out as a mistake, at either end of a shot or in a `*fix`, so put `#` before those lines. Names
@@ -74,7 +76,9 @@ that are each at least as certain, and no listed loop is a sum of the others. So
 cuts across a good loop only takes its place if it makes loops that are as certain as that one.
 
 **Only listed loops are judged.** "0 bad" doesn't cover a loop that's only a sum of listed ones,
-which can be over 4 sigma though each of its parts is under.
+which can be over 4 sigma though each of its parts is under. And "most certain" adds the three
+directions together, so the listed loops may not be the best in each one. A shortcut at
+`*sd 0.05 0.5 2.5` can hide a 4 m flip in a loop at `*sd 0.02 3 0.2`.
 
 A suspect is a shot that would close a bad loop if its bearing, its inclination or both were
 reversed. Suspects are ranked by verdict, and then by how much they improve all the loops they're on.
@@ -85,9 +89,13 @@ reversed. Suspects are ranked by verdict, and then by how much they improve all 
   closes loops that correcting other likely suspects would change.
 - **unlikely:** it would also break a good loop.
 
-Check a suspect against the book or the cave. In a long loop, some reversal can fit by luck when the
-real mistake is a misread tape or compass. And with very rough angles, a short, honest loop is a
-little likelier to be called bad: about 1 in 200 at `*sd 0.05 5 5`, and 1 in 35 at `*sd 0.05 10 10`.
+Check a suspect against the book or the cave. **"Probable" takes the same evidence in a loop of any
+length,** though in a long one, some reversal can fit by luck when the real mistake is a misread tape
+or compass. With a tape misread by 10 m, a sound shot was called probable in about 1 in 100 loops of
+10 shots, and 1 in 4 loops of 100.
+
+With very rough angles, a short, honest loop is likelier to be called bad. For a 20 m shot that's
+resurveyed well, that's about 1 in 200 at `*sd 0.05 5 5`, and 1 in 35 at `*sd 0.05 10 10`.
 
 ## What's proved and what's tested
 
