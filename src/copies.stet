@@ -65,15 +65,7 @@ fn keys_of(shots: [Shot]) -> List<ShotKey> { shots.map(key_of) }
 proof fn keys_tell_copies(a: [Shot], b: [Shot]) {
   require a.size <= 1 << 48, b.size <= 1 << 48
   claim a.size == 0 or is_copy(a, b) == (keys_of(a) == keys_of(b))
-
-  prove every at in 0..min(a.size, b.size) {
-    is_same_shot(a[at], b[at]) == (key_of(a[at]) == key_of(b[at]))
-  } by {
-    key_tells_shots(a[at], b[at])
-  }
 }
-
-proof fn key_tells_shots(a: Shot, b: Shot) { claim is_same_shot(a, b) == (key_of(a) == key_of(b)) }
 
 fn key_of(shot: Shot) -> ShotKey {
   ShotKey {
