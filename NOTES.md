@@ -30,8 +30,8 @@ None.
 - A shot no longer than the tape's deviation has that deviation in every direction.
 - A station may be fixed twice, but only in exactly the same place. A fixed station needs no shots.
 - Notes with no shots, a shot from a station to itself, and a file that's given twice are refused.
-- Only the first copy is named, with the file that it copies. In telling a copy, a plumbed shot's
-  bearing of `-` is the same as 0, but 360 isn't.
+- Of several copies, only the first is named, with the file that it copies.
+- In telling a copy, a plumbed shot's bearing of `-` counts as 0. Bearings of 0 and 360 differ.
 - A station's name can't begin with `*`, or hold a space, `#` or a control character. A no-break or
   zero-width space is a mistake anywhere but in a comment, and so is a byte order mark that doesn't
   begin its file, and any other invisible character that begins a word.

@@ -62,6 +62,7 @@ type ShotKey { from: Size, to: Size, tape: u64, bearing: u64, inclination: u64 }
 
 fn keys_of(shots: [Shot]) -> List<ShotKey> { shots.map(key_of) }
 
+// So looking up the keys is as good as comparing the readings. No list is longer than this allows.
 proof fn keys_tell_copies(a: [Shot], b: [Shot]) {
   require a.size <= 1 << 48, b.size <= 1 << 48
   claim a.size == 0 or is_copy(a, b) == (keys_of(a) == keys_of(b))

@@ -707,6 +707,16 @@ test "a file is refused just if it has an earlier one's shots, however each is w
   })
 }
 
+test "a bearing of 360 in place of 0 is a changed reading" with scenarios {
+  with_tool(() => {
+    for bearing in [0, 360] {
+      write_file("north{bearing}", "*sd 0.05 1 1\na b 10 {bearing} 0")
+    }
+
+    expect run_command("north0 north360").stdout.starts_with("2 shots")
+  })
+}
+
 test "mistakes are reported in place of a copy, whether they come before it or after"
     with scenarios {
   with_tool(() => {
