@@ -13,12 +13,18 @@ None.
    length as it is sideways.
 5. Every loop is listed or is a sum of listed ones that are each at least as certain, and no listed
    loop is a sum of the others.
-6. If reversing one shot would close a listed bad loop, that shot is named. No shot is accused
-   unless reversing it would close one, as written or with the probable suspects corrected.
+6. If reversing one shot would close a listed bad loop, that shot is a suspect. No shot is a suspect
+   unless reversing it would close one, as written or with the probable suspects corrected. This
+   doesn't cover the hunt.
 7. A line that can't be understood is pointed out, and never skipped or guessed at.
 8. Every shot on a loop is judged by its most certain loop, in whatever order I give my notes.
 9. No trip counts twice because I gave a copy of its file.
 10. A splay shot never becomes a station.
+11. If I make a change that the hunt suggests, and leave out the earlier stretches, that shot has
+    the sigma that was shown.
+12. Unless the hunt says that more remain, no shot that it leaves is over 4 sigma against the others
+    that it leaves.
+13. Hunting changes nothing else in the report, and nothing in the maps.
 
 ## Other rules
 - Known positions are exact, so two rough GPS fixes can make the route between them a bad loop.
@@ -47,6 +53,10 @@ None.
 - Numbers too extreme for 64-bit floats, such as a deviation of 1e-12 beside one of 0.05, end the
   run with an error and no results. That can begin where deviations, in meters, are some ten million
   times apart.
+- If numbers are only too extreme for the hunt, as they can be in an unplaced passage, the report and
+  the maps are still made. The hunt stops there, and says why, and that more remain.
+- In the hunt, the fixed stations are all joined to each other, with or without shots. None is offered
+  for a shot in a passage that the remaining shots don't join to one of them.
 - The maps are saved before the report is printed, and replace earlier ones. They leave out a name
   that would overlap another, unless its station is fixed. A name that would run off the page is
   written to the left of its station.
