@@ -54,7 +54,10 @@ fn weight_ratio(block: Matrix, root: Matrix) -> F64 {
   (block.x.x + block.y.y + block.z.z) * inverse_trace
 }
 
-pub type Factors { pivots: List<Pivot> }
+pub type Factors {
+  pivots: List<Pivot>,
+  turns: List<Size>,  // the index of each unknown's pivot
+}
 
 // Every unknown has to be anchored, or linked through others to one that is.
 pub fn factor(take equations: Equations) -> Factors {
@@ -80,7 +83,9 @@ pub fn factor(take equations: Equations) -> Factors {
     pivots.push(pivot)
   }
 
-  Factors { pivots }
+  var turns: List<Size> = List.filled(pivots.size, 0)
+  for turn, pivot in pivots { turns[pivot.unknown] = turn }
+  Factors { pivots, turns }
 }
 
 fn Equations.eliminate(edit self, unknown: Size) -> Pivot {
@@ -123,4 +128,26 @@ pub fn Factors.solve(self, take right_side: List<Vector>) -> List<Vector> {
   }
 
   values
+}
+
+// The covariance of a sum of unknowns, each times its number, if each observation's weight is the
+// inverse of its covariance. This is the first half of `solve`, on just the pivots that it reaches.
+pub fn Factors.covariance_of_sum(self, terms: [(Size, F64)]) -> Matrix {
+  var pending = Map<Size, Matrix>(), waiting = Heap<Size>(), covariance = zero_matrix
+  for (unknown, times) in terms {
+    if not pending.has(unknown) { waiting.push(@turns[unknown], (a, b) => a < b) }
+    pending.get_or_insert(unknown, zero_matrix) += Matrix.identity() * times
+  }
+
+  while waiting.pop((a, b) => a < b) is some(turn) {
+    pivot = @pivots[turn]
+    value = pivot.root * (pending.swap_remove(pivot.unknown) else panic("it's waiting"))
+    covariance += value.transpose() * value
+    for (neighbor, coupling) in pivot.couplings {
+      if not pending.has(neighbor) { waiting.push(@turns[neighbor], (a, b) => a < b) }
+      pending.get_or_insert(neighbor, zero_matrix) -= coupling.transpose() * value
+    }
+  }
+
+  covariance
 }

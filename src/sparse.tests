@@ -41,3 +41,41 @@ test "equations with no single solution fail" {
   equations.link(0, 1, Matrix.identity())
   expect factor(equations) fails geometry.TooExtreme {}
 }
+
+// Random equations, and the pairs of unknowns that they link.
+fn random_equations(edit rng: random.Rng, count: Size) -> (Equations, List<(Size, Size)>) {
+  var equations = Equations.new(count), links = List<(Size, Size)>()
+  for _ in 0..rng.between(1, 3) { equations.anchor(rng.below(count), random_weight(edit rng)) }
+  for first in 1..count {
+    for _ in 0..rng.between(1, 3) {
+      second = rng.below(first)
+      equations.link(first, second, random_weight(edit rng))
+      links.push((first, second))
+    }
+  }
+
+  (equations, links)
+}
+
+fn is_near(a: Matrix, b: Matrix) -> Bool {
+  left = a - b
+  [left.x, left.y, left.z].all(column => column.length() < 1e-9)
+}
+
+test "a sum's covariance is how far a pull on each of its terms moves it" (seed: u32) {
+  var rng = random.new(seed)
+  count = rng.between(2, 20)
+  factors = factor(random_equations(edit rng, count).0)
+  terms: List<(Size, F64)> =
+    List.filled_by(rng.between(0, 4), _ => (rng.below(count), rng.normal()))
+  columns = [vec3(1.0, 0.0, 0.0), vec3(0.0, 1.0, 0.0), vec3(0.0, 0.0, 1.0)].map(axis => {
+    var pulls = List.filled(count, geometry.zero_vector), sum = geometry.zero_vector
+    for (unknown, times) in terms { pulls[unknown] += axis * times }
+    moves = factors.solve(pulls)
+    for (unknown, times) in terms { sum += moves[unknown] * times }
+    sum
+  })
+
+  expected = Matrix { x: columns[0], y: columns[1], z: columns[2] }
+  expect is_near(factors.covariance_of_sum(terms), expected)
+}
