@@ -20,6 +20,21 @@ pub fn adjust(cave: Survey) -> List<Vector?> {
   claim if succeeds { network.follows_every_shot(cave, result) }
   claim if succeeds { network.invents_nothing(cave, result) }
 
+  best_fit(cave).positions
+}
+
+// The adjusted positions, and what it takes to say how certain they are.
+pub type Fit {
+  positions: List<Vector?>,
+  unknowns: List<Size?>,  // for each station
+  factors: sparse.Factors,
+}
+
+pub fn best_fit(cave: Survey) -> Fit {
+  claim if succeeds { network.keeps_fixes(cave, result.positions) }
+  claim if succeeds { network.follows_every_shot(cave, result.positions) }
+  claim if succeeds { network.invents_nothing(cave, result.positions) }
+
   var positions = network.place(cave)
 
   // Only a station that's placed and isn't fixed is an unknown, so no other can move.
@@ -43,10 +58,22 @@ pub fn adjust(cave: Survey) -> List<Vector?> {
     }
 
     // A NaN never settles.
-    if moves.all(move => move.length() <= settled_meters) { return positions }
+    if moves.all(move => move.length() <= settled_meters) {
+      return Fit { positions, unknowns, factors }
+    }
   }
 
   fail TooExtreme {}
+}
+
+pub fn Fit.position(self, station: Size) -> Vector {
+  @positions[station] else panic("the station is placed")
+}
+
+// The covariance of a sum of stations' positions, each times its number. A fixed one is exact.
+pub fn Fit.covariance_of_sum(self, terms: [(Size, F64)]) -> Matrix {
+  free = terms.filter_map(((station, times)) => some((try @unknowns[station], times)))
+  @factors.covariance_of_sum(free)
 }
 
 fn observe(cave: Survey, positions: [Vector?]) -> List<Observation> {

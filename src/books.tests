@@ -155,6 +155,36 @@ pub fn Book.with_blunders(self, edit rng: Rng) -> Book {
   book
 }
 
+// Gives up to three shots a wrong tape, bearing, inclination or station, or swaps their stations.
+pub fn Book.with_slips(self, edit rng: Rng) -> Book {
+  var book = self
+  for _ in 0..rng.between(1, 3) {
+    edit entry = book.entries[rng.below(@entries.size)]
+    station = rng.below(@fixes.size)
+    is_other = station != entry.from and station != entry.to
+    match rng.below(6) {
+      0 => entry.tape = rng.between(0, 40_000)
+      1 => entry.bearing = rng.between(0, 360_000)
+      2 if entry.bearing is not none => entry.slope = rng.between(-80_000, 80_000)
+      3 if is_other => entry.from = station
+      4 if is_other => entry.to = station
+      else => swap(edit entry.from, edit entry.to)
+    }
+  }
+
+  book
+}
+
+// The indexes of the shots, apart from these.
+pub fn Book.shots_except(self, left_out: [Size]) -> List<Size> {
+  shots: List<Size> = List.filled_by(@entries.size, shot => shot)
+  shots.filter(shot => not left_out.has(shot))
+}
+
+pub fn Book.without(self, left_out: [Size]) -> Book {
+  Book { fixes: @fixes, entries: @shots_except(left_out).map(shot => @entries[shot]) }
+}
+
 // The name and the text of each file of notes. A setting is only written where it changes.
 pub fn Book.files(self) -> List<(Text, Text)> {
   List.filled_by(file_count, file => {

@@ -13,7 +13,7 @@ pub type Closure {
   covariance: Matrix,
 }
 
-fn Closure.new(error: Vector, covariance: Matrix) -> Closure {
+pub fn Closure.new(error: Vector, covariance: Matrix) -> Closure {
   Closure { error, covariance, sigmas: geometry.sigmas(error, covariance) }
 }
 

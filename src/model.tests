@@ -1,5 +1,6 @@
 // A slow model of the rules in NOTES.md. It works from a book's own numbers, and shares neither the
 // parser nor any arithmetic with the program.
+import arrays
 import ./books { Book, Entry, units }
 import ./routes { Step }
 
@@ -45,14 +46,42 @@ pub fn pieces(book: Book) -> List<Size> {
   lowest
 }
 
-// Each station's place in the best fit, or none if its piece has no fixed station.
-pub fn positions(book: Book) -> List<[F64; 3]?> {
+// Shots join the two stations to each other, or else join each to a fixed station.
+pub fn are_joined(book: Book, first: Size, second: Size) -> Bool {
   piece = pieces(book)
-  stations = List.filled_by(book.fixes.size, station => station)
-  fixed = stations.filter(station => book.fixes[station] is not none)
-  free = stations.filter(station => {
-    not fixed.has(station) and fixed.any(other => piece[other] == piece[station])
-  })
+  piece[first] == piece[second]
+    or (is_placed(book, piece, first) and is_placed(book, piece, second))
+}
+
+fn is_placed(book: Book, piece: [Size], station: Size) -> Bool {
+  for other, fix in book.fixes {
+    if fix is not none and piece[other] == piece[station] { return true }
+  }
+
+  false
+}
+
+// The best fit of a book's shots. The covariance of the free stations is the inverse of RᵀR, where
+// R is `root`.
+pub data Fitted { positions: List<[F64; 3]?>, free: List<Size>, root: List<List<F64>> }
+
+// Each station's place in the best fit, or none if its piece has no fixed station.
+pub fn positions(book: Book) -> List<[F64; 3]?> { fitted(book).positions }
+
+// The best fit, with this station put somewhere if nothing places it.
+pub fn fitted_around(book: Book, station: Size) -> Fitted {
+  var pinned = book
+  if not is_placed(book, pieces(book), station) {
+    pinned.fixes[station] = book.fixes.filter_map(fix => fix).first() else [0, 0, 0]
+  }
+
+  fitted(pinned)
+}
+
+fn fitted(book: Book) -> Fitted {
+  piece = pieces(book)
+  stations: List<Size> = List.filled_by(book.fixes.size, station => station)
+  free = stations.filter(station => book.fixes[station] is none and is_placed(book, piece, station))
 
   // Measuring from a fixed station keeps a national grid's millions out of the equations.
   origin = book.fixes.filter_map(fix => fix).first() else [0, 0, 0]
@@ -73,7 +102,8 @@ pub fn positions(book: Book) -> List<[F64; 3]?> {
     }
   }
 
-  solution = least_squares(equations, size)
+  root = triangle_of(equations, size, size + 1)
+  solution = least_squares(equations, root)
   var found = book.fixes.map(fix => fix.map(at => [units(at[0]), units(at[1]), units(at[2])]))
   for slot, station in free {
     var at = [0.0, 0.0, 0.0]
@@ -81,11 +111,53 @@ pub fn positions(book: Book) -> List<[F64; 3]?> {
     found[station] = at
   }
 
-  found
+  Fitted { positions: found, free, root }
+}
+
+pub fn Fitted.step(self, from: Size, to: Size) -> [F64; 3] {
+  (some(start), some(end)) = (@positions[from], @positions[to]) else panic("they're joined")
+  [end[0] - start[0], end[1] - start[1], end[2] - start[2]]
+}
+
+pub fn offset(entry: Entry) -> [F64; 3] {
+  arrays.map(axes(entry)[0].direction, part => part * units(entry.tape))
+}
+
+// How far a shot that wasn't in the fit is from it.
+pub fn Fitted.misfit(self, entry: Entry) -> Misclosure {
+  var error = offset(entry), spreads = List.filled(3 * @free.size, List.filled(3, 0.0))
+  for k, meters in @step(entry.from, entry.to) {
+    error[k] -= meters
+    if @free.find(entry.to) is some(slot) { spreads[3 * slot + k][k] = 1.0 }
+    if @free.find(entry.from) is some(slot) { spreads[3 * slot + k][k] = -1.0 }
+    for i in 0..spreads.size {
+      for j in 0..i { spreads[i][k] -= @root[j][i] * spreads[j][k] }
+      spreads[i][k] /= @root[i][i]
+    }
+  }
+
+  for axis in axes(entry) {
+    spreads.push(axis.direction.map(part => part * axis.deviation))
+  }
+
+  judged(error, spreads)
+}
+
+// The misfit of one of the book's shots against the rest, or none if it isn't on a loop.
+pub fn misfit(book: Book, shot: Size) -> Misclosure? {
+  entry = book.entries[shot]
+  others = book.without([shot])
+  if not are_joined(others, entry.from, entry.to) { return none }
+  fitted_around(others, entry.from).misfit(entry)
 }
 
 // How far a loop's readings end up from where they should, in meters and in standard deviations.
 pub data Misclosure { error: [F64; 3], sigmas: F64 }
+
+// A fiftieth of the last digit that's printed, or a millionth of a huge sigma. A national grid's
+// coordinates are rounded to a nanometer, which is a thousandth of the least deviation that's
+// drawn.
+pub fn is_same_sigma(a: F64, b: F64) -> Bool { (a - b).abs() <= 0.002 + 1e-6 * b }
 
 pub fn misclosure(book: Book, route: [Step]) -> Misclosure {
   var error = [0.0, 0.0, 0.0], spreads = List<List<F64>>()
@@ -105,7 +177,12 @@ pub fn misclosure(book: Book, route: [Step]) -> Misclosure {
     for k in 0..3 { error[k] -= units(end[k]) - units(start[k]) }
   }
 
-  // The loop's covariance is RᵀR, so the error is as many deviations out as R⁻ᵀ makes it long.
+  judged(error, spreads)
+}
+
+// Each spread is one independent error's direction, times its deviation.
+fn judged(error: [F64; 3], spreads: [List<F64>]) -> Misclosure {
+  // The covariance is RᵀR, so the error is as many deviations out as R⁻ᵀ makes it long.
   root = triangle_of(spreads, 3, 3)
   x = error[0] / root[0][0]
   y = (error[1] - root[0][1] * x) / root[1][1]
@@ -119,8 +196,8 @@ fn ends(book: Book, step: Step) -> (Size, Size) {
 }
 
 // Each equation has a term for each unknown, and then its right side.
-fn least_squares(equations: [List<F64>], size: Size) -> List<F64> {
-  triangle = triangle_of(equations, size, size + 1)
+fn least_squares(equations: [List<F64>], triangle: [List<F64>]) -> List<F64> {
+  size = triangle.size
   rough = solved_upward(triangle, triangle.map(row => row[size]))
 
   // Where exact shots disagree wildly, rounding leaves that a micron out. So it's corrected by the

@@ -66,6 +66,11 @@ pub data FixedElsewhere { earlier: Source }
 
 pub fn Survey.new() -> Survey { Survey {} }
 
+// A survey that has all the same stations, but just these shots.
+pub fn Survey.with_only(self, shots: [Size]) -> Survey {
+  Survey { ..self, shots: shots.map(index => @shots[index]) }
+}
+
 pub fn Survey.add_shot(edit self, from: Str, to: Str, reading: Reading, take source: Source) {
   proved require not is_splay(from), not is_splay(to)
   claim @shots.size == old @shots.size + 1 and identical(@shots[..old @shots.size], old @shots)

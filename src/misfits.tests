@@ -1,0 +1,35 @@
+import random
+import ./books
+import ./caves { cave_of, is_at }
+import ./model
+
+fn misfit_against(cave: Survey, shot: Size, others: [Size]) -> Closure {
+  tested = cave.shots[shot]
+  estimate(fit_of(cave, others), tested.from, tested.to).misfit(tested.reading)
+}
+
+test "a shot is judged by its own deviation and the fit's together, placed or not" {
+  fix = each("", "*fix a 5 5 5", "*fix b 5 5 5", "*fix far 5 5 5")
+  cave = cave_of("*sd 0.4 1 1\na b 11 0 0\n*sd 0.6 1 1\n{"a b 10 0 0\n".repeat(4)}{fix}")
+  misfit = misfit_against(cave, 0, [1, 2, 3, 4])
+  expect is_at(misfit.error, 0.0, 1.0, 0.0) and misfit.sigmas.is_near(2.0, 1e-9)
+}
+
+test "a shot between two fixed stations is judged by its own deviation alone" {
+  cave = cave_of("*fix a 0 0 0\n*fix b 0 10 0\na b 10.3 0 0")
+  expect misfit_against(cave, 0, []).sigmas.is_near(6.0, 1e-9)
+}
+
+test "each shot's misfit and sigma match a model of the book" (seed: u32) {
+  var rng = random.new(seed)
+  for honest in books.draw_many(seed, 3) {
+    book = honest.with_slips(edit rng)
+    cave = book.survey()
+    for shot in 0..cave.shots.size {
+      expected = model.misfit(book, shot) else continue
+      found = misfit_against(cave, shot, book.shots_except([shot]))
+      expect is_at(found.error, expected.error[0], expected.error[1], expected.error[2])
+      expect model.is_same_sigma(found.sigmas, expected.sigmas)
+    }
+  }
+}
