@@ -5,7 +5,7 @@
 import ./geometry { Matrix, TooExtreme, Vector, inverse_root, zero_vector }
 import ./network
 import ./sparse
-import ./survey { Survey }
+import ./survey { Shot, Survey }
 
 // The problem is linear, so the first pass solves it, and later ones only remove rounding error.
 const max_passes = 20
@@ -27,6 +27,7 @@ pub fn adjust(cave: Survey) -> List<Vector?> {
 pub type Fit {
   positions: List<Vector?>,
   unknowns: List<Size?>,  // for each station
+  observations: List<Observation>,
   factors: sparse.Factors,
 }
 
@@ -59,7 +60,7 @@ pub fn best_fit(cave: Survey) -> Fit {
 
     // A NaN never settles.
     if moves.all(move => move.length() <= settled_meters) {
-      return Fit { positions, unknowns, factors }
+      return Fit { positions, unknowns, observations, factors }
     }
   }
 
@@ -74,6 +75,24 @@ pub fn Fit.position(self, station: Size) -> Vector {
 pub fn Fit.covariance_of_sum(self, terms: [(Size, F64)]) -> Matrix {
   free = terms.filter_map(((station, times)) => some((try @unknowns[station], times)))
   @factors.covariance_of_sum(free)
+}
+
+// How far a shot is from a fit that it's part of, and that fit's covariance between its stations.
+pub data Bend { residual: Vector, fit_covariance: Matrix }
+
+pub fn Fit.bends(self, shots: [Shot]) -> List<Bend> {
+  // A very exact shot bends by less than a position's last bit. Another pass finds what's below
+  // that.
+  count = @unknowns.count(unknown => unknown is not none)
+  moves = @factors.solve(pulls(@observations, @positions, @unknowns, count))
+  covariances = @factors.covariances()
+  shots.map(shot => {
+    var residual = shot.reading.offset() - (@position(shot.to) - @position(shot.from))
+    if @unknowns[shot.from] is some(from) { residual += moves[from] }
+    if @unknowns[shot.to] is some(to) { residual -= moves[to] }
+    fit_covariance = covariances.of_difference(@unknowns[shot.from], @unknowns[shot.to])
+    Bend { residual, fit_covariance }
+  })
 }
 
 fn observe(cave: Survey, positions: [Vector?]) -> List<Observation> {

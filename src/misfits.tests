@@ -33,3 +33,30 @@ test "each shot's misfit and sigma match a model of the book" (seed: u32) {
     }
   }
 }
+
+test "the sigmas that one fit gives for all the shots match a model of the book" (seed: u32) {
+  var rng = random.new(seed)
+  for honest in books.draw_many(seed, 3) {
+    book = honest.with_slips(edit rng)
+    cave = book.survey()
+    shots = book.shots_except([])
+    expected = shots.filter_map(shot => some((shot, (try model.misfit(book, shot)).sigmas)))
+    for at, sigmas in sigmas_of(cave, shots, fit_of(cave, shots), expected.map(each => each.0)) {
+      expect model.is_same_sigma(sigmas, expected[at].1)
+    }
+  }
+}
+
+test "a tie has its loop's sigma, however exact it is and however far from the origin" {
+  cave = cave_of("""
+    *fix a {each("0 0 0", "500000 5400000 1000")}
+    a b 30 20 5
+    c a 33 201 -4
+    *sd {each("1e-2", "1e-4", "1e-5", "1e-6", "3e-7", "1e-7", "1e-8")} 1 1
+    b c 0 0 0
+    """)
+  expected = closures.measure_loops(cave)[0].closure.sigmas
+  for sigmas in sigmas_of(cave, [0, 1, 2], fit_of(cave, [0, 1, 2]), [0, 1, 2]) {
+    expect sigmas.is_near(expected, 1e-4 * expected)
+  }
+}

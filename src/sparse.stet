@@ -40,8 +40,9 @@ fn Equations.subtract_off_diagonal(edit self, row: Size, column: Size, block: Ma
 }
 
 // One row of the triangular factor. `root` is the inverse root of the unknown's diagonal block, and
-// `couplings` has `root` times its block for each neighbor that was eliminated later.
-type Pivot { unknown: Size, root: Matrix, couplings: List<(Size, Matrix)> }
+// `couplings` has `root` times its block for each neighbor that was eliminated later. `row_sum` is
+// `root` times the sum of its row.
+type Pivot { unknown: Size, root: Matrix, couplings: List<(Size, Matrix)>, row_sum: Matrix }
 
 // Past these, a light weight is mostly lost in a heavy one's rounding error, which would give a
 // wrong answer that looks settled. The second includes the links that were eliminated earlier.
@@ -49,7 +50,7 @@ const max_ratio_in_pivot = 1e14
 const max_ratio_at_unknown = 1e18
 
 // About how many times the heaviest direction of `block` outweighs the lightest of a pivot.
-fn weight_ratio(block: Matrix, root: Matrix) -> F64 {
+pub fn weight_ratio(block: Matrix, root: Matrix) -> F64 {
   inverse_trace = root.x.length_squared() + root.y.length_squared() + root.z.length_squared()
   (block.x.x + block.y.y + block.z.z) * inverse_trace
 }
@@ -105,7 +106,7 @@ fn Equations.eliminate(edit self, unknown: Size) -> Pivot {
     }
   }
 
-  Pivot { unknown, root, couplings }
+  Pivot { unknown, root, couplings, row_sum }
 }
 
 // Returns the unknowns for which the equations' matrix gives `right_side`.
@@ -150,4 +151,62 @@ pub fn Factors.covariance_of_sum(self, terms: [(Size, F64)]) -> Matrix {
   }
 
   covariance
+}
+
+// The covariance of each unknown, and of the difference between any two that are linked.
+pub type Covariances {
+  own: List<Matrix>,
+
+  // gaps[a][b] is the covariance of a - b with a. If this kept that of a with b, as is usual, a
+  // very exact link's would be lost in the rounding of its ends' far larger ones.
+  gaps: List<Map<Size, Matrix>>,
+}
+
+// Takahashi's method, which takes about as long as factoring did. Each unknown is a weighted mean
+// of its later neighbors and of zero, plus an error of its own, so its covariances follow from
+// theirs.
+pub fn Factors.covariances(self) -> Covariances {
+  var own = List.filled(@pivots.size, zero_matrix)
+  var gaps = List.filled(@pivots.size, Map<Size, Matrix>())
+  for pivot in reverse @pivots {
+    unwind = pivot.root.transpose()
+    shares = pivot.couplings.map(((neighbor, coupling)) => (neighbor, -(unwind * coupling)))
+    share_of_zero = unwind * pivot.row_sum
+
+    // Both kinds of covariance end with `common`.
+    var common = unwind * pivot.root, alone = zero_matrix
+    var outward = List.filled(shares.size, zero_matrix)
+    for (neighbor, share) in shares {
+      transposed = share.transpose()
+      var inward = share_of_zero * own[neighbor]
+      for index, (other, other_share) in shares {
+        if other == neighbor { continue }
+        gap = gaps[neighbor].get(other) else panic("eliminating an unknown links its neighbors")
+        inward += other_share * gap
+        outward[index] += gap * transposed
+      }
+
+      gaps[neighbor][pivot.unknown] = inward
+      common -= inward * transposed
+      alone += own[neighbor] * transposed
+    }
+
+    own[pivot.unknown] = alone + common
+    for index, (neighbor, _) in shares { gaps[pivot.unknown][neighbor] = outward[index] + common }
+  }
+
+  Covariances { own, gaps }
+}
+
+// The two have to be linked, unless one is none, which stands for a value that's known exactly.
+pub fn Covariances.of_difference(self, first: Size?, second: Size?) -> Matrix {
+  match (first, second) {
+    (some(a), some(b)) => @gap(a, b) + @gap(b, a)
+    (some(only), none) | (none, some(only)) => @own[only]
+    (none, none) => zero_matrix
+  }
+}
+
+fn Covariances.gap(self, a: Size, b: Size) -> Matrix {
+  @gaps[a].get(b) else panic("they're linked")
 }

@@ -79,3 +79,23 @@ test "a sum's covariance is how far a pull on each of its terms moves it" (seed:
   expected = Matrix { x: columns[0], y: columns[1], z: columns[2] }
   expect is_near(factors.covariance_of_sum(terms), expected)
 }
+
+test "the covariances that are worked out together match those worked out one by one" (seed: u32) {
+  var rng = random.new(seed)
+  count = rng.between(2, 20)
+  (equations, links) = random_equations(edit rng, count)
+  factors = factor(equations)
+  all = factors.covariances()
+  for (a, b) in links {
+    expect is_near(all.of_difference(a, b), factors.covariance_of_sum([(a, 1.0), (b, -1.0)]))
+    expect is_near(all.of_difference(none, b), factors.covariance_of_sum([(b, 1.0)]))
+  }
+}
+
+test "a very exact link's covariance isn't lost beside those of its ends" {
+  var equations = Equations.new(3)
+  equations.anchor(each(0..3), Matrix.identity() * 1e-3)
+  equations.link(0, 1, Matrix.identity() * 1e12)
+  equations.link(1, 2, Matrix.identity())
+  expect is_near(factor(equations).covariances().of_difference(0, 1) * 1e12, Matrix.identity())
+}
