@@ -61,6 +61,23 @@ fn is_placed(book: Book, piece: [Size], station: Size) -> Bool {
   false
 }
 
+// The stretches of the shots that aren't gone. Two shots are on the same loops if leaving one out
+// leaves the other on none.
+pub fn stretches(book: Book, gone: [Size]) -> List<List<Size>> {
+  looped = book.shots_except(gone).filter(shot => is_on_loop(book, shot, gone))
+  var found = List<List<Size>>()
+  for shot in looped {
+    if found.any(stretch => stretch.has(shot)) { continue }
+    found.push(looped.filter(other => other == shot or not is_on_loop(book, other, gone + [shot])))
+  }
+
+  found
+}
+
+fn is_on_loop(book: Book, shot: Size, gone: [Size]) -> Bool {
+  are_joined(book.without(gone + [shot]), book.entries[shot].from, book.entries[shot].to)
+}
+
 // The best fit of a book's shots. The covariance of the free stations is the inverse of RᵀR, where
 // R is `root`.
 pub data Fitted { positions: List<[F64; 3]?>, free: List<Size>, root: List<List<F64>> }
