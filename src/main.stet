@@ -5,6 +5,7 @@ import system
 import ./analysis
 import ./copies
 import ./geometry
+import ./hunt
 import ./maps
 import ./notes
 import ./readings { Bearing }
@@ -24,6 +25,7 @@ data Options {
   notes: Files,      // the trips' notes
   maps: cli.File?,   // the folder for overhead.svg and side.svg (default: maps)
   facing: Bearing?,  // the way that the side view looks (default: across the cave's long axis)
+  hunt: Bool,        // look for misread tapes, angles and station names
 }
 
 type Files = List<cli.File> where it.size > 0
@@ -86,10 +88,11 @@ fn read_survey(files: [cli.File]) -> Survey {
 
 type Results { report: Text, overhead_map: Text, side_map: Text }
 
-fn work_out(cave: Survey, facing: Bearing?) -> Results {
+fn work_out(cave: Survey, facing: Bearing?, should_hunt: Bool) -> Results {
   found = analysis.analyze(cave)
+  hunted: hunt.Hunt? = if should_hunt { hunt.hunt(cave, found.loops) } else { none }
   Results {
-    report: report.write(cave, found),
+    report: report.write(cave, found, hunted),
     overhead_map: maps.draw(cave, found, :overhead),
     side_map: maps.draw(cave, found, :side(facing else views.broadside_bearing(found.placed()))),
   }
@@ -126,7 +129,12 @@ fn run(options: Options) {
   // What's printed is the report on the survey that was read, and nothing else.
   claim if succeeds {
     any read_survey(_) returned cave {
-      analysis.analyze(cave) returns found and io.printed() == report.write(cave, found).bytes
+      analysis.analyze(cave) returns found
+        and if options.hunt {
+          io.printed() == report.write(cave, found, hunt.hunt(cave, found.loops)).bytes
+        } else {
+          io.printed() == report.write(cave, found, none).bytes
+        }
     }
   }
 
@@ -140,7 +148,7 @@ fn run(options: Options) {
   }
 
   cave = read_survey(options.notes) catch io.Error(e) { fail Failure.refused("{e}") }
-  results = work_out(cave, options.facing) catch geometry.TooExtreme(_) {
+  results = work_out(cave, options.facing, options.hunt) catch geometry.TooExtreme(_) {
     fail Failure.unusable_notes(
       "a distance, a position or an uncertainty is too extreme to adjust the survey accurately"
     )

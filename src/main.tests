@@ -832,3 +832,74 @@ test "a reader that goes away ends the tool with 141" with scenarios {
     expect process.wait_for_exit(1m) == 141
   })
 }
+
+const hunt_heading = "HUNT (worst first; each stretch is set aside before the next)\n"
+
+// Returns the hunt's lines, after checking that the report and the maps are otherwise unchanged.
+fn hunt_in(files: Str) -> Text {
+  plain = run_command("{files} --maps plain")
+  hunted = run_command("{files} --hunt")
+  (summary, some(rest)) = plain.stdout.cut_text("\n\n") else panic("there's no report")
+  lines = hunted.stdout.trim_prefix("{summary}\n\n{hunt_heading}").cut_text("\n\n").0
+  expect hunted == CommandResult { stdout: "{summary}\n\n{hunt_heading}{lines}\n\n{rest}" }
+  for map in ["overhead.svg", "side.svg"] {
+    expect read_file("maps/{map}") is some(drawn) and read_file("plain/{map}") == drawn
+  }
+
+  lines
+}
+
+fn expect_hunt(notes: Str, expected: Str) {
+  with_tool(() => {
+    write_file("t.txt", notes)
+    expect hunt_in("t.txt") == expected
+  })
+}
+
+const two_loops = """
+  *sd 0.05 1 1
+  *fix a 0 0 0
+  a b 11.04 57.2 -10.4
+  b c 10.84 106 -16
+  c d 11.33 44.1 -4.9
+  b e 11.58 10.6 14.5
+  e f 10.95 68.2 -11.4
+  f d 12.7 149.2 -21.8
+  a g 12.09 142 -18.6
+  g h 12.46 105.8 -23.9
+  h i 13.5 48.6 4.7
+  i d 14.18 355.3 8.4
+  d j 9.49 58.4 -5.9
+  """
+
+test "a hunt finds nothing in sound notes, or in notes with no loops" with scenarios {
+  expect_hunt(each(two_loops, entrance_trip, later_trip), "No shot is over 4 sigma.")
+}
+
+test "a hunt gives a stretch's lines in ranges, which never run on into another file"
+    with scenarios {
+  with_tool(() => {
+    write_file("one", "*sd 0.05 1 1\na b 10 0 0\n\nb c 10 0 0\nc d 10 0 0")
+    write_file("two", "*sd 0.05 1 1\n\n\n\n\nd e 10 0 0\ne x 1 0 0\na e 43 0 0")
+    expect hunt_in("one two").lines()[0] == "1. 3.00 m (16.6 sigma) in one:2 one:4-5 two:6 two:8"
+  })
+}
+
+test "numbers that are only too extreme for the hunt don't cost the report" with scenarios {
+  expect_hunt(
+    "*sd 0.05 1 1\nx y 10 20 5\nz x 11 200 4\n*sd 1e-20 1e-20 1e-20\ny z 10.3 33 7",
+    "More remain. They're too extreme to test accurately.",
+  )
+}
+
+test "a hunt changes nothing else in the report or the maps of a drawn cave" (seed: u32)
+    with scenarios {
+  with_tool(() => {
+    var rng = random.new(seed)
+    book = books.draw(edit rng).with_slips(edit rng)
+    for (name, text) in book.files() { write_file(name, text) }
+    if trips.first_copy(trips.of_book(book)) is none {
+      expect not hunt_in(book.files().map(file => file.0).join(" ")).contains("More remain")
+    }
+  })
+}

@@ -136,6 +136,8 @@ pub fn Fitted.step(self, from: Size, to: Size) -> [F64; 3] {
   [end[0] - start[0], end[1] - start[1], end[2] - start[2]]
 }
 
+pub fn length(step: [F64; 3]) -> F64 { step.sum(part => part * part).sqrt() }
+
 pub fn offset(entry: Entry) -> [F64; 3] {
   arrays.map(axes(entry)[0].direction, part => part * units(entry.tape))
 }

@@ -3,13 +3,14 @@ import unicode
 import ./analysis { Analysis }
 import ./closures { Closure, Loop }
 import ./geometry { Vector }
+import ./hunt { Hunt }
 import ./network { Passage }
 import ./readings { Reading, Reversal }
 import ./routes
-import ./survey { Station, Survey }
+import ./survey { Source, Station, Survey }
 import ./suspects { Evidence, Suspect }
 
-pub fn write(cave: Survey, found: Analysis) -> Text {
+pub fn write(cave: Survey, found: Analysis, hunted: Hunt?) -> Text {
   proved require analysis.places_rightly(cave, found)
 
   // It has the coordinates, and it names each station that has none.
@@ -22,6 +23,7 @@ pub fn write(cave: Survey, found: Analysis) -> Text {
 
   sections = [
     summary(cave, found),
+    if hunted is some(outcome) { hunt_section(cave, outcome) } else { "" },
     suspect_section(cave, found.suspects),
     unexplained_section(found.unexplained),
     unplaced_section(cave, found.unplaced),
@@ -42,6 +44,43 @@ fn summary(cave: Survey, found: Analysis) -> Text {
     {found.loops.size.with_noun("loop", "loops")}: {bad} bad
 
     """
+}
+
+fn hunt_section(cave: Survey, hunted: Hunt) -> Text {
+  var text = "HUNT (worst first; each stretch is set aside before the next)\n"
+  for rank, finding in hunted.findings {
+    lines = line_ranges(cave, finding.stretch)
+    text.add("{rank + 1}. {describe_error(finding.misfit)} in {lines}\n")
+  }
+
+  match hunted.ending {
+    :none_remain => if hunted.findings.is_empty() {
+      text.add("No shot is over {closures.max_good_sigmas} sigma.\n")
+    }
+    :more_remain => text.add("More remain.\n")
+    :too_extreme => text.add("More remain. They're too extreme to test accurately.\n")
+  }
+
+  text
+}
+
+// Such as "one:4-6 one:8 two:2-4".
+fn line_ranges(cave: Survey, shots: [Size]) -> Text {
+  var ranges = List<(Source, Int)>()  // each one's start, and its last line
+  for shot in shots {
+    source = cave.shots[shot].source
+    if edit ranges.last() is some(range)
+        and range.0.file == source.file
+        and range.1 + 1 == source.line {
+      range.1 = source.line
+    } else {
+      ranges.push((source, source.line))
+    }
+  }
+
+  ranges
+    .map(((start, last)) => if last == start.line { "{start}" } else { "{start}-{last}" })
+    .join(" ")
 }
 
 fn suspect_section(cave: Survey, ranked: [Suspect]) -> Text {

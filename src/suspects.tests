@@ -244,7 +244,7 @@ test "the report calls a bad loop unexplained just if no suspect's correction wo
     book = books.draw(edit rng).with_blunders(edit rng)
     cave = book.survey()
     found = analysis.analyze(cave)
-    printed = report.write(cave, found)
+    printed = report.write(cave, found, none)
       .lines()
       .filter_map(line => line.strip_prefix("No single reversal accounts for "))
       .flat_map(rest => rest.words().filter_map(word => word.trim_chars(ascii_set(",.")).to_int()))

@@ -1,0 +1,50 @@
+// Hunts for blunders of any kind, by testing each shot against the fit of all the others.
+import ./closures { Closure, Loop }
+import ./geometry { TooExtreme }
+import ./misfits
+import ./stretches { Remaining, Stretch }
+import ./survey { Survey }
+
+const max_findings = 20
+
+// All of a stretch's shots have this misfit, though it points the other way for some.
+pub data Finding { stretch: Stretch, misfit: Closure }
+
+pub type Ending = none_remain | more_remain | too_extreme
+
+// The findings are in the order that they were set aside.
+pub data Hunt { findings: List<Finding>, ending: Ending }
+
+// `loops` has to be a full set. This never fails, so that it can't cost the rest of the report.
+pub fn hunt(cave: Survey, loops: [Loop]) -> Hunt {
+  var findings = List<Finding>()
+  ending = search(cave, loops, edit findings) catch TooExtreme(_) { Ending.too_extreme }
+  Hunt { findings, ending }
+}
+
+fn search(cave: Survey, loops: [Loop], edit findings: List<Finding>) -> Ending {
+  var remaining = Remaining(cave.shots.size, loops)
+  var fit = misfits.fit_of(cave, remaining.shots())
+  loop {
+    shots = remaining.shots()
+    candidates = remaining.stretches()
+    tested: List<Size> = candidates.map(stretch => roughest(cave, stretch))
+    sigmas = misfits.sigmas_of(cave, shots, fit, tested)
+    worst = sigmas.find_max_by(each => each) else return :none_remain
+
+    // This fit serves the next round too, since it has the rest of the stretch on no loop.
+    fit = misfits.fit_of(cave, shots.filter(shot => shot != tested[worst]))
+    left_out = cave.shots[tested[worst]]
+    misfit = misfits.estimate(fit, left_out.from, left_out.to).misfit(left_out.reading)
+    if not misfit.is_bad() { return :none_remain }
+    if findings.size == max_findings { return :more_remain }
+
+    findings.push(Finding { stretch: candidates[worst], misfit })
+    remaining.set_aside(candidates[worst])
+  }
+}
+
+// Any shot of a stretch could be tested for it, but rounding takes the least from this one's sigma.
+fn roughest(cave: Survey, stretch: [Size]) -> Size {
+  stretch.max_by(shot => cave.shots[shot].reading.variance()) else panic("a stretch has a shot")
+}
