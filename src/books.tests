@@ -42,7 +42,7 @@ const kits = [
 
 pub fn units(thousandths: Int) -> F64 { F64(thousandths) / 1000.0 }
 
-fn thousandths(number: F64) -> Int {
+pub fn thousandths(number: F64) -> Int {
   (number * 1000.0).round().to_int() else panic("a small number")
 }
 

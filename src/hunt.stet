@@ -1,14 +1,19 @@
 // Hunts for blunders of any kind, by testing each shot against the fit of all the others.
+import ./changes { Change }
 import ./closures { Closure, Loop }
 import ./geometry { TooExtreme }
 import ./misfits
+import ./rings { Ring }
 import ./stretches { Remaining, Stretch }
 import ./survey { Survey }
 
 const max_findings = 20
 
-// All of a stretch's shots have this misfit, though it points the other way for some.
-pub data Finding { stretch: Stretch, misfit: Closure }
+pub data Finding {
+  stretch: Stretch,
+  misfit: Closure,        // All its shots have this, though it points the other way for some.
+  changes: List<Change>,  // all that fit, best first
+}
 
 pub type Ending = none_remain | more_remain | too_extreme
 
@@ -39,8 +44,10 @@ fn search(cave: Survey, loops: [Loop], edit findings: List<Finding>) -> Ending {
     if not misfit.is_bad() { return :none_remain }
     if findings.size == max_findings { return :more_remain }
 
-    findings.push(Finding { stretch: candidates[worst], misfit })
-    remaining.set_aside(candidates[worst])
+    stretch = candidates[worst]
+    ring = Ring(cave, shots, stretch, tested[worst], fit)
+    findings.push(Finding { stretch, misfit, changes: changes.find_changes(cave, ring) })
+    remaining.set_aside(stretch)
   }
 }
 

@@ -903,3 +903,119 @@ test "a hunt changes nothing else in the report or the maps of a drawn cave" (se
     }
   })
 }
+
+test "a hunt finds a misread tape" with scenarios {
+  expect_hunt(two_loops.replace("e f 10.95", "e f 20.95"), """
+    1. 10.09 m (32.6 sigma) in t.txt:6-8
+       e to f, at t.txt:7: tape 20.95 to 10.87 leaves 1.0 sigma
+    """)
+}
+
+test "a hunt finds a bearing, before declination, and then starts afresh with the rest"
+    with scenarios {
+  expect_hunt(
+    """
+      *sd 0.05 1 1
+      *declination 2.5
+      *fix a 0 0 0
+      a b 11 54.1 -10.8
+      b c 10.87 104.8 -15.8
+      c d 11.4 42 -5
+      b e 11.55 107.3 14.9
+      e f 10.96 65.9 -10.2
+      f d 12.76 147.1 -24.2
+      a g 12.09 139.3 -19.6
+      g h 12.49 102.6 -8.8
+      h c 15.57 1.1 14.2
+      """,
+    """
+      1. 17.10 m (52.1 sigma) in t.txt:6-9
+         b to e, at t.txt:7: bearing 107.3 to 8.6 leaves 1.9 sigma
+      2. 3.01 m (6.3 sigma) in t.txt:4-5 t.txt:10-12
+         g to h, at t.txt:11: inclination -8.8 to -22.6 leaves 0.8 sigma
+         b to c, at t.txt:5: inclination -15.8 to -0.4 leaves 1.5 sigma
+         a to b, at t.txt:4: inclination -10.8 to 4 leaves 2.2 sigma
+         h to c, at t.txt:12: inclination 14.2 to 3.6 leaves 2.8 sigma
+         a to g, at t.txt:10: inclination -19.6 to -32.4 leaves 3.2 sigma
+      """,
+  )
+}
+
+test "a hunt covers unplaced passages, plumbed shots and routes between fixes" with scenarios {
+  expect_hunt(
+    """
+      *sd 0.05 1 1
+      *fix a 0 0 0
+      *fix c 26 -6 4
+      a b 11 56.5 -10.5
+      b c 10.85 106.5 -16
+
+      x y 12 - 90
+      y z 9 40 25
+      z x 11.56 220.5 45
+      """,
+    """
+      1. 23.98 m (115.3 sigma) in t.txt:7-9
+         x to y, at t.txt:7: swapping its stations leaves 0.3 sigma
+      2. 14.52 m (60.0 sigma) in t.txt:4-5
+         No single change fits.
+      """,
+  )
+}
+
+test "a hunt finds a shot that no listed loop calls bad" with scenarios {
+  expect_hunt(
+    """
+      *fix a 0 0 0
+      *sd 0.05 0.5 0.5
+      a b 10 90 0
+      *sd 0.1 1 1
+      a b 10.36 90.5 0.5
+      a b 9.83 89.5 -0.3
+      a b 9.86 90.2 0.4
+      a b 9.81 89.8 -0.6
+      """,
+    """
+      1. 0.45 m (4.1 sigma) in t.txt:5
+         a to b, at t.txt:5: tape 10.36 to 9.93 leaves 0.8 sigma
+      """,
+  )
+}
+
+test "a hunt shows the best five changes, and counts the rest" with scenarios {
+  expect_hunt(
+    """
+      *sd 0.05 1 1
+      *fix a 0 0 0
+      *fix z 78.3 1.5 -0.9
+      a b 10 89 -1
+      b c 12.4 91.5 0.5
+      c d 18.1 87 -2
+      *sd 0.0001 1 1
+      d d2 0 0 0
+      *sd 0.05 1 1
+      d2 e 9.7 90 1
+      e f 11.2 86 -1.5
+      f g 13.6 90.5 0
+      g z 13.3 88 -1
+      """,
+    """
+      1. 9.92 m (71.2 sigma) in t.txt:4-6 t.txt:8 t.txt:10-13
+         g to z, at t.txt:13: tape 13.3 to 3.38 leaves 0.1 sigma
+         c to d, at t.txt:6: tape 18.1 to 8.18 leaves 0.4 sigma
+         e to f, at t.txt:11: tape 11.2 to 1.31 leaves 0.6 sigma
+         f to g, at t.txt:12: tape 13.6 to 3.73 leaves 1.1 sigma
+         a to b, at t.txt:4: tape 10 to 0.26 leaves 1.4 sigma
+         and 1 more
+      """,
+  )
+}
+
+test "a suggested angle is never 360 or -0" with scenarios {
+  fixes = "*sd 0.05 1 1\n*fix a 0 0 0\n*fix b -0.002 10 -0.002\n"
+  (shot, change) = each(("20.50 0", "bearing 20.5 to 0"), ("0 -20.0", "inclination -20 to 0"))
+  with_tool(() => {
+    write_file("t", "{fixes}a b 10 {shot}")
+    expect hunt_in("t").lines()[1..] == ["   a to b, at t:4: {change} leaves 0.0 sigma"]
+  })
+}

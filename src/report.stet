@@ -1,13 +1,14 @@
 // The report that's printed. What needs the surveyor's attention comes before the long tables.
 import unicode
 import ./analysis { Analysis }
+import ./changes { Change }
 import ./closures { Closure, Loop }
 import ./geometry { Vector }
 import ./hunt { Hunt }
 import ./network { Passage }
 import ./readings { Reading, Reversal }
 import ./routes
-import ./survey { Source, Station, Survey }
+import ./survey { Shot, Source, Station, Survey }
 import ./suspects { Evidence, Suspect }
 
 pub fn write(cave: Survey, found: Analysis, hunted: Hunt?) -> Text {
@@ -46,11 +47,20 @@ fn summary(cave: Survey, found: Analysis) -> Text {
     """
 }
 
+const max_changes_shown = 5
+
 fn hunt_section(cave: Survey, hunted: Hunt) -> Text {
   var text = "HUNT (worst first; each stretch is set aside before the next)\n"
   for rank, finding in hunted.findings {
     lines = line_ranges(cave, finding.stretch)
     text.add("{rank + 1}. {describe_error(finding.misfit)} in {lines}\n")
+    for change in finding.changes.first_items(max_changes_shown) {
+      text.add("   {describe_change(cave, change)}\n")
+    }
+
+    hidden = finding.changes.size - max_changes_shown
+    if hidden > 0 { text.add("   and {hidden} more\n") }
+    if finding.changes.is_empty() { text.add("   No single change fits.\n") }
   }
 
   match hunted.ending {
@@ -83,14 +93,32 @@ fn line_ranges(cave: Survey, shots: [Size]) -> Text {
     .join(" ")
 }
 
+fn describe_change(cave: Survey, change: Change) -> Text {
+  shot = cave.shots[change.shot]
+  correction: Text = match change.correction {
+    :tape(meters) => "tape {describe_misreading(shot.reading.tape, meters)}"
+    :bearing(angle) => "bearing {describe_misreading(shot.reading.bearing, angle)}"
+    :inclination(angle) => "inclination {describe_misreading(shot.reading.inclination, angle)}"
+    :swap => "swapping its stations"
+  }
+
+  "{describe_shot(cave, shot)}: {correction} leaves {fixed_point(change.sigmas, 1)} sigma"
+}
+
+// Adding 0 turns -0 into 0.
+fn describe_misreading(written: F64, fitted: F64) -> Text { "{written + 0.0} to {fitted + 0.0}" }
+
+fn describe_shot(cave: Survey, shot: Shot) -> Text {
+  "{cave.stations[shot.from].name} to {cave.stations[shot.to].name}, at {shot.source}"
+}
+
 fn suspect_section(cave: Survey, ranked: [Suspect]) -> Text {
   if ranked.is_empty() { return "" }
 
   var text = "SUSPECT READINGS (likeliest first; the coordinates still use them as written)\n"
   for rank, suspect in ranked {
     shot = cave.shots[suspect.shot]
-    ends = "{cave.stations[shot.from].name} to {cave.stations[shot.to].name}"
-    text.add("{rank + 1}. {suspect.verdict.name}: {ends}, at {shot.source}\n")
+    text.add("{rank + 1}. {suspect.verdict.name}: {describe_shot(cave, shot)}\n")
     text.add("   {describe_reversal(shot.reading, suspect.reversal)}\n")
     for evidence in suspect.evidence { text.add("   {describe_evidence(cave, evidence)}\n") }
   }

@@ -1,0 +1,82 @@
+// Gives the fit without any one shot of a stretch, with no more fitting.
+//
+// A stretch's shots join pieces of the cave in a ring, and nothing else joins those. With one shot
+// left out, each piece keeps its own shape, and the rest are taken as written. Leaving out another
+// instead only moves the pieces between the two, by the stretch's misfit.
+import graph
+import ./adjustment { Fit }
+import ./geometry { Vector }
+import ./misfits { Estimate }
+import ./routes { Step }
+import ./survey { Shot, Survey }
+
+pub type Ring {
+  pub readonly shots: List<Size>,  // in order around it, where the shot at turn n leads to piece n
+  pieces: List<Size?>,             // for each station that's joined to the ring
+  fit: read Fit,
+  left_out: Shot,     // the shot at turn 0, which that fit is without
+  bridged: Estimate,  // what that fit gives between its stations
+  misfit: Vector,
+}
+
+// `fit` is of the remaining shots, which include the stretch, apart from `first`.
+pub fn Ring.new(cave: Survey, remaining: [Size], stretch: [Size], first: Size, fit: Fit) -> Ring {
+  groups = groups_without(cave, remaining, Set.of(stretch))
+  var exits = Map<Size, List<Step>>()
+  for shot in stretch {
+    for is_forward in [true, false] {
+      step = Step { shot, is_forward }
+      exits.get_or_insert(groups[step.start(cave)], []).push(step)
+    }
+  }
+
+  var step = Step { shot: first, is_forward: true }, shots = List<Size>(), turns = Map<Size, Size>()
+  loop {
+    group = groups[step.end(cave)]
+    turns[group] = shots.size
+    shots.push(step.shot)
+    if shots.size == stretch.size { break }
+    step = exits.get(group)?.first_where(exit => exit.shot != step.shot)
+      else panic("a stretch leaves each piece by another shot")
+  }
+
+  left_out = cave.shots[first]
+  bridged = misfits.estimate(fit, left_out.from, left_out.to)
+  misfit = left_out.reading.offset() - bridged.step
+  Ring { shots, pieces: groups.map(group => turns.get(group)), fit, left_out, bridged, misfit }
+}
+
+// A number for each station, which it shares with those that the other shots or the fixes join it
+// to.
+fn groups_without(cave: Survey, remaining: [Size], stretch: Set<Size>) -> List<Size> {
+  var groups = graph.UnionFind.new(), first_fixed: Size? = none
+  for index, station in cave.stations {
+    if station.fix is none { continue }
+    if first_fixed is some(first) { _ = groups.union(first, index) } else { first_fixed = index }
+  }
+
+  for shot in remaining {
+    if not stretch.has(shot) { _ = groups.union(cave.shots[shot].from, cave.shots[shot].to) }
+  }
+
+  List.filled_by(cave.stations.size, station => groups.find(station))
+}
+
+// Whether leaving out the shot at this turn, and not the first, moves the station by the misfit.
+fn Ring.is_moved(self, turn: Size, station: Size) -> Bool {
+  (@pieces[station] else panic("the station is joined to the ring")) < turn
+}
+
+// Where a station is in the fit without the shot at this turn. The origin differs for each turn.
+fn Ring.position(self, turn: Size, station: Size) -> Vector {
+  if @is_moved(turn, station) { @fit.position(station) + @misfit } else { @fit.position(station) }
+}
+
+// What the fit without the shot at this turn gives between that shot's own stations.
+pub fn Ring.across(self, cave: Survey, turn: Size) -> Estimate {
+  shot = cave.shots[@shots[turn]]
+  Estimate {
+    step: @position(turn, shot.to) - @position(turn, shot.from),
+    covariance: @bridged.covariance + (@left_out.reading.covariance() - shot.reading.covariance()),
+  }
+}
