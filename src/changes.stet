@@ -2,12 +2,19 @@
 import ./closures { Closure }
 import ./geometry { TooExtreme, Vector }
 import ./misfits { Estimate }
+import ./network
 import ./readings { Bearing, Distance, Inclination, Reading }
 import ./rings { Ring }
 import ./survey { Survey }
 
 // Each holds what to write in place of what's there.
-pub type Correction = tape(Distance) | bearing(Bearing) | inclination(Inclination) | swap
+pub type Correction =
+  | tape(Distance)
+  | bearing(Bearing)
+  | inclination(Inclination)
+  | swap
+  | first_station(Size)
+  | second_station(Size)
 
 // `sigmas` is the changed shot's.
 pub data Change { shot: Size, correction: Correction, sigmas: F64 }
@@ -15,9 +22,10 @@ pub data Change { shot: Size, correction: Correction, sigmas: F64 }
 // Returns all the changes that fit: by sigma as it's printed, then in the notes' order, and then in
 // the order that they're tried.
 pub fn find_changes(cave: Survey, ring: Ring) -> List<Change> {
+  is_tie_in = find_tie_ins(cave)
   var found = List<Change>()
   for turn, shot in ring.shots {
-    for (correction, misfit) in trials(cave, ring, turn) {
+    for (correction, misfit) in trials(cave, ring, turn, is_tie_in) {
       if not misfit.is_bad() {
         found.push(Change { shot, correction, sigmas: misfit.sigmas })
       }
@@ -28,9 +36,23 @@ pub fn find_changes(cave: Survey, ring: Ring) -> List<Change> {
   found.sorted_by(change => (change.sigmas.to_fixed(1), change.shot))
 }
 
+// Whether each station may be replaced: it's fixed, has three or more shots, or has shots in two
+// files. That's in the whole notes, whatever has been set aside.
+fn find_tie_ins(cave: Survey) -> List<Bool> {
+  shots_at = network.shots_by_station(cave)
+  List.filled_by(cave.stations.size, station => {
+    cave.stations[station].fix is not none or match shots_at[station] {
+      [] | [_] => false
+      [first, second] => cave.shots[first].source.file != cave.shots[second].source.file
+      else => true
+    }
+  })
+}
+
 // Each correction of the shot at this turn, with the misfit that it would leave.
-fn trials(cave: Survey, ring: Ring, turn: Size) -> List<(Correction, Closure)> {
-  written = cave.shots[ring.shots[turn]].reading
+fn trials(cave: Survey, ring: Ring, turn: Size, is_tie_in: [Bool]) -> List<(Correction, Closure)> {
+  shot = cave.shots[ring.shots[turn]]
+  written = shot.reading
   fitted = ring.across(cave, turn)
   tape = tape_of(fitted.step)
   var tried: List<(Correction, Closure)> = [
@@ -44,6 +66,14 @@ fn trials(cave: Survey, ring: Ring, turn: Size) -> List<(Correction, Closure)> {
   }
 
   tried.push((:swap, Estimate { ..fitted, step: -fitted.step }.misfit(written)))
+  if is_tie_in[shot.from] and ring.nearest(cave, turn, shot.to, -written.offset()) is some(from) {
+    tried.push((:first_station(from), ring.between(turn, from, shot.to).misfit(written)))
+  }
+
+  if is_tie_in[shot.to] and ring.nearest(cave, turn, shot.from, written.offset()) is some(to) {
+    tried.push((:second_station(to), ring.between(turn, shot.from, to).misfit(written)))
+  }
+
   tried
 }
 

@@ -38,6 +38,50 @@ fn model_trials(entry: Entry, fit: model.Fitted) -> List<Trial> {
   all
 }
 
+fn may_replace(book: Book, station: Size) -> Bool {
+  shots = book.entries.filter(entry => entry.from == station or entry.to == station)
+  book.fixes[station] is not none
+    or shots.size >= 3
+    or Set.of(shots.map(entry => entry.file)).size >= 2
+}
+
+// The stations that tie as nearest to where the shot, times `sign`, leads from `kept`.
+fn model_nearest(
+  others: Book,
+  fit: model.Fitted,
+  entry: Entry,
+  kept: Size,
+  sign: F64,
+) -> List<Size> {
+  offset = model.offset(entry)
+  var distances = List<(Size, F64)>()
+  for station in 0..others.fixes.size {
+    if station == entry.from or station == entry.to { continue }
+    if not model.are_joined(others, kept, station) { continue }
+    var miss = fit.step(kept, station)
+    for k in 0..3 { miss[k] -= sign * offset[k] }
+    distances.push((station, model.length(miss)))
+  }
+
+  least = distances.map(each => each.1).min() else return []
+  distances.filter(each => each.1 <= least + slack_meters).map(each => each.0)
+}
+
+fn model_station_trials(book: Book, others: Book, entry: Entry, fit: model.Fitted) -> List<Trial> {
+  var all = List<Trial>()
+  if may_replace(book, entry.from) {
+    firsts = model_nearest(others, fit, entry, entry.to, -1.0)
+    all.push(Trial { kind: 4, outcomes: firsts.map(from => Entry { ..entry, from }) })
+  }
+
+  if may_replace(book, entry.to) {
+    seconds = model_nearest(others, fit, entry, entry.from, 1.0)
+    all.push(Trial { kind: 5, outcomes: seconds.map(to => Entry { ..entry, to }) })
+  }
+
+  all.filter(trial => not trial.outcomes.is_empty())
+}
+
 // The change's place in the order that they're tried, and the shot as it would then be written.
 fn made(book: Book, change: Change) -> (Int, Entry) {
   entry = book.entries[change.shot]
@@ -46,7 +90,14 @@ fn made(book: Book, change: Change) -> (Int, Entry) {
     :bearing(angle) => (1, Entry { ..entry, bearing: books.thousandths(angle) })
     :inclination(angle) => (2, Entry { ..entry, slope: books.thousandths(angle) })
     :swap => (3, Entry { ..entry, from: entry.to, to: entry.from })
+    :first_station(other) => (4, Entry { ..entry, from: number_of(book, other) })
+    :second_station(other) => (5, Entry { ..entry, to: number_of(book, other) })
   }
+}
+
+// The book's number for one of its survey's stations.
+fn number_of(book: Book, station: Size) -> Size {
+  books.station_number(book.survey().stations[station].name)
 }
 
 fn expect_model_changes(book: Book, gone: [Size], finding: hunt.Finding) {
@@ -54,8 +105,9 @@ fn expect_model_changes(book: Book, gone: [Size], finding: hunt.Finding) {
   var matched = 0
   for shot in finding.stretch {
     entry = book.entries[shot]
-    fit = model.fitted_around(book.without(gone + [shot]), entry.from)
-    for trial in model_trials(entry, fit) {
+    others = book.without(gone + [shot])
+    fit = model.fitted_around(others, entry.from)
+    for trial in model_trials(entry, fit) + model_station_trials(book, others, entry, fit) {
       match listed.first_where(
         ((change, (kind, _))) => change.shot == shot and kind == trial.kind
       ) {
@@ -102,4 +154,16 @@ test "making a change, without the earlier stretches, gives the sigma that was s
         and model.is_same_sigma(change.sigmas, misfit.sigmas)
     }
   })
+}
+
+test "the drawn books need every kind of change, and often have several stretches" {
+  var kinds = List.filled(6, 0), later = 0
+  for seed in 0..100 {
+    for_each_finding(u32(seed), (book, gone, finding) => {
+      for change in finding.changes { kinds[made(book, change).0] += 1 }
+      if not gone.is_empty() { later += 1 }
+    })
+  }
+
+  expect kinds.all(count => count > 20) and later > 20
 }

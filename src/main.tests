@@ -1019,3 +1019,52 @@ test "a suggested angle is never 360 or -0" with scenarios {
     expect hunt_in("t").lines()[1..] == ["   a to b, at t:4: {change} leaves 0.0 sigma"]
   })
 }
+
+test "a hunt finds a trip that was tied in to the wrong station" with scenarios {
+  with_tool(() => {
+    write_file(
+      "one.txt",
+      """
+        *sd 0.05 1 1
+        *fix a 0 0 0
+        a b 11.07 55.9 -10.2
+        b c 10.87 107.2 -16.9
+        c d 11.35 44.5 -5.7
+        d j 9.46 57.7 -6.2
+        """,
+    )
+    write_file(
+      "two.txt",
+      """
+        *sd 0.05 1 1
+        b e 11.58 11.1 14.5
+        e f 10.98 68 -10.7
+        f j 12.75 149.1 -23.2
+        """,
+    )
+    expect hunt_in("one.txt two.txt") == """
+      1. 9.20 m (29.6 sigma) in one.txt:4-6 two.txt:2-4
+         d to j, at one.txt:6: tape 9.46 to 0.35 leaves 0.6 sigma
+         f to j, at two.txt:4: station j to d leaves 1.0 sigma
+      """
+  })
+}
+
+test "a hunt stops after 20, and offers fixed stations whose shots were set aside" with scenarios {
+  var notes = "*sd 0.05 1 1\n*fix a 0 0 0\n", expected = ""
+  for n in 1..=21 { notes.add("*fix p{n} 0 {n + 4} 0\na p{n} {2 * n + 5} 0 0\n") }
+
+  sigmas = "134.1 133.7 133.2 132.8 132.2 131.6 131.0 130.2 129.4 128.4 "
+    + "127.3 126.1 124.6 122.8 120.6 118.0 114.6 100.0 80.0 60.0"
+  for rank, sigma in sigmas.words().list() {
+    n = 21 - rank
+    shot = "   a to p{n}, at t.txt:{2 * n + 2}:"
+    expected.add("{rank + 1}. {n + 1}.00 m ({sigma} sigma) in t.txt:{2 * n + 2}\n")
+    expected.add("{shot} tape {2 * n + 5} to {n + 4} leaves 0.0 sigma\n")
+    if n <= 10 {
+      expected.add("{shot} station p{n} to p{2 * n + 1} leaves 0.0 sigma\n")
+    }
+  }
+
+  expect_hunt(notes, expected + "More remain.")
+}

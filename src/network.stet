@@ -93,7 +93,7 @@ pub fn place(cave: Survey) -> List<Vector?> {
 }
 
 // The indexes of the shots that begin or end at each station.
-fn shots_by_station(cave: Survey) -> List<List<Size>> {
+pub fn shots_by_station(cave: Survey) -> List<List<Size>> {
   claim result.size == cave.stations.size
   claim every index, shot in cave.shots {
     result[shot.from].has(index) and result[shot.to].has(index)

@@ -100,6 +100,9 @@ fn describe_change(cave: Survey, change: Change) -> Text {
     :bearing(angle) => "bearing {describe_misreading(shot.reading.bearing, angle)}"
     :inclination(angle) => "inclination {describe_misreading(shot.reading.inclination, angle)}"
     :swap => "swapping its stations"
+    :first_station(other) =>
+      "station {cave.stations[shot.from].name} to {cave.stations[other].name}"
+    :second_station(other) => "station {cave.stations[shot.to].name} to {cave.stations[other].name}"
   }
 
   "{describe_shot(cave, shot)}: {correction} leaves {fixed_point(change.sigmas, 1)} sigma"

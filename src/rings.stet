@@ -80,3 +80,42 @@ pub fn Ring.across(self, cave: Survey, turn: Size) -> Estimate {
     covariance: @bridged.covariance + (@left_out.reading.covariance() - shot.reading.covariance()),
   }
 }
+
+// What the fit without the shot at this turn gives between any two stations joined to the ring.
+pub fn Ring.between(self, turn: Size, from: Size, to: Size) -> Estimate {
+  // If just one of them is moved, the step takes in the misfit, and so the errors that are in that.
+  times = match (@is_moved(turn, from), @is_moved(turn, to)) {
+    (false, true) => 1.0
+    (true, false) => -1.0
+    else => 0.0
+  }
+
+  terms: List<(Size, F64)> = [
+    (to, 1.0),
+    (from, -1.0),
+    (@left_out.to, -times),
+    (@left_out.from, times),
+  ]
+  Estimate {
+    step: @position(turn, to) - @position(turn, from),
+    covariance: @fit.covariance_of_sum(terms) + @left_out.reading.covariance() * times.abs(),
+  }
+}
+
+// The station that's nearest to `offset` from `start`, in the fit without the shot at this turn.
+// It's joined to the ring, and isn't one of that shot's own.
+pub fn Ring.nearest(self, cave: Survey, turn: Size, start: Size, offset: Vector) -> Size? {
+  shot = cave.shots[@shots[turn]]
+  target = @position(turn, start) + offset
+  var best: Size? = none, least = F64.infinity()
+  for station, piece in @pieces {
+    if piece is none or station == shot.from or station == shot.to { continue }
+    squared = (@position(turn, station) - target).length_squared()
+    if squared < least {
+      best = station
+      least = squared
+    }
+  }
+
+  best
+}
