@@ -155,58 +155,73 @@ pub fn Factors.covariance_of_sum(self, terms: [(Size, F64)]) -> Matrix {
 
 // The covariance of each unknown, and of the difference between any two that are linked.
 pub type Covariances {
-  own: List<Matrix>,
-
-  // gaps[a][b] is the covariance of a - b with a. If this kept that of a with b, as is usual, a
-  // very exact link's would be lost in the rounding of its ends' far larger ones.
-  gaps: List<Map<Size, Matrix>>,
+  turns: List<Size>,
+  own: List<Matrix>,      // by turn
+  gaps: List<List<Gap>>,  // by turn, with one for each later neighbor, in the order of their turns
 }
 
+// The covariance of two unknowns' difference, in two parts. `outward` is that of earlier - later
+// with the earlier, and `inward` is that of later - earlier with the later. If this kept the
+// covariance of one with the other, as is usual, a very exact link's would be lost in rounding.
+type Gap { later: Size, outward: Matrix, inward: Matrix }
+
 // Takahashi's method, which takes about as long as factoring did. Each unknown is a weighted mean
-// of its later neighbors and of zero, plus an error of its own, so its covariances follow from
-// theirs.
+// of its later neighbors and of zero, plus its own error, so its covariances follow from theirs.
 pub fn Factors.covariances(self) -> Covariances {
-  var own = List.filled(@pivots.size, zero_matrix)
-  var gaps = List.filled(@pivots.size, Map<Size, Matrix>())
-  for pivot in reverse @pivots {
+  var own = List.filled(@pivots.size, zero_matrix), gaps = List.filled(@pivots.size, List<Gap>())
+  for turn, pivot in reverse @pivots {
     unwind = pivot.root.transpose()
-    shares = pivot.couplings.map(((neighbor, coupling)) => (neighbor, -(unwind * coupling)))
+    shares = pivot.couplings
+      .map(((neighbor, coupling)) => (@turns[neighbor], -(unwind * coupling)))
+      .sorted_by(((later, _)) => later)
     share_of_zero = unwind * pivot.row_sum
+    var row = shares.map(((later, _)) => {
+      Gap { later, outward: zero_matrix, inward: share_of_zero * own[later] }
+    })
 
-    // Both kinds of covariance end with `common`.
-    var common = unwind * pivot.root, alone = zero_matrix
-    var outward = List.filled(shares.size, zero_matrix)
-    for (neighbor, share) in shares {
-      transposed = share.transpose()
-      var inward = share_of_zero * own[neighbor]
-      for index, (other, other_share) in shares {
-        if other == neighbor { continue }
-        gap = gaps[neighbor].get(other) else panic("eliminating an unknown links its neighbors")
-        inward += other_share * gap
-        outward[index] += gap * transposed
-      }
-
-      gaps[neighbor][pivot.unknown] = inward
-      common -= inward * transposed
-      alone += own[neighbor] * transposed
+    add_gaps_between(edit row, shares, gaps)
+    var common = unwind * pivot.root
+    for index, (later, share) in shares {
+      common -= row[index].inward * share.transpose()
+      own[turn] += own[later] * share.transpose()
     }
 
-    own[pivot.unknown] = alone + common
-    for index, (neighbor, _) in shares { gaps[pivot.unknown][neighbor] = outward[index] + common }
+    own[turn] += common
+    for edit gap in row { gap.outward += common }
+    gaps[turn] = row
   }
 
-  Covariances { own, gaps }
+  Covariances { turns: @turns, own, gaps }
+}
+
+// Adds what the gaps between an unknown's neighbors give to its own. A hunt spends most of its time
+// here, so it finds them by walking two sorted lists, and not by a Map.
+fn add_gaps_between(edit row: [Gap], shares: [(Size, Matrix)], gaps: [List<Gap>]) {
+  for first, (earlier, first_share) in shares {
+    known = gaps[earlier]
+    var at = 0
+    for second in first + 1..shares.size {
+      // Eliminating the unknown linked all its neighbors, so this is always there.
+      (later, second_share) = shares[second]
+      while known[at].later != later { at += 1 }
+
+      row[first].inward += second_share * known[at].outward
+      row[first].outward += known[at].inward * second_share.transpose()
+      row[second].inward += first_share * known[at].inward
+      row[second].outward += known[at].outward * first_share.transpose()
+    }
+  }
 }
 
 // The two have to be linked, unless one is none, which stands for a value that's known exactly.
 pub fn Covariances.of_difference(self, first: Size?, second: Size?) -> Matrix {
   match (first, second) {
-    (some(a), some(b)) => @gap(a, b) + @gap(b, a)
-    (some(only), none) | (none, some(only)) => @own[only]
+    (some(a), some(b)) => {
+      (earlier, later) = (min(@turns[a], @turns[b]), max(@turns[a], @turns[b]))
+      gap = @gaps[earlier].first_where(each => each.later == later) else panic("they're linked")
+      gap.outward + gap.inward
+    }
+    (some(only), none) | (none, some(only)) => @own[@turns[only]]
     (none, none) => zero_matrix
   }
-}
-
-fn Covariances.gap(self, a: Size, b: Size) -> Matrix {
-  @gaps[a].get(b) else panic("they're linked")
 }
