@@ -97,12 +97,15 @@ fn Equations.eliminate(edit self, unknown: Size) -> Pivot {
   row_sum = root * @row_sums[unknown]
   row = replace(edit @rows[unknown], Map())
   couplings = row.map((neighbor, block) => (neighbor, root * block))
-  for index, (neighbor, coupling) in couplings {
+  for (neighbor, coupling) in couplings {
     transposed = coupling.transpose()
-    _ = @rows[neighbor].swap_remove(unknown)
     @row_sums[neighbor] -= transposed * row_sum
-    for (other, other_coupling) in couplings[..index] {
-      @subtract_off_diagonal(neighbor, other, transposed * other_coupling)
+    edit blocks = @rows[neighbor]
+    _ = blocks.swap_remove(unknown)
+    for (other, other_coupling) in couplings {
+      if other != neighbor {
+        blocks.get_or_insert(other, zero_matrix) -= transposed * other_coupling
+      }
     }
   }
 
