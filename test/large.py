@@ -89,7 +89,7 @@ def with_backsights(cave):
     return cave
 
 
-def write_notes(cave, reversed_shots):
+def write_notes(cave, reversed_shots, misread_shots=()):
     with open("notes", "w") as notes:
         print("*sd 0.05 1 1", file=notes)
         for index, (start, end) in enumerate(cave.shots):
@@ -97,6 +97,7 @@ def write_notes(cave, reversed_shots):
                 print("*sd 5 100 100", file=notes)
             east, north, up = (b - a for a, b in zip(cave.truth[start], cave.truth[end]))
             tape = abs(math.hypot(east, north, up) + random.gauss(0, 0.05))
+            tape += 20 * (index in misread_shots)
             bearing = math.degrees(math.atan2(east, north)) + random.gauss(0, 1)
             bearing += 180 * (index in reversed_shots)
             slope = math.degrees(math.atan2(up, math.hypot(east, north))) + random.gauss(0, 1)
@@ -128,6 +129,32 @@ def cpu_per_shot(name, cave):
     before = os.times().children_user
     survey(name, cave)
     return (os.times().children_user - before) / len(cave.shots)
+
+
+def hunt(name, cave, candidates):
+    """Misreads ten tapes by 20 m, and expects the hunt's first ten stretches to have one each."""
+    planted = set(random.sample(candidates, 10))
+    write_notes(cave, (), planted)
+    plain = subprocess.check_output([os.environ["PROGRAM"], "notes"], text=True)
+    before = os.times().children_user
+    report = subprocess.check_output([os.environ["PROGRAM"], "notes", "--hunt"], text=True)
+    seconds = os.times().children_user - before
+    print(f"hunt in {name}: {len(cave.shots)} shots in {seconds:.1f} s")
+    assert seconds < 60 * SCALE**2
+
+    summary, section, rest = report.split("\n\n", 2)
+    assert f"{summary}\n\n{rest}" == plain
+    for finding in re.split(r"^\d+\. ", section, flags=re.M)[1:11]:
+        ranges = re.findall(r"notes:(\d+)-?(\d*)", finding.splitlines()[0])
+        [shot] = [at for at in planted for a, b in ranges if int(a) <= at + 2 <= int(b or a)]
+        planted.remove(shot)
+
+        # On a long stretch, five other changes can fit better by luck.
+        if tape := re.search(f"at notes:{shot + 2}: tape (\\S+) to (\\S+) ", finding):
+            assert abs(float(tape[1]) - float(tape[2]) - 20) < 2, finding
+        else:
+            assert re.search(r"^   and \d+ more$", finding, re.M), finding
+    assert not planted
 
 
 random.seed(1)
@@ -166,3 +193,10 @@ accused = re.findall(r"^\d+\. probable: .*, at notes:(\d+)$", report, re.M)
 found = {int(line) - 2 for line in accused}
 print(f"{len(found & planted)} of 100 reversals found, and {len(found - planted)} wrongly blamed")
 assert len(found & planted) >= 95 and len(found - planted) <= 2
+
+cave = branching(int(20_000 * SCALE))
+closing_shots = [index for index, (start, end) in enumerate(cave.shots) if end < start]
+hunt("a branching cave", cave, closing_shots)
+
+cave = maze(int(10_300 * SCALE))
+hunt("a maze", cave, range(len(cave.shots)))

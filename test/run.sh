@@ -30,6 +30,12 @@ expect_text maps/overhead.svg '>#1<'
 expect_exit 0 "$PROGRAM" trip1.txt trip2.txt --maps east --facing 90
 expect_text east/side.svg 'facing bearing 90'
 
+sed '8s/13\.42/18.42/' trip2.txt > misread.txt
+expect_exit 0 "$PROGRAM" trip1.txt misread.txt --hunt
+expect_text out '1. 26.91 m (34.6 sigma) in trip1.txt:14 misread.txt:16-19'
+expect_text out 'c2 to c3, at misread.txt:18: bearing 225 to 41.8 leaves 2.1 sigma'
+expect_text out 'b1 to b2, at misread.txt:8: tape 18.42 to 13.73 leaves 1.3 sigma'
+
 # Taking the report's advice closes the loop.
 sed '18s/225\.0/045.0/' trip2.txt > mended.txt
 expect_exit 0 "$PROGRAM" trip1.txt mended.txt
