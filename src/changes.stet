@@ -22,6 +22,10 @@ pub data Change { shot: Size, correction: Correction, sigmas: F64 }
 // Returns all the changes that fit: by sigma as it's printed, then in the notes' order, and then in
 // the order that they're tried.
 pub fn find_changes(cave: Survey, ring: Ring) -> List<Change> {
+  claim if succeeds {
+    every change in result { not (change.sigmas > 4.0) }
+  }
+
   is_tie_in = find_tie_ins(cave)
   var found = List<Change>()
   for turn, shot in ring.shots {

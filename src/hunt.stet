@@ -20,14 +20,27 @@ pub type Ending = none_remain | more_remain | too_extreme
 // The findings are in the order that they were set aside.
 pub data Hunt { findings: List<Finding>, ending: Ending }
 
+// The stretch is over 4 sigma, and none of its changes is.
+spec fn is_within_limits(finding: Finding) -> Bool {
+  finding.misfit.sigmas > 4.0 and every change in finding.changes { not (change.sigmas > 4.0) }
+}
+
 // `loops` has to be a full set. This never fails, so that it can't cost the rest of the report.
 pub fn hunt(cave: Survey, loops: [Loop]) -> Hunt {
+  claim result.findings.size <= 20
+    and every finding in result.findings { is_within_limits(finding) }
+  claim if result.ending is :more_remain { result.findings.size == 20 }
+
   var findings = List<Finding>()
   ending = search(cave, loops, edit findings) catch TooExtreme(_) { Ending.too_extreme }
   Hunt { findings, ending }
 }
 
 fn search(cave: Survey, loops: [Loop], edit findings: List<Finding>) -> Ending {
+  proved require findings.is_empty()
+  claim findings.size <= 20 and every finding in findings { is_within_limits(finding) }
+  claim if succeeds and result is :more_remain { findings.size == 20 }
+
   var remaining = Remaining(cave.shots.size, loops)
   var fit = misfits.fit_of(cave, remaining.shots())
   loop {
