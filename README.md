@@ -6,6 +6,7 @@ weighted least squares, reports each loop's error, and names readings that were 
     stet build -o tmp/caveloop
     tmp/caveloop sample/trip1.txt sample/trip2.txt
     tmp/caveloop sample/trip1.txt sample/trip2.txt --maps tmp/east --facing 90
+    tmp/caveloop sample/trip1.txt sample/trip2.txt --hunt
 
 It prints a report, and saves `overhead.svg` and `side.svg` in `maps/`, or in the folder that
 `--maps` names. The side view looks across the cave's long axis, or along the bearing that `--facing`
@@ -97,6 +98,44 @@ or compass. With a tape misread by 10 m, a sound shot was called probable in abo
 With very rough angles, a short, honest loop is likelier to be called bad. For a 20 m shot that's
 resurveyed well, that's about 1 in 200 at `*sd 0.05 5 5`, and 1 in 35 at `*sd 0.05 10 10`.
 
+## Hunting for other blunders
+
+`--hunt` looks for misread tapes, angles and station names, and adds a section after the summary.
+Here the sample's second trip, which has a reversed bearing, has a tape of 13.42 misread too:
+
+    sed '8s/13\.42/18.42/' sample/trip2.txt > misread.txt
+    tmp/caveloop sample/trip1.txt misread.txt --hunt
+
+    HUNT (worst first; each stretch is set aside before the next)
+    1. 26.91 m (34.6 sigma) in sample/trip1.txt:14 misread.txt:16-19
+       c2 to c3, at misread.txt:18: bearing 225 to 41.8 leaves 2.1 sigma
+    2. 4.79 m (9.9 sigma) in misread.txt:7-8
+       b1 to b2, at misread.txt:8: tape 18.42 to 13.73 leaves 1.3 sigma
+
+Every shot that's on a loop, listed or not and placed or not, is tested against the fit of all the
+others. Its *misfit* is its difference from what that fit gives between its stations. Its *sigma* is
+that divided by what the shot and the fit together would be expected to give in that direction.
+
+Shots on exactly the same loops form a *stretch*, and share one sigma. If the worst stretch is over 4,
+it's reported and set aside, and the hunt starts afresh with the rest. It stops after 20, and says
+`More remain.` if there'd be another. Each of these is tried alone on each shot of a stretch:
+
+1. The tape, the bearing or the inclination that the fit without that shot gives, as you'd write it:
+   before declination, tapes to 0.01 and angles to 0.1. At an inclination of 90 or -90, only the tape.
+2. Swapping its stations.
+3. Replacing its first, or its second, station by the one nearest to where the shot would put that
+   end, of those that the remaining shots or the fixes join to its other end. A station is only
+   replaced if it's fixed, has three or more shots, or has shots in two files.
+
+A change fits if it leaves the shot at 4 sigma or less. The best five are shown, by sigma as printed,
+then in the notes' order, and then in the order above.
+
+**A sound shot can fit by luck,** above all on a long stretch, so check a change against the book or
+the cave. About one honest stretch in 900 is over 4 sigma too, so a large maze always has some.
+
+**Blunders on the same loops can hide each other's causes,** and can put a sound stretch beside them
+first. So mend one, and hunt again.
+
 ## What's proved and what's tested
 
 The numbers are those of the rules in NOTES.md. The proofs of results cover the runs that give one.
@@ -140,6 +179,13 @@ your files' shots, and that the message names the right two, are only tested, on
 invisible characters. Which characters those are, what the message says, and that other names are
 accepted are only tested.
 
+**The hunt (11 to 13).** It's proved that it finds at most 20 stretches, that each is over 4 sigma,
+and that none of the changes that it finds is. Those go by the program's own sigmas. The three rules
+themselves are only tested, on generated caves. The sigmas, the stretches, the changes and their order,
+and that no shot over 4 sigma is left, are compared with a slow model that fits the cave afresh for
+each shot. The report and the maps are compared with and without `--hunt`. The section's wording is
+tested by examples.
+
 Checked on every run: the adjustment's last step is at most 0.01 mm, and its weights aren't so
 unlike that rounding would swamp them. Otherwise there's an error and no coordinates.
 
@@ -162,3 +208,8 @@ one. Time grows faster than size: at 300,000 and 200,000 shots they take about 3
 Backsights, and mixing old and new trips, make little difference, unless two very long, very good
 surveys are joined all along by very rough shots alone. With deviations 50 times apart, 60,000 shots
 of that shape take about 40 seconds.
+
+A hunt fits the cave again for each stretch. With ten blunders in 20,000 shots, it takes about a second
+in a branching cave, and 20 to 30 in a maze, where chance fills out the 20 stretches. A maze of three
+levels that are joined at every station takes about 50. It's slower if many junctions are tied by shots
+some 100,000 times as exact as their loops, since each of those needs a fit of its own.
