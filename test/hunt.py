@@ -10,16 +10,22 @@ sys.dont_write_bytecode = True
 from caves import branching, maze, write_notes
 
 
+def run(*args):
+    before = os.times().children_user
+    report = subprocess.check_output([os.environ["PROGRAM"], *args], text=True)
+    return report, os.times().children_user - before
+
+
 def hunt(name, cave, candidates):
     """Misreads ten tapes by 20 m, and expects the hunt to report a stretch with each of them."""
     planted = set(random.sample(candidates, 10))
     write_notes(cave, (), planted)
-    plain = subprocess.check_output([os.environ["PROGRAM"], "notes"], text=True)
-    before = os.times().children_user
-    report = subprocess.check_output([os.environ["PROGRAM"], "notes", "--hunt"], text=True)
-    seconds = os.times().children_user - before
+    plain, plain_seconds = run("notes")
+    report, seconds = run("notes", "--hunt")
     print(f"hunt in {name}: {len(cave.shots)} shots in {seconds:.1f} s")
-    assert seconds < 60
+
+    # A plain run takes under a second, so if it doesn't, the machine is slow or busy.
+    assert seconds < 60 * max(1, plain_seconds)
 
     summary, section, rest = report.split("\n\n", 2)
     assert f"{summary}\n\n{rest}" == plain
