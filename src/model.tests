@@ -1,6 +1,5 @@
 // A slow model of the rules in NOTES.md. It works from a book's own numbers, and shares neither the
 // parser nor any arithmetic with the program.
-import arrays
 import ./books { Book, Entry, units }
 import ./routes { Step }
 
@@ -139,7 +138,8 @@ pub fn Fitted.step(self, from: Size, to: Size) -> [F64; 3] {
 pub fn length(step: [F64; 3]) -> F64 { step.sum(part => part * part).sqrt() }
 
 pub fn offset(entry: Entry) -> [F64; 3] {
-  arrays.map(axes(entry)[0].direction, part => part * units(entry.tape))
+  (along, tape) = (axes(entry)[0].direction, units(entry.tape))
+  [along[0] * tape, along[1] * tape, along[2] * tape]
 }
 
 // How far a shot that wasn't in the fit is from it.
