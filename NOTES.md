@@ -55,6 +55,8 @@ None.
   times apart.
 - If numbers are only too extreme for the hunt, as they can be in an unplaced passage, the report and
   the maps are still made. The hunt stops there, and says why, and that more remain.
+- Where shots are thousands of times as exact as their loops, stretches whose sigmas agree to four
+  digits can count as tied for the worst.
 - In the hunt, the fixed stations are all joined to each other, with or without shots. None is offered
   for a shot in a passage that the remaining shots don't join to one of them.
 - The maps are saved before the report is printed, and replace earlier ones. They leave out a name

@@ -35,6 +35,15 @@ test "each shot's misfit and sigma match a model of the book" (seed: u32) {
 }
 
 test "the sigmas that one fit gives for all the shots match a model of the book" (seed: u32) {
+  expect_one_fit_matches(seed)
+}
+
+test "they match for a shot that's just short of needing a fit of its own" {
+  expect_one_fit_matches(634_342_891)
+}
+
+// These sigmas only choose the worst stretch, and are good to four digits. A printed one is exact.
+fn expect_one_fit_matches(seed: u32) {
   var rng = random.new(seed)
   for honest in books.draw_many(seed, 3) {
     book = honest.with_slips(edit rng)
@@ -43,6 +52,7 @@ test "the sigmas that one fit gives for all the shots match a model of the book"
     expected = shots.filter_map(shot => some((shot, (try model.misfit(book, shot)).sigmas)))
     for at, sigmas in sigmas_of(cave, shots, fit_of(cave, shots), expected.map(each => each.0)) {
       expect model.is_same_sigma(sigmas, expected[at].1)
+        or sigmas.is_near(expected[at].1, 1e-4 * sigmas)
     }
   }
 }
