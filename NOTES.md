@@ -25,6 +25,8 @@ None.
 12. Unless the hunt says that more remain, no shot that it leaves is over 4 sigma against the others
     that it leaves.
 13. Hunting changes nothing else in the report, and nothing in the maps.
+14. Names that I tie are one station, wherever the `*same` lines stand and whichever name comes first
+    on them.
 
 ## Other rules
 - Known positions are exact, so two rough GPS fixes can make the route between them a bad loop.
@@ -34,16 +36,21 @@ None.
 - A shot within one clinometer deviation of vertical is plumbed: it's as uncertain sideways as the
   clinometer makes it, in every direction, whatever the compass's deviation.
 - A shot no longer than the tape's deviation has that deviation in every direction.
-- A station may be fixed twice, but only in exactly the same place. A fixed station needs no shots.
+- A station may be fixed twice, by any of its names, but only in exactly the same place. Otherwise the
+  later `*fix` is the mistake. A fixed station needs no shots.
+- A `*same` line that's a mistake ties nothing. Two spellings of one name aren't two different names.
+- The warnings of unused names come in the notes' order, just before the report, and spell each name
+  as its `*same` line does.
 - Notes with no shots, a shot from a station to itself, and a file that's given twice are refused.
 - Of several copies, only the first is named, with the file that it copies.
-- In telling a copy, a plumbed shot's bearing of `-` counts as 0. Bearings of 0 and 360 differ.
+- In telling a copy, a plumbed shot's bearing of `-` counts as 0. Bearings of 0 and 360 differ. Tied
+  names are the same station, so a trip that's only renamed, and tied at every station, is a copy.
 - A station's name can't begin with `*`, or hold a space, `#` or a control character. A no-break or
   zero-width space is a mistake anywhere but in a comment, and so is a byte order mark that doesn't
   begin its file, and any other invisible character that begins a word.
 - Names are the same whichever way their accents were typed, and whatever other invisible characters
-  are in them. The first spelling is the one that's shown. Letters of different alphabets, such as a
-  Latin and a Cyrillic `a`, are never the same.
+  are in them. The first spelling in a shot or a `*fix` is the one that's shown. Letters of different
+  alphabets, such as a Latin and a Cyrillic `a`, are never the same.
 - A file's missing or wrong `*sd` is pointed out once, and not again for each shot that needs it.
 - Loops in unplaced passages are still measured and searched for suspects.
 - A shot is listed once, with its best reversal. Reversing both readings is only suggested if that
