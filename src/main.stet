@@ -40,6 +40,24 @@ type Failure =
   | refused(Text)
   | write_failed(Text)
 
+fn read_files(files: [cli.File]) -> List<notes.File> {
+  var trips = List<notes.File>(), seen = Set<(Int, Int)>()
+  for file in files {
+    // Reading a trip twice would give its shots twice their weight.
+    if io.stat(file.path()) is some(stat) {
+      if seen.has((stat.device, stat.inode)) {
+        fail Failure.refused("{file.text()} was given twice")
+      }
+
+      seen.add((stat.device, stat.inode))
+    }
+
+    trips.push(notes.File { name: file.text(), contents: io.read(file.path()) })
+  }
+
+  trips
+}
+
 fn read_survey(files: [cli.File]) -> Survey {
   // There's no survey unless every file was read without a mistake.
   claim if succeeds {
@@ -52,24 +70,16 @@ fn read_survey(files: [cli.File]) -> Survey {
     any copies.find_copy(searched) returned none { searched.size == files.size }
   }
 
-  var cave = Survey.new(), mistakes = List<notes.Mistake>(), seen = Set<(Int, Int)>()
+  trips = read_files(files)
+  var cave = Survey.new(notes.find_ties(trips)), mistakes = List<notes.Mistake>()
   var spans = List<(Size, Size)>()  // where each file's shots start and end in the survey
-  for file in files {
+  for trip in trips {
     invariant if mistakes.is_empty() {
       every notes.read(_, _, _) returned found { found.is_empty() }
     }
 
-    // Reading a trip twice would give its shots twice their weight.
-    if io.stat(file.path()) is some(stat) {
-      if seen.has((stat.device, stat.inode)) {
-        fail Failure.refused("{file.text()} was given twice")
-      }
-
-      seen.add((stat.device, stat.inode))
-    }
-
     start = cave.shots.size
-    mistakes.append(notes.read(edit cave, file.text(), io.read(file.path())))
+    mistakes.append(notes.read(edit cave, trip.name, trip.contents))
     spans.push((start, cave.shots.size))
   }
 

@@ -3,7 +3,7 @@ import unicode
 import vectors { vec3 }
 import ./geometry { Vector }
 import ./readings { Bearing, Declination, Deviation, Distance, Inclination, Reading, Uncertainty }
-import ./survey { Fix, Source, Survey }
+import ./survey { Fix, Source, Survey, Tie }
 
 pub table Problem     | message: Str {
   not_utf8            | "the line isn't UTF-8 text"
@@ -20,9 +20,11 @@ pub table Problem     | message: Str {
   bad_uncertainty     | "expected *sd TAPE COMPASS CLINO, with three numbers above 0"
   bad_declination     | "expected *declination DEGREES, from -180 to 180"
   bad_fix             | "expected *fix STATION EAST NORTH UP"
-  unknown_instruction | "expected *sd, *fix or *declination"
+  bad_tie             | "expected *same NAME NAME, with two different names"
+  unknown_instruction | "expected *sd, *fix, *same or *declination"
 }
 
+pub data File { name: Text, contents: List<u8> }
 pub data Mistake { source: Source, message: Text }
 
 // What a file's earlier lines said about the shots below them.
@@ -30,27 +32,59 @@ type Instruments { uncertainty: Uncertainty? = none, declination: Declination = 
 
 spec fn words_of(line: [u8]) -> [[u8]] { line.cut('#').0.word_list() }
 
-spec fn names(word: [u8], station: survey.Station) -> Bool {
-  any name: Text { name == word and station.is_called(name) }
+spec fn names(cave: Survey, word: [u8], station: survey.Station) -> Bool {
+  any name: Text { name == word and cave.is_one_station(station.name, name) }
 }
 
-// The line is blank, or it's a setting, or else the survey has its fix or its shot.
+spec fn are_tied(cave: Survey, first: [u8], second: [u8]) -> Bool {
+  any name: Text, other: Text {
+    name == first and other == second and cave.is_one_station(name, other)
+  }
+}
+
+// The line is blank, or it's a setting, or else the survey has its tie, its fix or its shot.
 spec fn is_accounted_for(cave: Survey, words: [[u8]], file: Str, line: Int) -> Bool {
   if words.size == 0 or words[0] == "*sd" or words[0] == "*declination" { return true }
+  if words[0] == "*same" {
+    return words.size == 3 and are_tied(cave, words[1], words[2])
+  }
+
   if words.size != 5 { return false }
   if words[0] == "*fix" {
-    any station in cave.stations { names(words[1], station) and station.fix is not none }
+    any station in cave.stations { names(cave, words[1], station) and station.fix is not none }
   } else {
     any shot in cave.shots {
       shot.source.file == file
         and shot.source.line == line
-        and names(words[0], cave.stations[shot.from])
-        and names(words[1], cave.stations[shot.to])
+        and names(cave, words[0], cave.stations[shot.from])
+        and names(cave, words[1], cave.stations[shot.to])
     }
   }
 }
 
+// A tie holds for all the notes, so these are found before the rest is read.
+pub fn find_ties(files: [File]) -> List<Tie> {
+  var ties = List<Tie>()
+  for file in files {
+    lines = plain_lines(file.contents)
+    for index, line in lines.split('\n').list() {
+      if tie_on(line) is some((first, second)) {
+        ties.push(Tie { first, second, source: Source { file: file.name, line: index + 1 } })
+      }
+    }
+  }
+
+  ties
+}
+
+// A wrong line ties nothing, and it's left for `read` to point out.
+fn tie_on(line: [u8]) -> (Text, Text)? {
+  if line.words().first() != "*same" { return none }
+  parse_tie(parse_words(line)) catch _ { return none }
+}
+
 // Adds one file's shots and fixes to the survey, and returns a mistake for each line that's wrong.
+// The survey has to have the file's ties already.
 pub fn read(edit into: Survey, file: Str, contents: [u8]) -> List<Mistake> {
   claim survey.extends(into, old into)
 
@@ -104,11 +138,7 @@ fn read_line(edit into: Survey, edit instruments: Instruments, line: [u8], sourc
 
   claim survey.extends(into, old into)
 
-  (before_comment, _) = line.cut('#')
-  text = before_comment.utf8() else fail Problem.not_utf8
-  words = text.words().list()
-  for word in words { check_characters(word) }
-
+  words = parse_words(line)
   match words {
     [] => {}
     ["*sd", ..] => {
@@ -123,15 +153,24 @@ fn read_line(edit into: Survey, edit instruments: Instruments, line: [u8], sourc
       into.add_fix(name, Fix { position, source })
     }
     ["*fix", ..] => fail Problem.bad_fix
+    ["*same", ..] => _ = parse_tie(words)
     [first, ..] if first.starts_with("*") => fail Problem.unknown_instruction
     [from, to, tape, bearing, inclination] => {
       check_name(from)
       check_name(to)
-      if survey.name_key(from) == survey.name_key(to) { fail Problem.same_station }
+      if into.is_one_station(from, to) { fail Problem.same_station }
       into.add_shot(from, to, parse_reading(tape, bearing, inclination, instruments), source)
     }
     else => fail Problem.bad_shot
   }
+}
+
+fn parse_words(line: [u8]) -> List<Str> {
+  (before_comment, _) = line.cut('#')
+  text = before_comment.utf8() else fail Problem.not_utf8
+  words = text.words().list()
+  for word in words { check_characters(word) }
+  words
 }
 
 // An unusual space may have been meant to part two words, and any invisible character that begins
@@ -149,6 +188,14 @@ fn check_characters(word: Str) {
 fn check_name(name: Str) {
   if name.starts_with("*") { fail Problem.bad_name }
   if survey.name_key(name).bytes.all(byte => byte is '-' | '.') { fail Problem.splay }
+}
+
+fn parse_tie(words: [Str]) -> (Text, Text) {
+  [_, first, second] = words else fail Problem.bad_tie
+  check_name(first)
+  check_name(second)
+  if survey.name_key(first) == survey.name_key(second) { fail Problem.bad_tie }
+  (first, second)
 }
 
 fn parse_reading(tape: Str, bearing: Str, inclination: Str, instruments: Instruments) -> Reading {

@@ -3,9 +3,9 @@ import unicode
 
 // Reads notes that begin with an *sd line, and returns each mistake as the user sees it.
 fn mistakes_in(lines: [u8]) -> List<Text> {
-  var cave = Survey.new()
-  read(edit cave, "trip", concat(["*sd 0.1 1 1\n", lines]))
-    .map(mistake => "{mistake.source}: {mistake.message}")
+  contents = concat(["*sd 0.1 1 1\n", lines])
+  var cave = Survey.new(find_ties([File { name: "trip", contents }]))
+  read(edit cave, "trip", contents).map(mistake => "{mistake.source}: {mistake.message}")
 }
 
 test "trips are joined by their stations' names, and each has its own instruments" {
@@ -64,6 +64,13 @@ table BadLine       | line: Str              | problem: Problem {
   large_declination | "*declination 181"     | :bad_declination
   short_fix         | "*fix a 1 2"           | :bad_fix
   wordy_fix         | "*fix a 1 2 high"      | :bad_fix
+  bare_tie          | "*same# a b"           | :bad_tie
+  short_tie         | "*same a #b"           | :bad_tie
+  long_tie          | "*same a b c"          | :bad_tie
+  tied_to_itself    | "*same a a\u{ad}"      | :bad_tie
+  star_tie          | "*same *a b"           | :bad_name
+  splay_tie         | "*same a .."           | :splay
+  no_break_tie      | "*same a b\u{a0}"      | :invisible
   misspelled        | "*fixx a 1 2 3"        | :unknown_instruction
 }
 
@@ -80,6 +87,17 @@ test "every wrong line is named, and not just the first" {
 test "a station may be fixed again, but only in the same place" {
   expect mistakes_in("*fix a 1 2 3\n*fix a 1.0 2 3\n*fix a 1 2 4")
     == ["trip:4: this station already has a different position, from trip:2"]
+}
+
+test "a station may be fixed by two of its names, but only in the same place" {
+  expect mistakes_in("*fix a 1 2 3\n*fix b 1.0 2 3\n*fix c 1 2 4\n*same c b\n*same a b")
+    == ["trip:4: this station already has a different position, from trip:2"]
+}
+
+test "a wrong *same line ties nothing, so it spoils no other line" {
+  wrong = each("*same a b c\n*same b a c", "*same a -\n*same - b", "*same a *\n*same b *")
+  expect mistakes_in("{wrong}\na b 1 2 3").map(mistake => mistake.first_bytes(6))
+    == ["trip:2", "trip:3"]
 }
 
 test "uncertainties are never guessed, and are asked for once" {
@@ -108,8 +126,9 @@ fn unseen_characters() -> List<Char> {
 
 // It gives how many stations, fixes and shots the notes have, or none if a line is pointed out.
 fn counts_in(lines: Str) -> (Int, Int, Int)? {
-  var cave = Survey.new()
-  if not read(edit cave, "trip", "*sd 0.1 1 1\n{lines}").is_empty() { return none }
+  contents = concat(["*sd 0.1 1 1\n", lines])
+  var cave = Survey.new(find_ties([File { name: "trip", contents }]))
+  if not read(edit cave, "trip", contents).is_empty() { return none }
   (cave.stations.size, cave.stations.count(station => station.fix is not none), cave.shots.size)
 }
 
@@ -154,6 +173,9 @@ test "two names are one station just if they have the same letters" (seed: u32) 
     expect counts_in("x {names[0]} 1 2 3\nx {names[1]} 1 2 3")
       == (if is_same { 2 } else { 3 }, 0, 2)
     expect (counts_in("{names[0]} {names[1]} 1 2 3") is none) == is_same
+    expect (counts_in("*same {names[0]} {names[1]}") is none) == is_same
+    expect counts_in("*same y {names[0]}\nx y 1 2 3\nx {names[1]} 1 2 3")
+      == (if is_same { 2 } else { 3 }, 0, 2)
     expect (counts_in("*fix {names[0]} 1 2 3\n*fix {names[1]} 1 2 4") is none) == is_same
   }
 }

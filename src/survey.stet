@@ -1,5 +1,6 @@
 // The stations and shots of all the trips, joined by the stations' names.
 import unicode
+import ./aliases { Aliases }
 import ./geometry { Vector }
 import ./readings { Reading }
 
@@ -14,7 +15,7 @@ pub Source is Shown {
 pub data Fix { position: Vector, source: Source }
 pub data Station { name: Text, fix: Fix? = none }
 
-// Two names are one station's if they have the same key. It leaves out what doesn't show: invisible
+// Two spellings are one name if they have the same key. It leaves out what doesn't show: invisible
 // characters, and whether an accented letter was typed as one character or several.
 pub fn name_key(name: Str) -> Text {
   var visible = ""
@@ -25,8 +26,6 @@ pub fn name_key(name: Str) -> Text {
   unicode.nfc(visible)
 }
 
-pub spec fn Station.is_called(self, name: Str) -> Bool { name_key(@name) == name_key(name) }
-
 // Lasers write a name that shows only - and . for the end of a shot to the wall.
 pub spec fn is_splay(name: Str) -> Bool {
   every byte in name_key(name).bytes { byte == '-' or byte == '.' }
@@ -35,24 +34,32 @@ pub spec fn is_splay(name: Str) -> Bool {
 // `from` and `to` are indexes of the survey's stations.
 pub data Shot { from: Size, to: Size, reading: Reading, source: Source }
 
+// Two names that a *same line gives to one station.
+pub data Tie { first: Text, second: Text, source: Source }
+
 pub type Survey {
   pub readonly stations: List<Station> = [],  // in the order that the notes first name them
   pub readonly shots: List<Shot> = [],
+  pub readonly aliases: Aliases,  // of the names' keys
   index_by_key: Map<Text, Size> = Map(),
 }
   claim every shot in @shots { shot.from < @stations.size and shot.to < @stations.size }
   claim every key, index in @index_by_key {
-    index < @stations.size and name_key(@stations[index].name) == key
+    index < @stations.size and station_key(@aliases, @stations[index].name) == key
   }
-  // No two stations have the same name.
-  claim every index, station in @stations { @index_by_key.get(name_key(station.name)) == index }
+  // No two stations have the same name, or names that are tied.
+  claim every index, station in @stations {
+    @index_by_key.get(station_key(@aliases, station.name)) == index
+  }
   // A splay shot never becomes a station.
   claim every station in @stations { not is_splay(station.name) }
   claim every method { extends(self, old self) }
 
-// No shot has been dropped or changed, no station dropped or renamed, and no fixed station moved.
+// No tie or shot has been dropped or changed, no station dropped or renamed, and no fixed station
+// moved.
 pub spec fn extends(later: Survey, earlier: Survey) -> Bool {
-  later.shots.size >= earlier.shots.size
+  identical(later.aliases, earlier.aliases)
+    and later.shots.size >= earlier.shots.size
     and (every index, shot in earlier.shots { identical(later.shots[index], shot) })
     and later.stations.size >= earlier.stations.size
     and every index, known in earlier.stations {
@@ -64,7 +71,17 @@ pub spec fn extends(later: Survey, earlier: Survey) -> Bool {
 // A station can't be fixed in two places.
 pub data FixedElsewhere { earlier: Source }
 
-pub fn Survey.new() -> Survey { Survey {} }
+// The ties come first, since they hold for every shot and fix.
+pub fn Survey.new(ties: [Tie] = []) -> Survey {
+  Survey { aliases: Aliases.new(ties.map(tie => (name_key(tie.first), name_key(tie.second)))) }
+}
+
+// All of one station's names have the same key.
+fn station_key(tied: Aliases, name: Str) -> Text { tied.leader(name_key(name)) }
+
+pub fn Survey.is_one_station(self, name: Str, other: Str) -> Bool {
+  station_key(@aliases, name) == station_key(@aliases, other)
+}
 
 // A survey that has all the same stations, but just these shots.
 pub fn Survey.with_only(self, shots: [Size]) -> Survey {
@@ -75,8 +92,8 @@ pub fn Survey.add_shot(edit self, from: Str, to: Str, reading: Reading, take sou
   proved require not is_splay(from), not is_splay(to)
   claim @shots.size == old @shots.size + 1 and identical(@shots[..old @shots.size], old @shots)
   claim @shots.last() is some(shot)
-    and @stations[shot.from].is_called(from)
-    and @stations[shot.to].is_called(to)
+    and @is_one_station(@stations[shot.from].name, from)
+    and @is_one_station(@stations[shot.to].name, to)
     and identical(shot.reading, reading)
     and shot.source == old source
 
@@ -89,7 +106,7 @@ pub fn Survey.add_fix(edit self, name: Str, take fix: Fix) {
   proved require not is_splay(name)
   claim if succeeds {
     any station in @stations {
-      station.is_called(name)
+      @is_one_station(station.name, name)
         and station.fix is some(kept)
         and (identical(kept, old fix) or kept.position == old fix.position)
     }
@@ -107,9 +124,9 @@ pub fn Survey.add_fix(edit self, name: Str, take fix: Fix) {
 fn Survey.find_or_add(edit self, name: Str) -> Size {
   proved require not is_splay(name)
   claim result < @stations.size and @stations.size >= old @stations.size
-  claim @stations[result].is_called(name)
+  claim @is_one_station(@stations[result].name, name)
 
-  key = name_key(name)
+  key = station_key(@aliases, name)
   if @index_by_key.get(key) is some(index) { return index }
   @stations.push(Station { name })
   @index_by_key[key] = @stations.size - 1
