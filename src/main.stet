@@ -164,9 +164,14 @@ fn run(options: Options) {
     )
   }
 
-  // The maps come first, so that they're saved even if the report's reader stops early.
+  // The maps and the warnings come first, so that they aren't lost if the report's reader stops
+  // early.
   save_maps(options, results) catch io.Error(e) {
     fail Failure.write_failed("the maps weren't saved: {e}")
+  }
+
+  for (name, source) in cave.unused_names() {
+    io.print_error("{source}: no shot or *fix uses {name}")
   }
 
   io.with_stdout(add => add(results.report)) catch e {

@@ -1236,3 +1236,57 @@ test "a renamed trip is a copy once all its stations are tied" with scenarios {
     expect run_command("three.txt renamed.txt ties.txt") == copy_refusal("renamed.txt", "three.txt")
   })
 }
+
+test "an unused name carries ties through, makes no station, and is warned of on each line"
+    with scenarios {
+  with_teams(() => {
+    write_file("ties.txt", "*same b0 a4\n*same c1 b0\n")
+    expect run_command("one.txt three.txt ties.txt") == CommandResult {
+      stdout: """
+        5 shots, 60.21 m in all
+        6 stations: 1 fixed, 0 unplaced
+        0 loops: 0 bad
+
+        STATIONS (meters)
+        station     east    north      up
+        a1       100.000  200.000  50.000  fixed
+        a2       109.018  205.924  48.194
+        a3       121.031  204.214  45.192
+        a4       128.207  213.076  43.953
+        c2       137.032  220.222  48.961
+        c3       143.979  229.276  54.953
+
+        """,
+      stderr: "ties.txt:1: no shot or *fix uses b0\nties.txt:2: no shot or *fix uses b0\n",
+    }
+  })
+}
+
+test "both names of a tie can be unused, and a name is used by a fix or by any spelling"
+    with scenarios {
+  with_tool(() => {
+    write_file("gps", "*fix gate 100 200 50")
+    write_file("ties", "*same gate entrance\n*same a\u{ad} o\u{308}\n*same q \u{f6}")
+    expect run_command("ties one gps") == CommandResult {
+      stdout: run_command("one").stdout,
+      stderr: """
+        ties:2: no shot or *fix uses o\u{308}
+        ties:3: no shot or *fix uses q
+        ties:3: no shot or *fix uses \u{f6}
+
+        """,
+    }
+  })
+}
+
+test "there are no warnings unless there's a report" with scenarios {
+  with_tool(() => {
+    write_file("ties", "*same p q")
+    write_file("backup", entrance_trip)
+    write_file("wrong", "a b")
+    write_trip("extreme", "b c 1e300 0 0")
+    others = each("", "one backup", "one wrong", "one extreme", "one --maps two")
+    ran = run_command("ties {others}")
+    expect ran.exit_code != 0 and ran.stdout == "" and ran.stderr.lines().size == 1
+  })
+}

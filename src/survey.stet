@@ -42,6 +42,8 @@ pub type Survey {
   pub readonly shots: List<Shot> = [],
   pub readonly aliases: Aliases,  // of the names' keys
   index_by_key: Map<Text, Size> = Map(),
+  ties: List<Tie>,
+  unused_keys: Set<Text>,  // of the tied names that no shot or fix has used
 }
   claim every shot in @shots { shot.from < @stations.size and shot.to < @stations.size }
   claim every key, index in @index_by_key {
@@ -73,7 +75,10 @@ pub data FixedElsewhere { earlier: Source }
 
 // The ties come first, since they hold for every shot and fix.
 pub fn Survey.new(ties: [Tie] = []) -> Survey {
-  Survey { aliases: Aliases.new(ties.map(tie => (name_key(tie.first), name_key(tie.second)))) }
+  keys = ties.map(tie => (name_key(tie.first), name_key(tie.second)))
+  var unused_keys = Set<Text>()
+  for (first, second) in keys { unused_keys.extend([first, second]) }
+  Survey { aliases: Aliases.new(keys), ties, unused_keys }
 }
 
 // All of one station's names have the same key.
@@ -81,6 +86,13 @@ fn station_key(tied: Aliases, name: Str) -> Text { tied.leader(name_key(name)) }
 
 pub fn Survey.is_one_station(self, name: Str, other: Str) -> Bool {
   station_key(@aliases, name) == station_key(@aliases, other)
+}
+
+// Each name that no shot or fix uses, once for each tie that has it.
+pub fn Survey.unused_names(self) -> List<(Text, Source)> {
+  @ties
+    .flat_map(tie => [(tie.first, tie.source), (tie.second, tie.source)])
+    .filter(((name, _)) => @unused_keys.has(name_key(name)))
 }
 
 // A survey that has all the same stations, but just these shots.
@@ -126,7 +138,9 @@ fn Survey.find_or_add(edit self, name: Str) -> Size {
   claim result < @stations.size and @stations.size >= old @stations.size
   claim @is_one_station(@stations[result].name, name)
 
-  key = station_key(@aliases, name)
+  own_key = name_key(name)
+  _ = @unused_keys.swap_remove(own_key)
+  key = @aliases.leader(own_key)
   if @index_by_key.get(key) is some(index) { return index }
   @stations.push(Station { name })
   @index_by_key[key] = @stations.size - 1
