@@ -15,7 +15,11 @@ fn Word.is_splay(self) -> Bool { splays.any(splay => @text == splay) }
 
 const names = ["a", "A", "b", "é", "sd", "fix", "x*", "a.2", "-a-"]
 const splays = ["-", "--", ".", "..", "...", "-.", ".-.-"]
-const stars = ["*sd", "*fix", "*declination", "*", "*SD", "*Fix", "*decl", "*fixed", "*sd,", "**sd"]
+
+const stars = [
+  "*sd", "*fix", "*declination", "*same", "*", "*SD", "*Fix", "*decl", "*fixed", "*sd,", "**sd",
+  "*Same", "*sames",
+]
 
 // These fall on both sides of every limit.
 const numbers = [
@@ -85,7 +89,7 @@ fn any_word(edit rng: Rng) -> Word {
 }
 
 fn careful_line(edit rng: Rng) -> List<Word> {
-  match rng.below(8) {
+  match rng.below(9) {
     0 => []
     1 | 2 => [word("*sd")] + List.filled_by(3, _ => number_in(edit rng, 0.001, 45.0))
     3 => [word("*declination"), number_in(edit rng, -180.0, 180.0)]
@@ -95,6 +99,7 @@ fn careful_line(edit rng: Rng) -> List<Word> {
       [word("*fix"), word(pick(edit rng, names))]
         + List.filled_by(3, _ => number_in(edit rng, -limit, limit))
     }
+    5 => [word("*same")] + rng.sample(names, 2).map(name => word(name))
     else => {
       slope = number_in(edit rng, -90.0, 90.0)
       bearing = if rng.chance(0.2) { word("-") } else { number_in(edit rng, 0.0, 360.0) }
@@ -142,18 +147,53 @@ fn written(edit rng: Rng, lines: [List<Word>]) -> List<u8> {
   text
 }
 
+fn is_tie(words: [Word]) -> Bool {
+  words.size == 3
+    and words[0].text == "*same"
+    and words[1].text != words[2].text
+    and words[1..].all(each => not (each.is_garbled or each.has_star() or each.is_splay()))
+}
+
+// Each list has all the names of one station, from the ties of all the files.
+type Tied { groups: List<List<List<u8>>> = [] }
+
+fn Tied.names_of(self, name: [u8]) -> List<List<u8>> {
+  @groups.first_where(group => group.has(name)) else [name]
+}
+
+fn Tied.add(edit self, first: [u8], second: [u8]) {
+  if @names_of(first).has(second) { return }
+  joined = @names_of(first) + @names_of(second)
+  @groups.retain(group => not joined.has(group[0]))
+  @groups.push(joined)
+}
+
 // All that the notes have said so far. A place is a file and a line, such as "trip0:3".
 data Understood {
   // Each has its place, its ends, its three readings, its declination and its three deviations.
   shots: List<(Text, List<u8>, List<u8>, List<F64>)> = [],
   fixes: Map<List<u8>, List<F64>> = Map(),
   wrong_places: List<Text> = [],
+  stations: List<List<u8>> = [],
+}
+
+// A station keeps the name that's used first.
+fn Understood.station_for(edit self, tied: Tied, name: [u8]) -> List<u8> {
+  if @stations.first_where(known => tied.names_of(name).has(known)) is some(known) { return known }
+  @stations.push(name)
+  name
 }
 
 type Settings { deviations: List<F64> = [], declination: F64 = 0.0, has_blamed_sd: Bool = false }
 
 // The model, from README.md and NOTES.md. It returns false if the line has to be pointed out.
-fn Understood.accept(edit self, edit settings: Settings, words: [Word], place: Str) -> Bool {
+fn Understood.accept(
+  edit self,
+  edit settings: Settings,
+  tied: Tied,
+  words: [Word],
+  place: Str,
+) -> Bool {
   if words.is_empty() { return true }
   if words.any(each => each.is_garbled) { return false }
 
@@ -170,17 +210,27 @@ fn Understood.accept(edit self, edit settings: Settings, words: [Word], place: S
     return is_right
   }
 
+  if words[0].text == "*same" { return is_tie(words) }
   if words.size != 5 or words[1].has_star() or words[1].is_splay() { return false }
   if words[0].text == "*fix" {
     position = words[2..].filter_map(each => each.number)
-    return position.size == 3 and @fixes.get_or_insert(words[1].text, position) == position
+    if position.size != 3 { return false }
+    station = @station_for(tied, words[1].text)
+    return @fixes.get_or_insert(station, position) == position
   }
 
-  @accept_shot(edit settings, words, place)
+  @accept_shot(edit settings, tied, words, place)
 }
 
-fn Understood.accept_shot(edit self, edit settings: Settings, words: [Word], place: Str) -> Bool {
-  if words[0].has_star() or words[0].is_splay() or words[0].text == words[1].text { return false }
+fn Understood.accept_shot(
+  edit self,
+  edit settings: Settings,
+  tied: Tied,
+  words: [Word],
+  place: Str,
+) -> Bool {
+  if words[0].has_star() or words[0].is_splay() { return false }
+  if tied.names_of(words[0].text).has(words[1].text) { return false }
   tape = words[2].number else return false
   slope = words[4].number else return false
   is_omitted = words[3].text == "-" and (slope == 90.0 or slope == -90.0)
@@ -191,7 +241,9 @@ fn Understood.accept_shot(edit self, edit settings: Settings, words: [Word], pla
   if settings.deviations.is_empty() { return replace(edit settings.has_blamed_sd, true) }
 
   values = [tape, bearing, slope, settings.declination] + settings.deviations
-  @shots.push((place, words[0].text, words[1].text, values))
+  from = @station_for(tied, words[0].text)
+  to = @station_for(tied, words[1].text)
+  @shots.push((place, from, to, values))
   true
 }
 
@@ -207,6 +259,7 @@ fn understood_by_program(cave: Survey, mistakes: [notes.Mistake]) -> Understood 
   }
 
   for station in cave.stations {
+    found.stations.push(station.name.bytes)
     at = station.fix?.position else continue
     found.fixes[station.name.bytes] = [at.x, at.y, at.z]
   }
@@ -216,13 +269,24 @@ fn understood_by_program(cave: Survey, mistakes: [notes.Mistake]) -> Understood 
 
 // Gives both the program and the model these files, and returns what they agree on.
 fn agreed(edit rng: Rng, files: [List<List<Word>>]) -> Understood {
-  var cave = Survey.new(), mistakes = List<notes.Mistake>(), expected = Understood {}
+  var trips = List<notes.File>(), tied = Tied {}
   for file, lines in files {
-    mistakes.append(notes.read(edit cave, "trip{file}", written(edit rng, lines)))
+    trips.push(notes.File { name: "trip{file}", contents: written(edit rng, lines) })
+    for words in lines {
+      if is_tie(words) { tied.add(words[1].text, words[2].text) }
+    }
+  }
+
+  var cave = Survey.new(notes.find_ties(trips))
+  var mistakes = List<notes.Mistake>(), expected = Understood {}
+  for file, lines in files {
+    mistakes.append(notes.read(edit cave, trips[file].name, trips[file].contents))
     var settings = Settings {}
     for index, words in lines {
       place = "trip{file}:{index + 1}"
-      if not expected.accept(edit settings, words, place) { expected.wrong_places.push(place) }
+      if not expected.accept(edit settings, tied, words, place) {
+        expected.wrong_places.push(place)
+      }
     }
   }
 
