@@ -3,6 +3,7 @@ import random
 import server/scenarios { CommandResult, read_file, run_command, start_command, write_file }
 import ./books
 import ./outputs
+import ./teams
 import ./trips
 
 const entrance_trip = """
@@ -1288,5 +1289,29 @@ test "there are no warnings unless there's a report" with scenarios {
     others = each("", "one backup", "one wrong", "one extreme", "one --maps two")
     ran = run_command("ties {others}")
     expect ran.exit_code != 0 and ran.stdout == "" and ran.stderr.lines().size == 1
+  })
+}
+
+test "tied names give the report, hunt and maps that one name for each station would" (seed: u32)
+    with scenarios {
+  with_tool(() => {
+    var rng = random.new(seed)
+    book = books.draw(edit rng).with_slips(edit rng)
+    renamed = teams.draw(edit rng, book)
+    files = renamed.trips.map(trip => trip.name).join(" ")
+    for trip in renamed.trips { write_file(trip.name, trip.plain) }
+    plain = run_command("{files} --hunt --maps plain")
+    for trip in renamed.trips { write_file(trip.name, trip.tied) }
+    tied = run_command("{files} --hunt")
+
+    if trips.first_copy(trips.of_book(book)) is some((repeat, original)) {
+      expect tied == copy_refusal("trip{repeat}", "trip{original}")
+      return
+    }
+
+    expect tied == CommandResult { stdout: plain.stdout, stderr: renamed.warnings }
+    for map in ["overhead.svg", "side.svg"] {
+      expect read_file("maps/{map}") is some(drawn) and read_file("plain/{map}") == drawn
+    }
   })
 }
