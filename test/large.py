@@ -67,6 +67,22 @@ refusal = subprocess.run([os.environ["PROGRAM"], *trips, "backup"], capture_outp
 assert refusal.returncode == 2 and f"backup is a copy of {trips[-1]}:" in refusal.stderr
 assert (os.times().children_user - before) / (50 * len(trips)) < limit
 
+# Each shot has names of its own, and the entrance's are all in one chain, most of it unused.
+with open("notes", "w") as notes:
+    print("*sd 0.05 1 1\n*fix gate0 0 0 0", file=notes)
+    notes.writelines(f"from{at} to{at} 10 0 0\n" for at in range(length))
+ties = [f"*same to{at} from{at + 1}\n" for at in range(length - 1)]
+ties += [f"*same gate{at} gate{at + 1}\n" for at in range(length)] + [f"*same gate{length} from0\n"]
+random.shuffle(ties)
+with open("ties", "w") as notes:
+    notes.writelines(ties)
+before = os.times().children_user
+tied = subprocess.run([os.environ["PROGRAM"], "notes", "ties"], capture_output=True, text=True)
+assert tied.returncode == 0 and f"{length + 1:,} stations: 1 fixed, 0 unplaced" in tied.stdout
+assert tied.stdout.split()[-4:] == [f"to{length - 1}", "0.000", f"{10 * length}.000", "0.000"]
+assert len(tied.stderr.splitlines()) == 2 * length
+assert (os.times().children_user - before) / length < limit
+
 survey("branching", branching(int(100_000 * SCALE)))
 
 cave = maze(int(10_000 * SCALE))
