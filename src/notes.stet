@@ -64,6 +64,23 @@ spec fn is_accounted_for(cave: Survey, words: [[u8]], file: Str, line: Int) -> B
 
 // A tie holds for all the notes, so these are found before the rest is read.
 pub fn find_ties(files: [File]) -> List<Tie> {
+  claim every file in files {
+    every line in plain_lines(file.contents).parts('\n') {
+      if tie_on(line) is some(pair) {
+        any tie in result { tie.first == pair.0 and tie.second == pair.1 }
+      }
+    }
+  }
+
+  // No tie is made up.
+  claim every tie in result {
+    any file in files {
+      any line in plain_lines(file.contents).parts('\n') {
+        tie_on(line) is some(pair) and tie.first == pair.0 and tie.second == pair.1
+      }
+    }
+  }
+
   var ties = List<Tie>()
   for file in files {
     lines = plain_lines(file.contents)
@@ -84,8 +101,12 @@ fn tie_on(line: [u8]) -> (Text, Text)? {
 }
 
 // Adds one file's shots and fixes to the survey, and returns a mistake for each line that's wrong.
-// The survey has to have the file's ties already.
 pub fn read(edit into: Survey, file: Str, contents: [u8]) -> List<Mistake> {
+  // The survey was made with all of this file's ties.
+  proved require every line in plain_lines(contents).parts('\n') {
+    if tie_on(line) is some(pair) { into.is_one_station(pair.0, pair.1) }
+  }
+
   claim survey.extends(into, old into)
 
   // Notes that pass have had no line skipped.
@@ -132,6 +153,7 @@ fn plain_lines(contents: [u8]) -> List<u8> {
 }
 
 fn read_line(edit into: Survey, edit instruments: Instruments, line: [u8], source: Source) {
+  proved require if tie_on(line) is some(pair) { into.is_one_station(pair.0, pair.1) }
   claim if succeeds {
     is_accounted_for(into, words_of(line), source.file, source.line)
   }
@@ -153,7 +175,12 @@ fn read_line(edit into: Survey, edit instruments: Instruments, line: [u8], sourc
       into.add_fix(name, Fix { position, source })
     }
     ["*fix", ..] => fail Problem.bad_fix
-    ["*same", ..] => _ = parse_tie(words)
+    ["*same", ..] => {
+      _ = parse_tie(words)
+      prove line.words().first() == "*same"
+      prove tie_on(line) is some(pair) and pair.0 == words[1] and pair.1 == words[2]
+      prove into.is_one_station(words[1], words[2])
+    }
     [first, ..] if first.starts_with("*") => fail Problem.unknown_instruction
     [from, to, tape, bearing, inclination] => {
       check_name(from)

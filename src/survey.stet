@@ -75,6 +75,21 @@ pub data FixedElsewhere { earlier: Source }
 
 // The ties come first, since they hold for every shot and fix.
 pub fn Survey.new(ties: [Tie] = []) -> Survey {
+  claim every tie in ties { result.is_one_station(tie.first, tie.second) }
+
+  // Two stations are never merged unless a chain of ties joins their names.
+  claim every inside: Set<Text> {
+    if every tie in ties {
+      inside.has(name_key(tie.first)) == inside.has(name_key(tie.second))
+    } {
+      every name: Text, other: Text {
+        if result.is_one_station(name, other) {
+          inside.has(name_key(name)) == inside.has(name_key(other))
+        }
+      }
+    }
+  }
+
   keys = ties.map(tie => (name_key(tie.first), name_key(tie.second)))
   var unused_keys = Set<Text>()
   for (first, second) in keys { unused_keys.extend([first, second]) }
