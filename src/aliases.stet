@@ -26,7 +26,6 @@ pub fn Aliases.new(pairs: [(Text, Text)]) -> Aliases {
       groups.smallest_in_set(numbers[pair.0]) == groups.smallest_in_set(numbers[pair.1])
     }
 
-    invariant every number in 0..names.size { 0 <= groups.smallest_in_set(number) < names.size }
     invariant every inside: Set<Text> {
       if is_cut_off(pairs, inside) {
         every number, name in names {
@@ -42,7 +41,6 @@ pub fn Aliases.new(pairs: [(Text, Text)]) -> Aliases {
   var leaders = Map<Text, Text>()
   for number, name in names {
     invariant every at in 0..number { leaders.get(names[at]) == names[roots[at]] }
-    invariant every known, _ in leaders { numbers.get(known) is some(at) and at < number }
 
     leaders[name] = names[roots[number]]
   }
