@@ -32,10 +32,24 @@ and capitals matter. `#` begins a comment.
 `*sd` and `*declination` apply to the shots below them in the same file, until they're given again.
 Each file needs an `*sd` above its first shot.
 
-To tie two names together, join them with a shot of length 0. That's a measurement, and bends like any
-other, as far as the tape's deviation allows. So it can take up a loop's error, and leave a fixed
-station's other name somewhere else. To keep them in one place, put it under a line such as
-`*sd 0.0001 1 1`.
+To say that two names are one station, tie them with `*same`:
+
+    *same b0 a4                   # our b0 is their cairn
+
+It may stand anywhere in any file, needs no `*sd`, and holds for all the notes, above and below it.
+Ties carry through, so `*same b0 c1` would make all three one station, and repeating a tie is harmless.
+The shots of all its names meet there, and it's fixed if any of them is. The report and the maps count
+it once. It takes its name, and its place among the stations, from the first shot or `*fix` that uses
+any of its names, in the order that you give the files.
+
+A shot between two names of one station is a mistake, and so is fixing them in different places. A
+name that no shot or `*fix` uses still carries ties through, but makes no station. It may be a slip, so
+the report comes with a warning on standard error, though the exit code is still 0:
+
+    ties.txt:2: no shot or *fix uses b0
+
+A shot of length 0 isn't a tie. It's a measurement between two stations, and bends like any other, as
+far as the tape's deviation allows. If you replace one with `*same`, take the shot out.
 
 Splay shots, which lasers record to the wall, aren't used. A name that's made only of `-` and `.` is
 pointed out as a mistake, at either end of a shot or in a `*fix`, so put `#` before those lines. Names
@@ -43,9 +57,9 @@ such as `-1` and `a.2` are good.
 
 A copy of a trip is refused, since it would confirm that trip's blunders. A file is a copy if it has
 shots, and they're exactly an earlier file's: the same stations and the same three readings, by value,
-in the same order. Comments, spacing and lines that begin with `*` don't count. If the notes also have
-mistakes, only those are reported. **A copy of part of a trip, or one with a reading changed, is taken
-as a resurvey,** so its shots count twice.
+in the same order. Comments, spacing and lines that begin with `*` don't count, except that tied names
+are the same station. If the notes also have mistakes, only those are reported. **A copy of part of a
+trip, or one with a reading changed, is taken as a resurvey,** so its shots count twice.
 
 ## How far a shot is trusted
 
@@ -167,9 +181,15 @@ when they're all made together, and which loops are called unexplained. The rank
 report lists each suspect, are tested by examples.
 
 **Reading the notes (7).** It's proved that notes only pass if every line is blank, a comment, an
-`*sd` or a `*declination`, or else has given the survey a fix or a shot for the stations that it
+`*sd` or a `*declination`, or else has given the survey a tie, a fix or a shot for the stations that it
 names. Splitting a file into lines, the numbers that are read, which spellings count as one name and
 which lines are pointed out are only tested, on generated notes that are full of slips.
+
+**Ties (14).** It's proved that if the notes pass, the two names on every `*same` line are one station,
+wherever it stands, and that the survey never has two stations whose names are tied. It's also proved
+that two names are only one station if a chain of ties joins them. That only a sound `*same` line is
+taken as a tie, which name is shown, the stations' order and the warnings are only tested, on generated
+notes. So is that the report, the hunt and the maps are those that one name for each station would give.
 
 **Copies (9).** It's proved that there's no survey unless the search for a copy found none, and that
 the search finds one if, and only if, one list of shots repeats an earlier one. That those lists are
@@ -208,6 +228,8 @@ one. Time grows faster than size: at 300,000 and 200,000 shots they take about 3
 Backsights, and mixing old and new trips, make little difference, unless two very long, very good
 surveys are joined all along by very rough shots alone. With deviations 50 times apart, 60,000 shots
 of that shape take about 40 seconds.
+
+With a `*same` line for every shot, a large branching cave takes about 40% longer.
 
 A hunt fits the cave again for each stretch. With ten blunders in 20,000 shots, it takes about a second
 in a branching cave, and 20 to 30 in a maze, where chance fills out the 20 stretches. A maze of three

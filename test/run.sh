@@ -41,6 +41,12 @@ sed '18s/225\.0/045.0/' trip2.txt > mended.txt
 expect_exit 0 "$PROGRAM" trip1.txt mended.txt
 expect_text out '3 loops: 0 bad'
 
+# A tie joins the unplaced passage, and a name that isn't used is only warned of.
+printf '*same x1 b0\n*same b0 a4\n' > ties.txt
+expect_exit 0 "$PROGRAM" trip1.txt trip2.txt ties.txt
+expect_text out ', 0 unplaced'
+expect_text err 'ties.txt:2: no shot or *fix uses b0'
+
 # A backup of a trip would confirm its blunder.
 cp trip2.txt backup.txt
 expect_exit 2 "$PROGRAM" trip1.txt trip2.txt backup.txt
