@@ -152,8 +152,11 @@ first. So mend one, and hunt again.
 
 ## What's proved and what's tested
 
-The numbers are those of the rules in NOTES.md. The proofs of results cover the runs that give one.
-That sound notes do give one is only tested.
+The numbers are those of the rules in NOTES.md. The proofs rely on three things that are only tested:
+- Sound notes give a report. What's proved of a report only covers the runs that give one.
+- The survey is built from just your files, each read once, with no shot, fix or tie added.
+- Two spellings count as one name only if they differ in invisible characters, or in how an accent was
+  typed.
 
 **Positions (1 and 3).** Proved:
 - Once a station is fixed, no later line moves it, and the adjustment leaves it exactly there.
@@ -169,9 +172,9 @@ These stop at the layout of the table, the arithmetic that turns a position into
 page, and the SVG text for a line or a mark. Those are only tested, by reading the report and the
 maps back on generated caves. So is that both maps are saved, and that they show nothing unplaced.
 
-**Your notes (2).** It's proved that the program only reads files, makes folders and saves files,
-and that it never saves to a path until the system has said that it isn't the same file as any in a
-list. That the list is your notes is only tested, with links too.
+**Your notes (2).** It's proved that the program only reads files, makes folders and saves files. It's
+also proved that before each save, it asks the system whether that would overwrite a protected file,
+and only saves if it wouldn't. That the protected files are your notes is only tested, with links too.
 
 **Suspects (6).** It's proved that every shot whose reversal would close a listed bad loop is a
 suspect, and that every suspect has evidence of a loop that goes from bad to good. Both go by the
@@ -180,31 +183,32 @@ taken as corrected are only tested, against a slow model. So are that the probab
 when they're all made together, and which loops are called unexplained. The ranking, and that the
 report lists each suspect, are tested by examples.
 
-**Reading the notes (7).** It's proved that notes only pass if every line is blank, a comment, an
-`*sd` or a `*declination`, or else has given the survey a tie, a fix or a shot for the stations that it
-names. Splitting a file into lines, the numbers that are read, which spellings count as one name and
-which lines are pointed out are only tested, on generated notes that are full of slips.
+**Reading the notes (7).** It's proved that no line is skipped in notes that pass. Each one is blank, a
+comment, an `*sd` or a `*declination`, or else has given the survey a tie, a fix or a shot for the
+stations that it names. Splitting a file into lines, reading the numbers, applying `*sd` and
+`*declination`, and which lines are pointed out are only tested, on generated notes that are full of slips.
 
 **Ties (14).** It's proved that if the notes pass, the two names on every `*same` line are one station,
-wherever it stands, and that the survey never has two stations whose names are tied. It's also proved
-that two names are only one station if a chain of ties joins them. That only a sound `*same` line is
-taken as a tie, which name is shown, the stations' order and the warnings are only tested, on generated
-notes. So is that the report, the hunt and the maps are those that one name for each station would give.
+wherever it stands, and that two different names are only one station if a chain of ties joins them.
+These are only tested, on generated notes:
+- Nothing but a sound `*same` line makes a tie.
+- Which name is shown, the stations' order and the warnings.
+- The report, the hunt and the maps are the same as if you had used one name for each station.
 
-**Copies (9).** It's proved that there's no survey unless the search for a copy found none, and that
-the search finds one if, and only if, one list of shots repeats an earlier one. That those lists are
-your files' shots, and that the message names the right two, are only tested, on generated trips.
+**Copies (9).** It's proved that there's no report unless the search for a copy found none, and that
+the search finds one if, and only if, one list of shots exactly repeats an earlier one. That those lists
+are your files' shots, and that the message names the right two, are only tested, on generated trips.
+A trip that's repeated inside a longer file isn't a copy, and counts twice.
 
 **Splays (10).** It's proved that no station has a name made only of `-` and `.`, leaving aside
 invisible characters. Which characters those are, what the message says, and that other names are
 accepted are only tested.
 
 **The hunt (11 to 13).** It's proved that it finds at most 20 stretches, that each is over 4 sigma,
-and that none of the changes that it finds is. Those go by the program's own sigmas. The three rules
-themselves are only tested, on generated caves. The sigmas, the stretches, the changes and their order,
-and that no shot over 4 sigma is left, are compared with a slow model that fits the cave afresh for
-each shot. The report and the maps are compared with and without `--hunt`. The section's wording is
-tested by examples.
+and that each change that it finds leaves 4 sigma or less. Those go by the program's own sigmas.
+The rest is only tested. On generated caves, a slow model that fits the cave afresh for each shot checks
+the sigmas, the stretches, the changes and their order, and that no shot over 4 sigma is left. The
+report and the maps are compared with and without `--hunt`. The section's wording is tested by examples.
 
 Checked on every run: the adjustment's last step is at most 0.01 mm, and its weights aren't so
 unlike that rounding would swamp them. Otherwise there's an error and no coordinates.
