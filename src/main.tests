@@ -540,6 +540,89 @@ test "a laser's reversed backsight is named, and bends the map by less than its 
   })
 }
 
+test "one slip between steep shafts leaves its stations near where both routes put them"
+    with scenarios {
+  with_tool(() => {
+    write_file(
+      "shafts.txt",
+      """
+        *sd 0.003 0.5 0.5
+        *fix a 0 0 0
+        a b 50 0 -89
+        b c 2 270 0
+        a d 2 90 0
+        d c 50 2 -89
+        """,
+    )
+    expect run_command("shafts.txt --hunt") == CommandResult {
+      stdout: """
+        4 shots, 104.00 m in all
+        4 stations: 1 fixed, 0 unplaced
+        1 loop: 1 bad
+
+        HUNT (worst first; each stretch is set aside before the next)
+        1. 4.03 m (32.5 sigma) in shafts.txt:3-6
+           b to c, at shafts.txt:4: bearing 270 to 90 leaves 0.2 sigma
+           b to c, at shafts.txt:4: swapping its stations leaves 0.2 sigma
+           a to d, at shafts.txt:5: bearing 90 to 270 leaves 0.2 sigma
+           a to d, at shafts.txt:5: swapping its stations leaves 0.2 sigma
+
+        SUSPECT READINGS (likeliest first; the coordinates still use them as written)
+        1. possible: b to c, at shafts.txt:4
+           Reversing bearing 270 to 90
+           closes loop 1: 4.03 m (32.5 sigma) becomes 0.03 m (0.2 sigma)
+        2. possible: a to d, at shafts.txt:5
+           Reversing bearing 90 to 270
+           closes loop 1: 4.03 m (32.5 sigma) becomes 0.03 m (0.2 sigma)
+
+        LOOPS (errors in meters, before adjustment; bad above 4 sigma)
+        loop  length   east  north    up  error    %  sigma       route
+           1  104.00  -4.03   0.00  0.00   4.03  3.9   32.5  BAD  a b c d a
+
+        STATIONS (meters)
+        station   east  north       up
+        a        0.000  0.000    0.000  fixed
+        b        1.997  0.038  -50.007
+        c        0.000  0.036  -50.007
+        d        1.997  0.001    0.000
+
+        """,
+    }
+  })
+}
+
+test "a level shot with a good compass and a rough clinometer gives across it too" with scenarios {
+  with_tool(() => {
+    write_file(
+      "level.txt",
+      """
+        *sd 0.05 0.2 3
+        *fix a 0 0 0
+        a b 20 0 0
+        *sd 0.05 0.5 0.5
+        b a 20.04 182.6 0
+        """,
+    )
+    expect run_command("level.txt") == CommandResult {
+      stdout: """
+        2 shots, 40.04 m in all
+        2 stations: 1 fixed, 0 unplaced
+        1 loop: 0 bad
+
+        LOOPS (errors in meters, before adjustment; bad above 4 sigma)
+        loop  length   east  north    up  error    %  sigma      route
+           1   40.04  -0.91  -0.02  0.00   0.91  2.3    3.3  ok  a b a
+
+        STATIONS (meters)
+        station   east   north     up
+        a        0.000   0.000  0.000  fixed
+        b        0.537  20.033  0.000
+
+        """,
+    }
+  })
+}
+
 test "a plumbed shot gives along its length too" with scenarios {
   with_tool(() => {
     write_file(
