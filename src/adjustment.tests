@@ -110,6 +110,32 @@ test "whatever the tape, a slip moves a station by no more than three times what
   }
 }
 
+test "a slip between shafts of any steepness moves a station by at most three times its error" (
+  seed: u32,
+) {
+  var rng = random.new(seed)
+  for _ in 0..100 {
+    angle_sd = [0.5, 2.0, 5.0][rng.below(3)]
+    depth = 20.0 + 80.0 * rng.float()
+    bearing = 350.0 * rng.float()
+    slope = (90.0 - 60.0 * rng.float().powi(4)) * [1.0, -1.0][rng.below(2)]
+
+    // The shafts are nearly parallel, and the shots that join their ends should be too.
+    cave = cave_of("""
+      *sd {[0.0001, 0.003, 0.05][rng.below(3)]} {angle_sd} {angle_sd}
+      *fix a 0 0 0
+      a b {depth} {bearing} {slope}
+      b c 2 {360.0 * rng.float()} 0
+      a d 2 {360.0 * rng.float()} 0
+      d c {depth} {bearing + 10.0 * rng.float()} {slope}
+      """)
+    steps = cave.shots.map(shot => shot.reading.offset())
+    (first, second) = (steps[0], steps[2] + steps[3] - steps[1])
+    expect adjust(cave)[1] is some(b)
+      and (b - (first + second) / 2.0).length() <= 3.0 * (first - second).length()
+  }
+}
+
 test "the positions match a model of the book, with pitches, short shots and declinations" (
   seed: u32,
 ) {
@@ -158,8 +184,8 @@ fn model_equations(shot: survey.Shot) -> List<([F64; 3], F64)> {
   sd = shot.reading.uncertainty
   b = shot.reading.bearing.to_radians()
   i = shot.reading.inclination.to_radians()
-  swing = tape * i.cos() * sd.compass.to_radians()
   tilt = tape * sd.clino.to_radians()
+  swing = max(tape * i.cos() * sd.compass.to_radians(), 0.2 * tilt)
   along = max(sd.tape, max(0.2 * swing, 0.2 * tilt))
   [
     ([b.sin() * i.cos() / along, b.cos() * i.cos() / along, i.sin() / along], tape / along),

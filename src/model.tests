@@ -20,6 +20,7 @@ fn axes(entry: Entry) -> [Axis; 3] {
     across = above
   }
 
+  if 5.0 * across < above { across = 0.2 * above }
   for sideways in [across, above] {
     if 5.0 * along < sideways { along = 0.2 * sideways }
   }

@@ -52,6 +52,8 @@ fn Reading.tilt(self) -> F64 { @tape * @uncertainty.clino.to_radians() }
 
 // The compass can't swing a plumbed shot, but the line may hang off true in any direction.
 fn Reading.swing(self) -> F64 {
+  claim not (result < @tilt() / 5.0)
+
   // Subtracting from 90 would misjudge a shot that's at the limit, since 90.0 - 89.8 is above 0.2.
   is_plumbed = @inclination.abs() + @uncertainty.clino >= 90.0
   level_length = @tape * @inclination.to_radians().cos()

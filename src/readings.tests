@@ -1,3 +1,4 @@
+import random
 import ./books
 
 fn reading(tape: Distance, bearing: Bearing, inclination: Inclination) -> Reading {
@@ -78,6 +79,20 @@ test "no shot is more than five times as certain along its length as in any othe
         way = direction(heading + 30.0 * F64(turn), inclination + 30.0 * F64(rise))
         expect variance_toward(shot.reading, way) <= 25.0 * along * (1.0 + 1e-12)
       }
+    }
+  }
+}
+
+test "no shot is more than five times as certain across it as above it" (seed: u32) {
+  var rng = random.new(seed)
+  for shot in books.draw_many(seed, 10).flat_map(book => book.survey().shots) {
+    // The books' compasses and clinometers are never very unlike, so each shot gets others too.
+    (compass, clino) = (0.01 + 10.0 * rng.float().powi(4), 0.01 + 10.0 * rng.float().powi(4))
+    uncertainty = Uncertainty { ..shot.reading.uncertainty, compass, clino }
+    for sighted in [shot.reading, Reading { ..shot.reading, uncertainty }] {
+      across = variance_toward(sighted, direction(sighted.heading() + 90.0, 0.0))
+      above = variance_toward(sighted, direction(sighted.heading(), sighted.inclination + 90.0))
+      expect above <= 25.0 * across * (1.0 + 1e-6)
     }
   }
 }
