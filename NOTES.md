@@ -10,7 +10,7 @@ None.
    reported.
 4. The coordinates are the weighted least squares fit of all my shots at once, so less certain shots
    absorb more of the correction. No shot is taken as more than five times as certain along its
-   length as it is sideways.
+   length as it is sideways, or as more than five times as certain across it as above it.
 5. Every loop is listed or is a sum of listed ones that are each at least as certain, and no listed
    loop is a sum of the others.
 6. If reversing one shot would close a listed bad loop, that shot is a suspect. No shot is a suspect

@@ -64,11 +64,17 @@ trip, or one with a reading changed, is taken as a resurvey,** so its shots coun
 ## How far a shot is trusted
 
 A shot has three deviations in meters. The tape gives the one along it, the compass the one across
-it, and the clinometer the one above it. If the one along it is less than a fifth of the larger of
-the other two, it's raised to that fifth. So a level 20 m shot at `*sd 0.003 0.5 0.5` is good to
-175 mm sideways, and is taken as good to 35 mm along its length, and not 3. That covers plumbed shots
-too, but not a shot that's no longer than the tape's deviation. It holds for the coordinates, the
-sigmas, the suspects and the choice of the most certain loops.
+it, and the clinometer the one above it. Two of them can be raised:
+
+- If the one across it is less than a fifth of the one above it, it's raised to that fifth, at any
+  inclination. So a 50 m shot at -89 and `*sd 0.003 0.5 0.5` is good to 436 mm above it, and is taken
+  as good to 87 mm across it, and not 8.
+- If the one along it is less than a fifth of the larger of the other two, it's raised to that fifth.
+  So a level 20 m shot at the same `*sd` is good to 175 mm sideways, and is taken as good to 35 mm
+  along its length, and not 3. That covers plumbed shots too.
+
+Neither covers a shot that's no longer than the tape's deviation. Both hold for the coordinates, the
+sigmas, the suspects, the hunt and the choice of the most certain loops.
 
 **A blunder still bends the map,** since every reading is used as it was written. A reversed 10 m
 backsight can put its station about 20 m too low. Mend the bad loops before you trust the coordinates.
@@ -215,7 +221,8 @@ unlike that rounding would swamp them. Otherwise there's an error and no coordin
 
 Only tested:
 - The least squares fit (4), against a slow, dense model on generated caves, and that none of their
-  shots is over five times as certain along its length as in any other direction.
+  shots is over five times as certain along its length as in any other direction, or across it as
+  above it. That last bound is proved of the deviations, but not of the weights that are made of them.
 - That the loops are independent and complete (5), and that their sigmas suit honest readings from
   a tape that's good to 2 to 12 cm and angles that are good to about a degree. With angles
   of 2 and 5 degrees, it's only tested that under 1 in 100 honest resurveyed shots are called bad.

@@ -49,8 +49,14 @@ test "a shot that's far more exact than its neighbors is refused, and never adju
 }
 
 test "a shot that's far more exact across its length than along it is refused" {
-  expect adjust(cave_of("*fix a 0 0 0\n*sd 0.2 1e-7 1\na b 10 33 7")) fails TooExtreme {}
-  expect adjust(cave_of("*fix a 0 0 0\n*sd 0.2 1e-5 1\na b 10 33 7")) succeeds
+  expect adjust(cave_of("*fix a 0 0 0\n*sd 0.2 1e-7 1e-7\na b 10 33 7")) fails TooExtreme {}
+  expect adjust(cave_of("*fix a 0 0 0\n*sd 0.2 1e-5 1e-5\na b 10 33 7")) succeeds
+}
+
+test "a compass is never too exact for the clinometer beside it" {
+  cave = cave_of("*fix a 0 0 0\n*sd 0.2 {each("1e-5", "1e-7", "1e-200")} 1\na b 10 33 7")
+  step = cave.shots[0].reading.offset()
+  expect is_at(adjust(cave)[1], step.x, step.y, step.z)
 }
 
 test "a tape is never too exact for the angles beside it" {

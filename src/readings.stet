@@ -50,14 +50,16 @@ fn Reading.stretch(self) -> F64 { max(@uncertainty.tape, max(@tilt(), @swing()) 
 
 fn Reading.tilt(self) -> F64 { @tape * @uncertainty.clino.to_radians() }
 
-// The compass can't swing a plumbed shot, but the line may hang off true in any direction.
+// The compass can't swing a plumbed shot, but the line may hang off true in any direction. Any
+// other shot is at most five times as certain across it as above it, for the same reason as along.
 fn Reading.swing(self) -> F64 {
   claim not (result < @tilt() / 5.0)
 
   // Subtracting from 90 would misjudge a shot that's at the limit, since 90.0 - 89.8 is above 0.2.
   is_plumbed = @inclination.abs() + @uncertainty.clino >= 90.0
   level_length = @tape * @inclination.to_radians().cos()
-  if is_plumbed { @tilt() } else { level_length * @uncertainty.compass.to_radians() }
+  if is_plumbed { return @tilt() }
+  max(level_length * @uncertainty.compass.to_radians(), @tilt() / 5.0)
 }
 
 // The ways to get a shot backward. It's `both` if the shot was sighted from its far end.
