@@ -719,6 +719,20 @@ test "mistakes in any file are all listed, and there's no report" with scenarios
   })
 }
 
+const line_break_message = "the comment has an unusual line break in it, which could hide a line"
+
+test "a line break in a comment is pointed out, and no shot vanishes behind it" with scenarios {
+  with_tool(() => {
+    write_file("trip.txt", "*sd 0.05 1 1\n*fix a 0 0 0\na b 10 0 0 # cairn\u{2028}b a 15 180 0\n")
+    expect run_command("trip.txt") == failure(1, "trip.txt:3: {line_break_message}\n")
+
+    // Outside a comment, a form feed is only a space.
+    write_file("one.txt", "*sd 0.05 1 1\n*fix a 0 0 0\n\u{c}\na b 10 0 0\n")
+    write_file("two.txt", "# second trip\u{c}*sd 0.05 1 1\u{c}b a 15 180 0\n")
+    expect run_command("one.txt two.txt") == failure(1, "two.txt:1: {line_break_message}\n")
+  })
+}
+
 const splay_message = "a name of only - and . is for a splay shot, so put # before the line"
 
 test "each splay shot is pointed out, though a name may have - or . in it" with scenarios {
