@@ -62,6 +62,16 @@ spec fn is_accounted_for(cave: Survey, words: [[u8]], file: Str, line: Int) -> B
   }
 }
 
+// Its comment has one of Unicode's other line breaks, so an editor may show more lines than this.
+spec fn hides_a_line(line: [u8]) -> Bool {
+  line.cut('#').1 is some(comment)
+    and (comment.contains("\u{2028}")
+      or comment.contains("\u{2029}")
+      or comment.contains("\u{85}")
+      or comment.contains("\u{b}")
+      or comment.contains("\u{c}"))
+}
+
 // A tie holds for all the notes, so these are found before the rest is read.
 pub fn find_ties(files: [File]) -> List<Tie> {
   claim every file in files {
@@ -114,6 +124,11 @@ pub fn read(edit into: Survey, file: Str, contents: [u8]) -> List<Mistake> {
     every index, line in plain_lines(contents).parts('\n') {
       is_accounted_for(into, words_of(line), file, index + 1)
     }
+  }
+
+  // Nor is one hidden in a comment.
+  claim if result.is_empty() {
+    every line in plain_lines(contents).parts('\n') { not hides_a_line(line) }
   }
 
   var instruments = Instruments {}, mistakes = List<Mistake>(), has_asked_for_uncertainty = false

@@ -148,6 +148,19 @@ test "a character that doesn't show can't make a station of a splay, wherever it
   }
 }
 
+test "of all the characters and bytes that a comment may have, just the line breaks are refused" {
+  var refused = List<Int>()
+  for code in 0..=0x10ffff {
+    char = Char.of(u32(code)) else continue
+    if (parse_words("# a{char}b").size catch _ { -1 }) != 0 { refused.push(code) }
+  }
+
+  expect refused == [0xb, 0xc, 0x85, 0x2028, 0x2029]
+  for byte in 0x80..=0xff {
+    expect mistakes_in(concat(["# a", [u8(byte)], "b"])).is_empty()
+  }
+}
+
 // Each row has the ways to type one letter. The last is Persian, with and without a non-joiner.
 const spellings: List<List<Text>> = [
   ["o"],

@@ -71,6 +71,8 @@ const strays = [
   "\u{feff}",
 ]
 
+const line_breaks = ["\u{2028}", "\u{2029}", "\u{85}", "\u{b}", "\u{c}"]
+
 fn pick<T: Copy>(edit rng: Rng, items: [T]) -> T { items[rng.below(items.size)] }
 
 fn number_in(edit rng: Rng, low: F64, high: F64) -> Word {
@@ -86,6 +88,18 @@ fn any_word(edit rng: Rng) -> Word {
     4 => word(pick(edit rng, splays))
     else => number_in(edit rng, -1e9, 1e9)
   }
+}
+
+// Each has a byte or two in common with a line break. The last three are in old encodings.
+fn harmless_remark(edit rng: Rng) -> List<u8> {
+  remarks: List<List<u8>> = [[], concat(["Å… \u{2027}"]), [0xf6], [0x85], [0xe2, 0x80, 0x20, 0xa8]]
+  pick(edit rng, remarks)
+}
+
+fn comment_with_break(edit rng: Rng) -> Word {
+  hidden = pick(edit rng, ["", "a b 1 2 3", "# more"])
+  remark = harmless_remark(edit rng)
+  garbled(concat(["#", remark, pick(edit rng, line_breaks), hidden, harmless_remark(edit rng)]))
 }
 
 fn careful_line(edit rng: Rng) -> List<Word> {
@@ -125,6 +139,7 @@ fn careless_line(edit rng: Rng) -> List<Word> {
     }
   }
 
+  if rng.chance(0.05) { words.push(comment_with_break(edit rng)) }
   words
 }
 
@@ -140,6 +155,7 @@ fn written(edit rng: Rng, lines: [List<Word>]) -> List<u8> {
     text.extend(words.map(each => each.text).join(pick(edit rng, [" ", "\t", "  \t "])))
     if rng.chance(0.3) {
       text.extend(pick(edit rng, [" ", "#", "#5", " # a b 1 2 3 # \u{a0}\u{1b}"]))
+      if rng.chance(0.5) { text.append(concat(["#", harmless_remark(edit rng)])) }
     }
   }
 
@@ -195,6 +211,10 @@ fn Understood.accept(
   place: Str,
 ) -> Bool {
   if words.is_empty() { return true }
+  if words[0].text == "*sd" and words.any(each => each.text[0] == '#') {
+    settings.has_blamed_sd = true
+  }
+
   if words.any(each => each.is_garbled) { return false }
 
   values = words[1..].filter_map(each => each.number)
