@@ -16,7 +16,8 @@ None.
 6. If reversing one shot would close a listed bad loop, that shot is a suspect. No shot is a suspect
    unless reversing it would close one, as written or with the probable suspects corrected. This
    doesn't cover the hunt.
-7. A line that can't be understood is pointed out, and never skipped or guessed at.
+7. A line that can't be understood is pointed out, and never skipped or guessed at. No line break
+   hides a line of my notes inside a comment.
 8. Every shot on a loop is judged by its most certain loop, in whatever order I give my notes.
 9. No trip counts twice because I gave a copy of its file.
 10. A splay shot never becomes a station.
@@ -48,6 +49,9 @@ None.
 - A station's name can't begin with `*`, or hold a space, `#` or a control character. A no-break or
   zero-width space is a mistake anywhere but in a comment, and so is a byte order mark that doesn't
   begin its file, and any other invisible character that begins a word.
+- A line break in a comment is a mistake even at the comment's end, and is pointed out in place of
+  anything else that's wrong with its line. It's told by its bytes in UTF-8, whatever the rest of the
+  comment is in. So a lone byte 85, which is `…` in Windows-1252, passes, but C2 85 never does.
 - Names are the same whichever way their accents were typed, and whatever other invisible characters
   are in them. The first spelling in a shot or a `*fix` is the one that's shown. Letters of different
   alphabets, such as a Latin and a Cyrillic `a`, are never the same.

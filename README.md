@@ -32,6 +32,10 @@ and capitals matter. `#` begins a comment.
 `*sd` and `*declination` apply to the shots below them in the same file, until they're given again.
 Each file needs an `*sd` above its first shot.
 
+A line ends at an LF, a CR or both. Any other line break in a comment is a mistake at that line, since
+it could hide the next: U+2028, U+2029, U+0085, a vertical tab or a form feed. Otherwise a comment may
+hold anything, even in an old encoding.
+
 To say that two names are one station, tie them with `*same`:
 
     *same b0 a4                   # our b0 is their cairn
@@ -191,8 +195,9 @@ report lists each suspect, are tested by examples.
 
 **Reading the notes (7).** It's proved that no line is skipped in notes that pass. Each one is blank, a
 comment, an `*sd` or a `*declination`, or else has given the survey a tie, a fix or a shot for the
-stations that it names. Splitting a file into lines, reading the numbers, applying `*sd` and
-`*declination`, and which lines are pointed out are only tested, on generated notes that are full of slips.
+stations that it names. It's also proved that none of their comments has one of the five other line
+breaks. Splitting a file into lines, reading the numbers, applying `*sd` and `*declination`, and which
+lines are pointed out are only tested, on generated notes that are full of slips.
 
 **Ties (14).** It's proved that if the notes pass, the two names on every `*same` line are one station,
 wherever it stands, and that two different names are only one station if a chain of ties joins them.

@@ -9,6 +9,7 @@ pub table Problem     | message: Str {
   not_utf8            | "the line isn't UTF-8 text"
   unprintable         | "the line has a control character in it"
   invisible           | "the line has an invisible character or an unusual space in it"
+  line_break          | "the comment has an unusual line break in it, which could hide a line"
   bad_shot            | "expected a shot: FROM TO TAPE BEARING INCLINATION"
   bad_name            | "a station's name can't begin with *"
   splay               | "a name of only - and . is for a splay shot, so put # before the line"
@@ -141,6 +142,10 @@ pub fn read(edit into: Survey, file: Str, contents: [u8]) -> List<Mistake> {
       }
     }
 
+    invariant if mistakes.is_empty() {
+      every at in 0..index { not hides_a_line(lines.parts('\n')[at]) }
+    }
+
     source = Source { file, line: index + 1 }
     read_line(edit into, edit instruments, line, source) catch failure {
       match failure {
@@ -151,7 +156,11 @@ pub fn read(edit into: Survey, file: Str, contents: [u8]) -> List<Mistake> {
         Problem(problem) => {
           // One missing *sd spoils every shot below it, but it's only one mistake.
           if problem is :no_uncertainty and has_asked_for_uncertainty { continue }
-          if problem is :no_uncertainty | :bad_uncertainty { has_asked_for_uncertainty = true }
+          if problem is :no_uncertainty | :bad_uncertainty
+              or (problem is :line_break and line.words().first() == "*sd") {
+            has_asked_for_uncertainty = true
+          }
+
           mistakes.push(Mistake { source, message: problem.message })
         }
       }
@@ -173,6 +182,7 @@ fn read_line(edit into: Survey, edit instruments: Instruments, line: [u8], sourc
     is_accounted_for(into, words_of(line), source.file, source.line)
   }
 
+  claim if succeeds { not hides_a_line(line) }
   claim survey.extends(into, old into)
 
   words = parse_words(line)
@@ -208,11 +218,17 @@ fn read_line(edit into: Survey, edit instruments: Instruments, line: [u8], sourc
 }
 
 fn parse_words(line: [u8]) -> List<Str> {
-  (before_comment, _) = line.cut('#')
+  (before_comment, comment) = line.cut('#')
+  if comment is some(remark) and has_line_break(remark) { fail Problem.line_break }
   text = before_comment.utf8() else fail Problem.not_utf8
   words = text.words().list()
   for word in words { check_characters(word) }
   words
+}
+
+// This goes by bytes, since the rest of a comment may be in any encoding.
+fn has_line_break(comment: [u8]) -> Bool {
+  ["\u{b}", "\u{c}", "\u{85}", "\u{2028}", "\u{2029}"].any(mark => comment.contains(mark))
 }
 
 // An unusual space may have been meant to part two words, and any invisible character that begins

@@ -108,6 +108,12 @@ test "uncertainties are never guessed, and are asked for once" {
   expect read(edit cave, "three", "*sd 1 1\nc d 1 2 3").size == 1
 }
 
+test "an *sd that's spoiled by a line break in its comment isn't asked for again" {
+  var cave = Survey.new()
+  expect read(edit cave, "trip", "*sd 1 1 1 # laser\u{c}\na b 1 2 3").map(each => each.message)
+    == [Problem.line_break.message]
+}
+
 test "every splay is pointed out, even in a file that has no *sd" {
   var cave = Survey.new()
   expect read(edit cave, "trip", "a - 1 2 3\na b 1 2 3\nb - 1 2 3").map(mistake => mistake.message)
