@@ -128,6 +128,83 @@ test "a flipped inclination and a backward shot are put in words" with scenarios
   })
 }
 
+test "a suspect may have been shot backward, if reversing both readings fits too" with scenarios {
+  with_tool(() => {
+    write_file(
+      "trip.txt",
+      """
+        *sd 0.1 2 2
+        *fix a 0 0 0
+        a b 30 180 -2
+        b c 30 90 0
+        c a 42.42 225 -1.4
+        """,
+    )
+    expect run_command("trip.txt") == CommandResult {
+      stdout: """
+        3 shots, 102.42 m in all
+        3 stations: 1 fixed, 0 unplaced
+        1 loop: 1 bad
+
+        SUSPECT READINGS (likeliest first; the coordinates still use them as written)
+        1. probable: a to b, at trip.txt:3
+           Reversing bearing 180 to 0
+           closes loop 1: 60.00 m (44.8 sigma) becomes 2.08 m (1.0 sigma)
+           It may have been shot backward: reversing both readings fits too
+
+        LOOPS (errors in meters, before adjustment; bad above 4 sigma)
+        loop  length  east   north     up  error     %  sigma       route
+           1  102.42  0.01  -59.97  -2.08  60.00  58.6   44.8  BAD  a b c a
+
+        STATIONS (meters)
+        station    east    north      up
+        a         0.000    0.000   0.000  fixed
+        b        16.897  -28.515  -1.003
+        c        47.574    8.138   0.269
+
+        """,
+    }
+  })
+}
+
+test "it isn't said to have been shot backward if that would leave its loop bad" with scenarios {
+  with_tool(() => {
+    write_file(
+      "trip.txt",
+      """
+        *sd 0.1 2 2
+        *fix a 0 0 0
+        a b 30 180 20
+        b c 30 90 0
+        c a 42.43 226.8 -14
+        """,
+    )
+    expect run_command("trip.txt") == CommandResult {
+      stdout: """
+        3 shots, 102.43 m in all
+        3 stations: 1 fixed, 0 unplaced
+        1 loop: 1 bad
+
+        SUSPECT READINGS (likeliest first; the coordinates still use them as written)
+        1. probable: a to b, at trip.txt:3
+           Reversing bearing 180 to 0
+           closes loop 1: 56.37 m (39.4 sigma) becomes 0.01 m (0.0 sigma)
+
+        LOOPS (errors in meters, before adjustment; bad above 4 sigma)
+        loop  length   east   north    up  error     %  sigma       route
+           1  102.43  -0.01  -56.37  0.00  56.37  55.0   39.4  BAD  a b c a
+
+        STATIONS (meters)
+        station    east    north      up
+        a         0.000    0.000   0.000  fixed
+        b        11.995  -23.220  20.642
+        c        42.539    7.020  21.825
+
+        """,
+    }
+  })
+}
+
 test "evidence says which other suspect it takes as corrected" with scenarios {
   with_tool(() => {
     write_file("three", "*sd 0.05 1 1\na b 12.65 180 18.4\nb c 9.06 90 -6.3\nc a 15.3 216.9 11.3")
