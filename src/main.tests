@@ -205,6 +205,22 @@ test "it isn't said to have been shot backward if that would leave its loop bad"
   })
 }
 
+test "a level or a vertical shot is never said to have been shot backward" with scenarios {
+  with_tool(() => {
+    (end, readings, is_said) = each(
+      ("9 0 0", "270 0", false),
+      ("9 0 0", "270 -0", false),
+      ("9 0 0", "270 0.1", true),
+      ("0 0 9", "- -90", false),
+      ("0 0 -9", "45 90", false),
+      ("0 0 -9", "45 89.9", true),
+    )
+    write_file("t", "*sd 0.05 1 1\n*fix a 0 0 0\n*fix b {end}\na b 9 {readings}")
+    printed = run_command("t").stdout
+    expect printed.contains("probable: a to b") and printed.contains("shot backward") == is_said
+  })
+}
+
 test "evidence says which other suspect it takes as corrected" with scenarios {
   with_tool(() => {
     write_file("three", "*sd 0.05 1 1\na b 12.65 180 18.4\nb c 9.06 90 -6.3\nc a 15.3 216.9 11.3")

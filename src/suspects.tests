@@ -262,3 +262,78 @@ test "the report calls a bad loop unexplained just if no suspect's correction wo
     }
   }
 }
+
+const backward_line = "   It may have been shot backward: reversing both readings fits too"
+
+// For each suspect in a report, whether that's its last line. It may be nowhere else.
+fn said_backward(printed: Str) -> List<Bool> {
+  (_, some(rest)) = printed.cut_text("SUSPECT READINGS") else return []
+  var said = List<Bool>()
+  for line in rest.cut_text("\n\n").0.lines()[1..] {
+    if not line.starts_with(" ") { said.push(false) }
+    expect not said[said.size - 1]
+    said[said.size - 1] = line == backward_line
+  }
+
+  said
+}
+
+// The worst that reversing both readings would leave of the loops that the suspect leaves good.
+fn sigmas_if_backward(book: Book, found: analysis.Analysis, suspect: Suspect) -> F64 {
+  var worst = 0.0
+  for evidence in suspect.evidence {
+    if evidence.after.sigmas > 4.0 { continue }
+    var supposed = book.with_reversal(suspect.shot, :both)
+    for other in found.suspects {
+      if evidence.corrected_shots.has(other.shot) {
+        supposed = supposed.with_reversal(other.shot, other.reversal)
+      }
+    }
+
+    worst = max(worst, model.misclosure(supposed, found.loops[evidence.loop_index].route).sigmas)
+  }
+
+  worst
+}
+
+// Checks a book's report against the model, and returns the suspects that may be backward.
+fn checked_backward(book: Book) -> List<Suspect> {
+  cave = book.survey()
+  found = analysis.analyze(cave)
+  said = said_backward(report.write(cave, found, none))
+  expect said.size == found.suspects.size
+
+  var backward = List<Suspect>()
+  for rank, suspect in found.suspects {
+    sigmas = sigmas_if_backward(book, found, suspect)
+    if suspect.reversal is :both or book.entries[suspect.shot].slope is 0 | 90_000 | -90_000 {
+      expect not said[rank]
+    } else if not sigmas.is_near(4.0, margin) {
+      expect said[rank] == (sigmas <= 4.0)
+    }
+
+    if said[rank] { backward.push(suspect) }
+  }
+
+  backward
+}
+
+test "a suspect may have been shot backward just if the model says that that fits too" (seed: u32) {
+  var rng = random.new(seed)
+  for _ in 0..20 {
+    _ = checked_backward(books.draw(edit rng).with_blunders(edit rng))
+  }
+}
+
+test "that's said of every verdict, of either reading, and beside bad loops and other corrections" {
+  var rng = random.new(0), found = List<Suspect>()
+  for _ in 0..2000 {
+    found.append(checked_backward(books.draw(edit rng).with_blunders(edit rng)))
+  }
+
+  expect Verdict.all.all(verdict => found.count(suspect => suspect.verdict == verdict) > 5)
+  expect Set.of(found.map(suspect => suspect.reversal.name)).size == 2
+  evidence = found.flat_map(suspect => suspect.evidence)
+  expect evidence.count(each => each.after.is_bad()) > 5
+  expect evidence.count(each => each.closes() and not each.corrected_shots.is_empty()) > 0
+}
