@@ -57,8 +57,8 @@ None.
   alphabets, such as a Latin and a Cyrillic `a`, are never the same.
 - A file's missing or wrong `*sd` is pointed out once, and not again for each shot that needs it.
 - Loops in unplaced passages are still measured and searched for suspects.
-- A shot is listed once, with its best reversal. Reversing both readings is only suggested if that
-  fits clearly better than reversing one.
+- A shot is listed once, with its best reversal. That's only both readings if that fits clearly better
+  than reversing one. Otherwise, the most that's said is that it may have been shot backward.
 - A bad loop is unexplained unless the probable corrections close it together, or a suspect that
   isn't unlikely closes it.
 - Numbers too extreme for 64-bit floats, such as a deviation of 1e-12 beside one of 0.05, end the

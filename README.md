@@ -114,6 +114,14 @@ reversed. Suspects are ranked by verdict, and then by how much they improve all 
   closes loops that correcting other likely suspects would change.
 - **unlikely:** it would also break a good loop.
 
+A shot that was sighted from its far end needs both readings reversed, though one may be enough to close
+its loops. So where a suspect reverses just one, both are tried in its place, with the same other shots
+corrected. If every loop that its evidence closes or leaves ok is then at most 4 sigma, it ends with:
+
+       It may have been shot backward: reversing both readings fits too
+
+That's left out at an inclination of 0, 90 or -90, and doesn't affect the verdicts or the ranking.
+
 Check a suspect against the book or the cave. **"Probable" takes the same evidence in a loop of any
 length,** though in a long one, some reversal can fit by luck when the real mistake is a misread tape
 or compass. With a tape misread by 10 m, a sound shot was called probable in about 1 in 100 loops of
@@ -190,8 +198,8 @@ and only saves if it wouldn't. That the protected files are your notes is only t
 suspect, and that every suspect has evidence of a loop that goes from bad to good. Both go by the
 program's own sigmas. Those sigmas, the truth of the evidence, and that only probable suspects are
 taken as corrected are only tested, against a slow model. So are that the probable corrections work
-when they're all made together, and which loops are called unexplained. The ranking, and that the
-report lists each suspect, are tested by examples.
+when they're all made together, which suspects may have been shot backward, and which loops are called
+unexplained. The ranking, and that the report lists each suspect, are tested by examples.
 
 **Reading the notes (7).** It's proved that no line is skipped in notes that pass. Each one is blank, a
 comment, an `*sd` or a `*declination`, or else has given the survey a tie, a fix or a shot for the

@@ -124,6 +124,9 @@ fn suspect_section(cave: Survey, ranked: [Suspect]) -> Text {
     text.add("{rank + 1}. {suspect.verdict.name}: {describe_shot(cave, shot)}\n")
     text.add("   {describe_reversal(shot.reading, suspect.reversal)}\n")
     for evidence in suspect.evidence { text.add("   {describe_evidence(cave, evidence)}\n") }
+    if suspect.may_be_backward {
+      text.add("   It may have been shot backward: reversing both readings fits too\n")
+    }
   }
 
   text

@@ -22,6 +22,7 @@ pub data Suspect {
   reversal: Reversal,
   evidence: List<Evidence>,
   score: F64,
+  may_be_backward: Bool,  // It reverses one reading, but reversing both would fit too.
   verdict: Verdict = :possible,
 }
 
@@ -236,10 +237,26 @@ fn examine(cave: Survey, shot: Size, crossings: [Crossing], current: [Supposed])
     penalty = if reversal is :both { clear_lead } else { 0.0 }
     score = evidence.sum(each => misfit(each.before) - misfit(each.after)) - penalty
     if best is some(known) and known.score >= score { continue }
-    best = Suspect { shot, reversal, evidence, score }
+    may_be_backward = reversal is not :both and fits_backward(written, crossings, evidence)
+    best = Suspect { shot, reversal, evidence, score, may_be_backward }
   }
 
   best
+}
+
+// Whether reversing both readings would leave every loop good that the evidence does. There's one
+// piece of evidence for each crossing.
+fn fits_backward(written: Reading, crossings: [Crossing], evidence: [Evidence]) -> Bool {
+  // For a level or a vertical shot, that's no different from reversing one.
+  if written.inclination == 0.0 or written.inclination.abs() == 90.0 { return false }
+
+  backward = written.reversed(:both)
+  for at, each in evidence {
+    if each.after.is_bad() { continue }
+    if each.before.replacing(written, backward, crossings[at].is_forward).is_bad() { return false }
+  }
+
+  true
 }
 
 fn misfit(closure: Closure) -> F64 { min(closure.sigmas * closure.sigmas, max_misfit) }
