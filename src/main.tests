@@ -1402,6 +1402,117 @@ test "the suspects and the hunt follow ties, and show a station by its first nam
   })
 }
 
+test "a change of station points at the *same line for the name that was written" with scenarios {
+  with_tool(() => {
+    write_file(
+      "trip.txt",
+      """
+        *fix a 0 0 0
+        *sd 0.05 1 1
+        a b 10 0 0
+        b c 10 90 0
+        c a 14.14 225 0
+        w x 10 270 0
+        x a 14.14 135 0
+        w v 10 0 0
+        *same w c
+        """,
+    )
+    expect run_command("trip.txt --hunt") == CommandResult {
+      stdout: """
+        6 shots, 68.28 m in all
+        5 stations: 1 fixed, 0 unplaced
+        2 loops: 1 bad
+
+        HUNT (worst first; each stretch is set aside before the next)
+        1. 10.00 m (49.5 sigma) in trip.txt:6-7
+           c to x, at trip.txt:6: tape 10 to 20 leaves 0.0 sigma
+           c to x, at trip.txt:6: station c to b leaves 0.0 sigma
+              check the *same for w first: trip.txt:9
+
+        UNEXPLAINED BAD LOOPS (check their distances, station names, fixes and *sd lines)
+        No single reversal accounts for loop 1.
+
+        LOOPS (errors in meters, before adjustment; bad above 4 sigma)
+        loop  length    east  north    up  error     %  sigma       route
+           1   38.28  -10.00   0.00  0.00  10.00  26.1   38.9  BAD  a x c a
+           2   34.14    0.00   0.00  0.00   0.00   0.0    0.0  ok   a b c a
+
+        STATIONS (meters)
+        station    east   north     up
+        a         0.000   0.000  0.000  fixed
+        b        -3.257  10.235  0.000
+        c         6.476  13.104  0.000
+        x        -4.136  15.086  0.000
+        v         6.476  23.104  0.000
+
+        """,
+    }
+  })
+}
+
+test "it gives each *same line that has that name, but no ties further along the chain"
+    with scenarios {
+  with_tool(() => {
+    write_file(
+      "ties.txt",
+      """
+        *same c k
+        *same c w
+        *same w u
+        """,
+    )
+    write_file(
+      "one.txt",
+      """
+        *sd 0.05 1 1
+        *fix a 0 0 0
+        a b 10 0 0
+        b c 10 90 0
+        k a 14.14 225 0
+        """,
+    )
+    write_file(
+      "two.txt",
+      """
+        *sd 0.05 1 1
+        a x 12 280 0
+        x w 14.22 56.2 0
+        u v 10 0 0
+        """,
+    )
+    expect run_command("ties.txt one.txt two.txt --hunt") == CommandResult {
+      stdout: """
+        6 shots, 70.36 m in all
+        5 stations: 1 fixed, 0 unplaced
+        2 loops: 1 bad
+
+        HUNT (worst first; each stretch is set aside before the next)
+        1. 10.00 m (60.5 sigma) in two.txt:2-3
+           x to c, at two.txt:3: station c to b leaves 0.0 sigma
+              check the *same for w first: ties.txt:2 ties.txt:3
+
+        UNEXPLAINED BAD LOOPS (check their distances, station names, fixes and *sd lines)
+        No single reversal accounts for loop 1.
+
+        LOOPS (errors in meters, before adjustment; bad above 4 sigma)
+        loop  length    east  north    up  error     %  sigma       route
+           1   40.36  -10.00   0.00  0.00  10.00  24.8   53.1  BAD  a x c a
+           2   34.14    0.00   0.00  0.00   0.00   0.0    0.0  ok   a b c a
+
+        STATIONS (meters)
+        station    east   north     up
+        a         0.000   0.000  0.000  fixed
+        b        -3.029  10.164  0.000
+        c         6.722  12.165  0.000
+        x        -9.657   9.425  0.000
+        v         6.722  22.165  0.000
+
+        """,
+    }
+  })
+}
+
 test "a shot between two names of one station is a mistake at the shot's line" with scenarios {
   with_teams(() => {
     write_file("ties.txt", "*same a4 b0\n*same b0 c1\n")
