@@ -1513,6 +1513,36 @@ test "it gives each *same line that has that name, but no ties further along the
   })
 }
 
+test "the name is spelled as on the shot's line, and its ties don't count among the five changes"
+    with scenarios {
+  expect_hunt(
+    """
+      *sd 0.05 1 1
+      *same c \u{f6}
+      *same a e
+      *same \u{f6}\u{ad} c
+      *fix a 0 0 0
+      *fix b 50 0 0
+      *fix c 60 0 0
+      o\u{308} p 10 270 0
+      p q 10 270 0
+      q r 10 270 0
+      r s 10 270 0
+      s e 10 270 0
+      """,
+    """
+      1. 10.00 m (89.4 sigma) in t.txt:8-12
+         c to p, at t.txt:8: tape 10 to 20 leaves 0.0 sigma
+         c to p, at t.txt:8: station c to b leaves 0.0 sigma
+            check the *same for o\u{308} first: t.txt:2 t.txt:4
+         p to q, at t.txt:9: tape 10 to 20 leaves 0.0 sigma
+         q to r, at t.txt:10: tape 10 to 20 leaves 0.0 sigma
+         r to s, at t.txt:11: tape 10 to 20 leaves 0.0 sigma
+         and 1 more
+      """,
+  )
+}
+
 test "a shot between two names of one station is a mistake at the shot's line" with scenarios {
   with_teams(() => {
     write_file("ties.txt", "*same a4 b0\n*same b0 c1\n")
@@ -1593,26 +1623,42 @@ test "there are no warnings unless there's a report" with scenarios {
   })
 }
 
-test "tied names give the report, hunt and maps that one name for each station would" (seed: u32)
+// Compares a drawn cave's results with and without ties, and returns the report with them.
+fn checked_tied_report(seed: u32) -> Text {
+  var rng = random.new(seed)
+  book = books.draw(edit rng).with_slips(edit rng)
+  renamed = teams.draw(edit rng, book)
+  files = renamed.trips.map(trip => trip.name).join(" ")
+  for trip in renamed.trips { write_file(trip.name, trip.plain) }
+  plain = run_command("{files} --hunt --maps plain")
+  for trip in renamed.trips { write_file(trip.name, trip.tied) }
+  tied = run_command("{files} --hunt")
+
+  if trips.first_copy(trips.of_book(book)) is some((repeat, original)) {
+    expect tied == copy_refusal("trip{repeat}", "trip{original}")
+    return ""
+  }
+
+  stdout = renamed.with_ties_to_check(plain.stdout)
+  expect tied == CommandResult { stdout, stderr: renamed.warnings }
+  for map in ["overhead.svg", "side.svg"] {
+    expect read_file("maps/{map}") is some(drawn) and read_file("plain/{map}") == drawn
+  }
+
+  stdout
+}
+
+test "tied names give what one name for each station would, and the *same lines to check" (
+  seed: u32,
+) with scenarios {
+  with_tool(() => { _ = checked_tied_report(seed) })
+}
+
+test "the drawn caves have plenty of changes of station, with *same lines to check and without"
     with scenarios {
   with_tool(() => {
-    var rng = random.new(seed)
-    book = books.draw(edit rng).with_slips(edit rng)
-    renamed = teams.draw(edit rng, book)
-    files = renamed.trips.map(trip => trip.name).join(" ")
-    for trip in renamed.trips { write_file(trip.name, trip.plain) }
-    plain = run_command("{files} --hunt --maps plain")
-    for trip in renamed.trips { write_file(trip.name, trip.tied) }
-    tied = run_command("{files} --hunt")
-
-    if trips.first_copy(trips.of_book(book)) is some((repeat, original)) {
-      expect tied == copy_refusal("trip{repeat}", "trip{original}")
-      return
-    }
-
-    expect tied == CommandResult { stdout: plain.stdout, stderr: renamed.warnings }
-    for map in ["overhead.svg", "side.svg"] {
-      expect read_file("maps/{map}") is some(drawn) and read_file("plain/{map}") == drawn
-    }
+    reports = List.filled_by(200, seed => checked_tied_report(u32(seed))).join("")
+    checks = reports.count("check the *same")
+    expect checks > 20 and reports.count(": station ") - checks > 5
   })
 }

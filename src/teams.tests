@@ -7,7 +7,7 @@ pub data Trip { name: Text, tied: Text = "", plain: Text = "" }
 pub data Renamed { trips: List<Trip> = [], warnings: Text = "" }
 
 // The model, from README.md. The two versions should give the same results, apart from the
-// warnings.
+// warnings and the *same lines to check.
 pub fn draw(edit rng: Rng, book: Book) -> Renamed {
   names = List.filled_by(book.fixes.size, station => {
     List.filled_by(rng.between(1, 4), team => "t{team}.{station}")
@@ -62,18 +62,47 @@ fn draw_ties(edit rng: Rng, names: [Text]) -> List<Text> {
   lines
 }
 
-fn warnings_of(trips: [Trip], used: Set<Text>) -> Text {
-  var warnings = ""
+type TieLine { place: Text, names: List<Text> }
+
+fn ties_in(trips: [Trip]) -> List<TieLine> {
+  var ties = List<TieLine>()
   for trip in trips {
     for index, line in trip.tied.lines() {
-      if not line.starts_with("*same") { continue }
-      for name in line.words().list()[1..] {
-        if not used.has(name) {
-          warnings.add("{trip.name}:{index + 1}: no shot or *fix uses {name}\n")
-        }
+      if line.words().list() is ["*same", first, second] {
+        ties.push(TieLine { place: "{trip.name}:{index + 1}", names: [first, second] })
       }
     }
   }
 
+  ties
+}
+
+fn warnings_of(trips: [Trip], used: Set<Text>) -> Text {
+  var warnings = ""
+  for tie in ties_in(trips) {
+    for name in tie.names {
+      if not used.has(name) { warnings.add("{tie.place}: no shot or *fix uses {name}\n") }
+    }
+  }
+
   warnings
+}
+
+// Turns the plain notes' report into the tied ones', by adding the *same lines to check.
+pub fn Renamed.with_ties_to_check(self, plain_report: Str) -> Text {
+  var report = ""
+  for line in plain_report.lines() {
+    report.add("{line}\n")
+    [from, "to", _, "at", place, "station", replaced, ..] = line.words().list() else continue
+    [file, number, _] = place.split(':').list() else panic("it's a file and a line")
+    trip = @trips.first_where(each => each.name == file) else panic("it's one of the trips")
+    shot = trip.tied.lines()[(number.to_int() else panic("it's a number")) - 1].words().list()
+    name = shot[if replaced == from { 0 } else { 1 }]
+    places = ties_in(@trips).filter(tie => tie.names.has(name)).map(tie => tie.place)
+    if not places.is_empty() {
+      report.add("      check the *same for {name} first: {places.join(" ")}\n")
+    }
+  }
+
+  report
 }
