@@ -42,6 +42,7 @@ None.
 - A `*same` line that's a mistake ties nothing. Two spellings of one name aren't two different names.
 - The warnings of unused names come in the notes' order, just before the report, and spell each name
   as its `*same` line does.
+- The hunt's `*same` lines to check are those that have the name in any of its spellings.
 - Notes with no shots, a shot from a station to itself, and a file that's given twice are refused.
 - Of several copies, only the first is named, with the file that it copies.
 - In telling a copy, a plumbed shot's bearing of `-` counts as 0. Bearings of 0 and 360 differ. Tied

@@ -162,6 +162,15 @@ it's reported and set aside, and the hunt starts afresh with the rest. It stops 
 A change fits if it leaves the shot at 4 sigma or less. The best five are shown, by sigma as printed,
 then in the notes' order, and then in the order above.
 
+The wrong station may come from a wrong `*same`. So when a shown change replaces a station, the hunt
+takes the name at that end of the shot's line, as it's spelled there. If that's on any `*same` lines,
+it gives them under the change, in the notes' order:
+
+       c to x, at trip.txt:6: station c to b leaves 0.0 sigma
+          check the *same for w first: trip.txt:9
+
+That doesn't count among the five changes. Ties further along a chain aren't listed.
+
 **A sound shot can fit by luck,** above all on a long stretch, so check a change against the book or
 the cave. About one honest stretch in 900 is over 4 sigma too, so a large maze always has some.
 
@@ -212,7 +221,8 @@ wherever it stands, and that two different names are only one station if a chain
 These are only tested, on generated notes:
 - Nothing but a sound `*same` line makes a tie.
 - Which name is shown, the stations' order and the warnings.
-- The report, the hunt and the maps are the same as if you had used one name for each station.
+- The report, the hunt and the maps are the same as if you had used one name for each station, except
+  that the hunt gives the `*same` lines to check, and just those.
 
 **Copies (9).** It's proved that there's no report unless the search for a copy found none, and that
 the search finds one if, and only if, one list of shots exactly repeats an earlier one. That those lists

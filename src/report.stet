@@ -51,11 +51,17 @@ const max_changes_shown = 5
 
 fn hunt_section(cave: Survey, hunted: Hunt) -> Text {
   var text = "HUNT (worst first; each stretch is set aside before the next)\n"
+  ties = cave.ties_by_key()
   for rank, finding in hunted.findings {
     lines = line_ranges(cave, finding.stretch)
     text.add("{rank + 1}. {describe_error(finding.misfit)} in {lines}\n")
     for change in finding.changes.first_items(max_changes_shown) {
       text.add("   {describe_change(cave, change)}\n")
+      if replaced_name(cave, change) is some(name)
+          and ties.get(survey.name_key(name)) is some(sources) {
+        places = sources.map(source => "{source}").join(" ")
+        text.add("      check the *same for {name} first: {places}\n")
+      }
     }
 
     hidden = finding.changes.size - max_changes_shown
@@ -106,6 +112,15 @@ fn describe_change(cave: Survey, change: Change) -> Text {
   }
 
   "{describe_shot(cave, shot)}: {correction} leaves {fixed_point(change.sigmas, 1)} sigma"
+}
+
+// The name that a change of station would replace, as the shot's line spells it.
+fn replaced_name(cave: Survey, change: Change) -> Str? {
+  match change.correction {
+    :first_station(_) => cave.shots[change.shot].from_name
+    :second_station(_) => cave.shots[change.shot].to_name
+    else => none
+  }
 }
 
 // Adding 0 turns -0 into 0.

@@ -31,8 +31,15 @@ pub spec fn is_splay(name: Str) -> Bool {
   every byte in name_key(name).bytes { byte == '-' or byte == '.' }
 }
 
-// `from` and `to` are indexes of the survey's stations.
-pub data Shot { from: Size, to: Size, reading: Reading, source: Source }
+// `from` and `to` are indexes of the survey's stations. Their names are as its line spells them.
+pub data Shot {
+  from: Size,
+  to: Size,
+  from_name: Text,
+  to_name: Text,
+  reading: Reading,
+  source: Source,
+}
 
 // Two names that a *same line gives to one station.
 pub data Tie { first: Text, second: Text, source: Source }
@@ -110,6 +117,17 @@ pub fn Survey.unused_names(self) -> List<(Text, Source)> {
     .filter(((name, _)) => @unused_keys.has(name_key(name)))
 }
 
+// For the key of each tied name, the *same lines that have it, in the notes' order.
+pub fn Survey.ties_by_key(self) -> Map<Text, List<Source>> {
+  var sources = Map<Text, List<Source>>()
+  for tie in @ties {
+    sources.get_or_insert(name_key(tie.first), []).push(tie.source)
+    sources.get_or_insert(name_key(tie.second), []).push(tie.source)
+  }
+
+  sources
+}
+
 // A survey that has all the same stations, but just these shots.
 pub fn Survey.with_only(self, shots: [Size]) -> Survey {
   Survey { ..self, shots: shots.map(index => @shots[index]) }
@@ -126,7 +144,7 @@ pub fn Survey.add_shot(edit self, from: Str, to: Str, reading: Reading, take sou
 
   start = @find_or_add(from)
   end = @find_or_add(to)
-  @shots.push(Shot { from: start, to: end, reading, source })
+  @shots.push(Shot { from: start, to: end, from_name: from, to_name: to, reading, source })
 }
 
 pub fn Survey.add_fix(edit self, name: Str, take fix: Fix) {
