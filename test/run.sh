@@ -65,6 +65,12 @@ expect_exit 2 "$PROGRAM" trip1.txt trip2.txt --maps hard
 expect_text err 'would overwrite the notes'
 cmp "$sample/trip2.txt" trip2.txt
 
+# Notes are read through a link, even one that's in the maps' folder.
+ln -s "$sample" notes
+expect_exit 0 "$PROGRAM" notes/trip1.txt --maps .
+expect_text out '10 shots'
+expect_text overhead.svg 'Overhead view'
+
 expect_exit 2 "$PROGRAM" missing
 expect_text err 'no such file or folder'
 
