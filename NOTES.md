@@ -28,6 +28,7 @@ None.
 13. Hunting changes nothing else in the report, and nothing in the maps.
 14. Names that I tie are one station, wherever the `*same` lines stand and whichever name comes first
     on them.
+15. Where the maps go never changes whether my notes can be read.
 
 ## Other rules
 - Known positions are exact, so two rough GPS fixes can make the route between them a bad loop.
@@ -71,6 +72,8 @@ None.
   digits can count as tied for the worst.
 - In the hunt, the fixed stations are all joined to each other, with or without shots. None is offered
   for a shot in a passage that the remaining shots don't join to one of them.
+- No map is saved through a link that leads out of the maps' folder. That's an output error, unless
+  the link leads to the notes, which is refused as overwriting them.
 - The maps are saved before the report is printed, and replace earlier ones. They leave out a name
   that would overlap another, unless its station is fixed. A name that would run off the page is
   written to the left of its station.

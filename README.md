@@ -12,6 +12,10 @@ It prints a report, and saves `overhead.svg` and `side.svg` in `maps/`, or in th
 `--maps` names. The side view looks across the cave's long axis, or along the bearing that `--facing`
 gives. Both maps show the center line colored by height, with bad loops and probable suspects marked.
 
+Notes may be reached through links, wherever the maps go. For that, the program is allowed to read
+anywhere, but it can only write in `maps/` and the folder that `--maps` names. A map never overwrites
+the notes that you give it.
+
 It exits with 0 if it made a report, even one with bad loops, with 1 for mistakes in the notes, with
 2 for a wrong command line or a file that can't be read, is given twice or is a copy of another, and
 with 3 if output couldn't be written.
@@ -199,9 +203,10 @@ These stop at the layout of the table, the arithmetic that turns a position into
 page, and the SVG text for a line or a mark. Those are only tested, by reading the report and the
 maps back on generated caves. So is that both maps are saved, and that they show nothing unplaced.
 
-**Your notes (2).** It's proved that the program only reads files, makes folders and saves files. It's
+**Your notes (2 and 15).** It's proved that the program only reads files, makes folders and saves files. It's
 also proved that before each save, it asks the system whether that would overwrite a protected file,
 and only saves if it wouldn't. That the protected files are your notes is only tested, with links too.
+So is that linked notes are read wherever the maps go, which `test/links.py` tries on the built program.
 
 **Suspects (6).** It's proved that every shot whose reversal would close a listed bad loop is a
 suspect, and that every suspect has evidence of a loop that goes from bad to good. Both go by the
