@@ -69,6 +69,10 @@ in the same order. Comments, spacing and lines that begin with `*` don't count, 
 are the same station. If the notes also have mistakes, only those are reported. **A copy of part of a
 trip, or one with a reading changed, is taken as a resurvey,** so its shots count twice.
 
+**Some slips pass as sound notes.** A `*fix` without its star can pass as a shot from a station called
+`fix`. A `#` cuts a name short, so `*same x b#2` ties `x` to `b`. And `…` and `—` are ordinary names, so
+a splay's `...` or `--` becomes a station if an editor tidies it.
+
 ## How far a shot is trusted
 
 A shot has three deviations in meters. The tape gives the one along it, the compass the one across
@@ -131,6 +135,12 @@ length,** though in a long one, some reversal can fit by luck when the real mist
 or compass. With a tape misread by 10 m, a sound shot was called probable in about 1 in 100 loops of
 10 shots, and 1 in 4 loops of 100.
 
+**A leg that's reversed in all its readings, or two reversals, can put the blame on a sound shot.** A
+foresight and a backsight that are both reversed confirm each other.
+
+**A resurvey with a slightly wrong declination can pass every check,** the hunt included, though it
+moves the far stations.
+
 With very rough angles, a short, honest loop is likelier to be called bad. For a 20 m shot that's
 resurveyed well, that's about 1 in 200 at `*sd 0.05 5 5`, and 1 in 35 at `*sd 0.05 10 10`.
 
@@ -180,6 +190,8 @@ the cave. About one honest stretch in 900 is over 4 sigma too, so a large maze a
 
 **Blunders on the same loops can hide each other's causes,** and can put a sound stretch beside them
 first. So mend one, and hunt again.
+
+A hunt in a maze of many levels can take minutes.
 
 ## What's proved and what's tested
 
