@@ -125,10 +125,13 @@ pub fn find_suspects(cave: Survey, loops: [Loop]) -> List<Suspect> {
   }
 
   ranked = named.values().sorted_by(suspect => (Int(suspect.verdict), -suspect.score, suspect.shot))
+
+  // Ranking drops no shot that was named.
   prove every shot, _ in named {
     any suspect in ranked { suspect.shot == shot }
   }
 
+  // A shot that would close one of its loops is among those that the first round names.
   prove every each in loops {
     every step in each.route {
       every reversal: Reversal {
