@@ -215,10 +215,11 @@ These stop at the layout of the table, the arithmetic that turns a position into
 page, and the SVG text for a line or a mark. Those are only tested, by reading the report and the
 maps back on generated caves. So is that both maps are saved, and that they show nothing unplaced.
 
-**Your notes (2 and 15).** It's proved that the program only reads files, makes folders and saves files. It's
-also proved that before each save, it asks the system whether that would overwrite a protected file,
-and only saves if it wouldn't. That the protected files are your notes is only tested, with links too.
-So is that linked notes are read wherever the maps go, which `test/links.py` tries on the built program.
+**Your notes (2 and 15).** It's proved that the program only reads files, makes folders and saves files.
+It's also proved that before each save, it asks the system whether that would overwrite a protected
+file, and only saves if it wouldn't. That the protected files are your notes is only tested, with links
+too. So is that linked notes are read wherever the maps go, which `test/links.py` tries on the built
+program.
 
 **Suspects (6).** It's proved that every shot whose reversal would close a listed bad loop is a
 suspect, and that every suspect has evidence of a loop that goes from bad to good. Both go by the
