@@ -195,13 +195,13 @@ A hunt in a maze of many levels can take minutes.
 
 ## What's proved and what's tested
 
-The numbers are those of the rules in NOTES.md. The proofs rely on three things that are only tested:
+The proofs rely on three things that are only tested:
 - Sound notes give a report. What's proved of a report only covers the runs that give one.
 - The survey is built from just your files, each read once, with no shot, fix or tie added.
 - Two spellings count as one name only if they differ in invisible characters, or in how an accent was
   typed.
 
-**Positions (1 and 3).** Proved:
+**Positions.** Proved:
 - Once a station is fixed, no later line moves it, and the adjustment leaves it exactly there.
 - A station has a position if, and only if, shots join it to a fixed one.
 - The printed table has a row for each such station, with its name and its position to the
@@ -215,26 +215,26 @@ These stop at the layout of the table, the arithmetic that turns a position into
 page, and the SVG text for a line or a mark. Those are only tested, by reading the report and the
 maps back on generated caves. So is that both maps are saved, and that they show nothing unplaced.
 
-**Your notes (2 and 15).** It's proved that the program only reads files, makes folders and saves files.
+**Your notes.** It's proved that the program only reads files, makes folders and saves files.
 It's also proved that before each save, it asks the system whether that would overwrite a protected
 file, and only saves if it wouldn't. That the protected files are your notes is only tested, with links
 too. So is that linked notes are read wherever the maps go, which `test/links.py` tries on the built
 program.
 
-**Suspects (6).** It's proved that every shot whose reversal would close a listed bad loop is a
+**Suspects.** It's proved that every shot whose reversal would close a listed bad loop is a
 suspect, and that every suspect has evidence of a loop that goes from bad to good. Both go by the
 program's own sigmas. Those sigmas, the truth of the evidence, and that only probable suspects are
 taken as corrected are only tested, against a slow model. So are that the probable corrections work
 when they're all made together, which suspects may have been shot backward, and which loops are called
 unexplained. The ranking, and that the report lists each suspect, are tested by examples.
 
-**Reading the notes (7).** It's proved that no line is skipped in notes that pass. Each one is blank, a
+**Reading the notes.** It's proved that no line is skipped in notes that pass. Each one is blank, a
 comment, an `*sd` or a `*declination`, or else has given the survey a tie, a fix or a shot for the
 stations that it names. It's also proved that none of their comments has one of the five other line
 breaks. Splitting a file into lines, reading the numbers, applying `*sd` and `*declination`, and which
 lines are pointed out are only tested, on generated notes that are full of slips.
 
-**Ties (14).** It's proved that if the notes pass, the two names on every `*same` line are one station,
+**Ties.** It's proved that if the notes pass, the two names on every `*same` line are one station,
 wherever it stands, and that two different names are only one station if a chain of ties joins them.
 These are only tested, on generated notes:
 - Nothing but a sound `*same` line makes a tie.
@@ -242,16 +242,16 @@ These are only tested, on generated notes:
 - The report, the hunt and the maps are the same as if you had used one name for each station, except
   that the hunt gives the `*same` lines to check, and just those.
 
-**Copies (9).** It's proved that there's no report unless the search for a copy found none, and that
+**Copies.** It's proved that there's no report unless the search for a copy found none, and that
 the search finds one if, and only if, one list of shots exactly repeats an earlier one. That those lists
 are your files' shots, and that the message names the right two, are only tested, on generated trips.
 A trip that's repeated inside a longer file isn't a copy, and counts twice.
 
-**Splays (10).** It's proved that no station has a name made only of `-` and `.`, leaving aside
+**Splays.** It's proved that no station has a name made only of `-` and `.`, leaving aside
 invisible characters. Which characters those are, what the message says, and that other names are
 accepted are only tested.
 
-**The hunt (11 to 13).** It's proved that it finds at most 20 stretches, that each is over 4 sigma,
+**The hunt.** It's proved that it finds at most 20 stretches, that each is over 4 sigma,
 and that each change that it finds leaves 4 sigma or less. Those go by the program's own sigmas.
 The rest is only tested. On generated caves, a slow model that fits the cave afresh for each shot checks
 the sigmas, the stretches, the changes and their order, and that no shot over 4 sigma is left. The
@@ -261,14 +261,14 @@ Checked on every run: the adjustment's last step is at most 0.01 mm, and its wei
 unlike that rounding would swamp them. Otherwise there's an error and no coordinates.
 
 Only tested:
-- The least squares fit (4), against a slow, dense model on generated caves, and that none of their
+- The least squares fit, against a slow, dense model on generated caves, and that none of their
   shots is over five times as certain along its length as in any other direction, or across it as
   above it. That last bound is proved of the deviations, but not of the weights that are made of them.
-- That the loops are independent and complete (5), and that their sigmas suit honest readings from
+- That the loops are independent and complete, and that their sigmas suit honest readings from
   a tape that's good to 2 to 12 cm and angles that are good to about a degree. With angles
   of 2 and 5 degrees, it's only tested that under 1 in 100 honest resurveyed shots are called bad.
-- That each shot's most certain loop is listed (8), and that no loop is passed over for less certain
-  ones (5), against slow models on generated caves.
+- That each shot's most certain loop is listed, and that no loop is passed over for less certain
+  ones, against slow models on generated caves.
 - The rest of the report and the maps.
 
 The generated caves have plumbed, short and zero-length shots, declinations, blunders, and trips
