@@ -19,14 +19,15 @@ const later_trip = """
   x y 3 45 0
   """
 
-fn with_tool(scene: fn()) {
-  scenarios.run(main, autostart: false, files: [("one", entrance_trip), ("two", later_trip)], scene)
-}
+// Runs the scene on a machine that has the program, and no files.
+fn with_tool(scene: fn()) { scenarios.run(main, autostart: false, scene) }
 
 fn failure(exit_code: u8, stderr: Str) -> CommandResult { CommandResult { exit_code, stderr } }
 
 test "trips are joined, and what's unconnected is reported" with scenarios {
   with_tool(() => {
+    write_file("one", entrance_trip)
+    write_file("two", later_trip)
     expect run_command("one two") == CommandResult {
       stdout: """
         4 shots, 23.00 m in all
@@ -51,6 +52,7 @@ test "trips are joined, and what's unconnected is reported" with scenarios {
 
 test "each loop's error is reported, and spread" with scenarios {
   with_tool(() => {
+    write_file("one", entrance_trip)
     write_file(
       "three",
       """
@@ -118,6 +120,7 @@ test "a reversed reading is named with its evidence, and the notes stay as they 
 
 test "a flipped inclination and a backward shot are put in words" with scenarios {
   with_tool(() => {
+    write_file("one", entrance_trip)
     write_file("three", "*sd 0.05 1 1\n*fix top 100 208 56\nentrance top 10 0 -36.9")
     write_file("four", "*sd 0.05 1 1\n*fix pit 100 192 44\npit entrance 10 180 -36.9")
     printed = run_command("one three four").stdout
@@ -794,6 +797,7 @@ test "a name that looks the same closes its loop, however it was typed" with sce
 
 test "with no fixed station, nothing is placed" with scenarios {
   with_tool(() => {
+    write_file("two", later_trip)
     ran = run_command("two")
     expect ran.exit_code == 0 and ran.stdout.contains("4 stations: 0 fixed, 4 unplaced")
     expect ran.stdout.ends_with("No station could be placed. Give one a position with *fix.\n")
@@ -802,6 +806,7 @@ test "with no fixed station, nothing is placed" with scenarios {
 
 test "mistakes in any file are all listed, and there's no report" with scenarios {
   with_tool(() => {
+    write_file("one", entrance_trip)
     write_file("three", "*sd 1 1 1\na b 1 2 91")
     write_file("four", "*fix entrance 0 0 0")
     expect run_command("one three four") == failure(1, """
@@ -847,6 +852,8 @@ test "each splay shot is pointed out, though a name may have - or . in it" with 
 
 test "files that are missing, empty or repeated are refused" with scenarios {
   with_tool(() => {
+    write_file("one", entrance_trip)
+    write_file("two", later_trip)
     write_file("empty", "# nothing yet")
     expect run_command("empty") == failure(1, "caveloop: the notes have no shots in them\n")
     expect run_command("x") == failure(2, "caveloop: \"x\": no such file or folder\n")
@@ -911,6 +918,7 @@ test "a bearing of 360 in place of 0 is a changed reading" with scenarios {
 test "mistakes are reported in place of a copy, whether they come before it or after"
     with scenarios {
   with_tool(() => {
+    write_file("one", entrance_trip)
     write_file("backup", entrance_trip)
     write_file("three", "*sd 1 1 1\na b 1 2 91")
     expect run_command(each("three one backup", "one backup three"))
@@ -950,6 +958,7 @@ test "files with no shots aren't copies, and a trip with one reading changed is 
 test "numbers that the arithmetic can't cope with give an error, and no coordinates"
     with scenarios {
   with_tool(() => {
+    write_file("one", entrance_trip)
     extreme = each(
       "*sd 1 1 1\nb c 1e300 0 0",
       "*sd 1e-200 1e-200 1e-200\nb c 1 0 0",
@@ -963,6 +972,8 @@ test "numbers that the arithmetic can't cope with give an error, and no coordina
 
 test "both maps are saved, where and how the options say" with scenarios {
   with_tool(() => {
+    write_file("one", entrance_trip)
+    write_file("two", later_trip)
     expect run_command("one two").exit_code == 0
     expect read_file("maps/overhead.svg") is some(svg) and svg.contains("Overhead view")
     expect read_file("maps/side.svg") is some(svg) and svg.contains("facing bearing 16")
@@ -999,6 +1010,7 @@ test "the report and both maps show the model's positions, and the rest are repo
 
 test "a map never overwrites the notes" with scenarios {
   with_tool(() => {
+    write_file("two", later_trip)
     write_file("side.svg", entrance_trip)
     expect run_command("two side.svg --maps .") == failure(
       2,
@@ -1010,6 +1022,8 @@ test "a map never overwrites the notes" with scenarios {
 
 test "maps that can't be saved are an error" with scenarios {
   with_tool(() => {
+    write_file("one", entrance_trip)
+    write_file("two", later_trip)
     ran = run_command("one --maps two")
     expect ran.exit_code == 3 and ran.stderr.contains("the maps weren't saved")
     expect read_file("two") == later_trip
@@ -1018,6 +1032,7 @@ test "maps that can't be saved are an error" with scenarios {
 
 test "a reader that goes away ends the tool with 141" with scenarios {
   with_tool(() => {
+    write_file("one", entrance_trip)
     process = start_command("one")
     process.close_output()
     expect process.wait_for_exit(1m) == 141
@@ -1597,6 +1612,7 @@ test "an unused name carries ties through, makes no station, and is warned of on
 test "both names of a tie can be unused, and a name is used by a fix or by any spelling"
     with scenarios {
   with_tool(() => {
+    write_file("one", entrance_trip)
     write_file("gps", "*fix gate 100 200 50")
     write_file("ties", "*same gate entrance\n*same a\u{ad} o\u{308}\n*same q \u{f6}")
     expect run_command("ties one gps") == CommandResult {
@@ -1613,6 +1629,8 @@ test "both names of a tie can be unused, and a name is used by a fix or by any s
 
 test "there are no warnings unless there's a report" with scenarios {
   with_tool(() => {
+    write_file("one", entrance_trip)
+    write_file("two", later_trip)
     write_file("ties", "*same p q")
     write_file("backup", entrance_trip)
     write_file("wrong", "a b")
