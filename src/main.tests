@@ -1,7 +1,7 @@
 // These tests run the real main on a simulated machine.
 import random
 import server/scenarios { CommandResult, read_file, run_command, start_command, write_file }
-import ./books
+import ./books { Book }
 import ./outputs
 import ./teams
 import ./trips
@@ -23,6 +23,30 @@ const later_trip = """
 fn with_tool(scene: fn()) { scenarios.run(main, autostart: false, scene) }
 
 fn failure(exit_code: u8, stderr: Str) -> CommandResult { CommandResult { exit_code, stderr } }
+
+fn copy_refusal(repeat: Str, original: Str) -> CommandResult {
+  failure(2, "caveloop: {repeat} is a copy of {original}: it has exactly the same shots\n")
+}
+
+// Writes a drawn book's files, and returns their names for a command line. Once in a great while,
+// two of them have the same shots. Then it checks that they're refused, and returns none.
+fn write_drawn(book: Book, files: [(Text, Text)]) -> Text? {
+  for (name, text) in files { write_file(name, text) }
+  names = files.map(file => file.0).join(" ")
+  (repeat, original) = trips.first_copy(trips.of_book(book)) else return names
+  for option in ["", "--hunt"] {
+    expect run_command("{names} {option}") == copy_refusal("trip{repeat}", "trip{original}")
+  }
+
+  none
+}
+
+// Both maps were saved in each folder, and they're the same in the two.
+fn expect_same_maps(folder: Str, other: Str) {
+  for map in ["overhead.svg", "side.svg"] {
+    expect read_file("{folder}/{map}") is some(drawn) and read_file("{other}/{map}") == drawn
+  }
+}
 
 test "trips are joined, and what's unconnected is reported" with scenarios {
   with_tool(() => {
@@ -865,10 +889,6 @@ test "files that are missing, empty or repeated are refused" with scenarios {
 
 const trip_to_copy = "*fix e 0 0 0\n*sd 0.05 1 1\ne a 10.00 90 -5\na b 8.50 10.5 2\n"
 
-fn copy_refusal(repeat: Str, original: Str) -> CommandResult {
-  failure(2, "caveloop: {repeat} is a copy of {original}: it has exactly the same shots\n")
-}
-
 test "a copy of a trip is refused, with no report and no maps" with scenarios {
   with_tool(() => {
     write_file("trip.txt", trip_to_copy)
@@ -990,15 +1010,8 @@ test "the report and both maps show the model's positions, and the rest are repo
   with_tool(() => {
     facing = F64(seed % 360)
     for book in books.draw_many(seed, 3) {
-      for (name, text) in book.files() { write_file(name, text) }
-      ran = run_command(book.files().map(file => file.0).join(" ") + " --facing {facing}")
-
-      // Once in a great while, two files that have one plumbed shot each agree to the millimeter.
-      if trips.first_copy(trips.of_book(book)) is some((repeat, original)) {
-        expect ran == copy_refusal("trip{repeat}", "trip{original}")
-        continue
-      }
-
+      files = write_drawn(book, book.files()) else continue
+      ran = run_command("{files} --facing {facing}")
       expect ran.exit_code == 0 and ran.stderr == ""
       outputs.expect_report_of(book, ran.stdout)
       outputs.expect_map_of(book, read_file("maps/overhead.svg") else panic("no map"), none)
@@ -1048,10 +1061,7 @@ fn hunt_in(files: Str) -> Text {
   (summary, some(rest)) = plain.stdout.cut_text("\n\n") else panic("there's no report")
   lines = hunted.stdout.trim_prefix("{summary}\n\n{hunt_heading}").cut_text("\n\n").0
   expect hunted == CommandResult { stdout: "{summary}\n\n{hunt_heading}{lines}\n\n{rest}" }
-  for map in ["overhead.svg", "side.svg"] {
-    expect read_file("maps/{map}") is some(drawn) and read_file("plain/{map}") == drawn
-  }
-
+  expect_same_maps("maps", "plain")
   lines
 }
 
@@ -1103,10 +1113,8 @@ test "a hunt changes nothing else in the report or the maps of a drawn cave" (se
   with_tool(() => {
     var rng = random.new(seed)
     book = books.draw(edit rng).with_slips(edit rng)
-    for (name, text) in book.files() { write_file(name, text) }
-    if trips.first_copy(trips.of_book(book)) is none {
-      expect not hunt_in(book.files().map(file => file.0).join(" ")).contains("More remain")
-    }
+    files = write_drawn(book, book.files()) else return
+    expect not hunt_in(files).contains("More remain")
   })
 }
 
@@ -1646,23 +1654,14 @@ fn checked_tied_report(seed: u32) -> Text {
   var rng = random.new(seed)
   book = books.draw(edit rng).with_slips(edit rng)
   renamed = teams.draw(edit rng, book)
-  files = renamed.trips.map(trip => trip.name).join(" ")
+  files = write_drawn(book, renamed.trips.map(trip => (trip.name, trip.tied))) else return ""
+  tied = run_command("{files} --hunt")
   for trip in renamed.trips { write_file(trip.name, trip.plain) }
   plain = run_command("{files} --hunt --maps plain")
-  for trip in renamed.trips { write_file(trip.name, trip.tied) }
-  tied = run_command("{files} --hunt")
-
-  if trips.first_copy(trips.of_book(book)) is some((repeat, original)) {
-    expect tied == copy_refusal("trip{repeat}", "trip{original}")
-    return ""
-  }
 
   stdout = renamed.with_ties_to_check(plain.stdout)
   expect tied == CommandResult { stdout, stderr: renamed.warnings }
-  for map in ["overhead.svg", "side.svg"] {
-    expect read_file("maps/{map}") is some(drawn) and read_file("plain/{map}") == drawn
-  }
-
+  expect_same_maps("maps", "plain")
   stdout
 }
 
