@@ -6,7 +6,7 @@ import ./outputs
 import ./teams
 import ./trips
 
-const entrance_trip = """
+pub const entrance_trip = """
   *sd 0.05 1 1
   *fix entrance 100 200 50
   entrance a 10 270 0
@@ -20,7 +20,7 @@ const later_trip = """
   """
 
 // Runs the scene on a machine that has the program, and no files.
-fn with_tool(scene: fn()) { scenarios.run(main, autostart: false, scene) }
+pub fn with_tool(scene: fn()) { scenarios.run(main, autostart: false, scene) }
 
 fn failure(exit_code: u8, stderr: Str) -> CommandResult { CommandResult { exit_code, stderr } }
 
@@ -109,165 +109,6 @@ test "each loop's error is reported, and spread" with scenarios {
 
         """,
     }
-  })
-}
-
-test "a reversed reading is named with its evidence, and the notes stay as they were"
-    with scenarios {
-  with_tool(() => {
-    square = """
-      *sd 0.05 1 1
-      a b 10 270.1 0
-      b c 10 0 0
-      c d 10 270 0
-      d a 10 180 0
-      c e 7.07 315 0
-      e d 7.07 225 0
-      """
-    write_file("square", square)
-    ran = run_command("square")
-    expect ran.exit_code == 0 and not ran.stdout.contains("UNEXPLAINED")
-    expect ran.stdout.contains("""
-      SUSPECT READINGS (likeliest first; the coordinates still use them as written)
-      1. probable: a to b, at square:2
-         Reversing bearing 270.1 to 90.1
-         closes loop 1: 20.00 m (77.9 sigma) becomes 0.02 m (0.1 sigma)
-      2. unlikely: c to d, at square:4
-         Reversing bearing 270 to 90
-         closes loop 1: 20.00 m (77.9 sigma) becomes 0.02 m (0.1 sigma)
-         breaks loop 2: 0.00 m (0.0 sigma) becomes 20.00 m (140.6 sigma)
-
-      """)
-    expect read_file("square") == square
-  })
-}
-
-test "a flipped inclination and a backward shot are put in words" with scenarios {
-  with_tool(() => {
-    write_file("one", entrance_trip)
-    write_file("three", "*sd 0.05 1 1\n*fix top 100 208 56\nentrance top 10 0 -36.9")
-    write_file("four", "*sd 0.05 1 1\n*fix pit 100 192 44\npit entrance 10 180 -36.9")
-    printed = run_command("one three four").stdout
-    expect printed.contains("at three:3\n   Flipping inclination -36.9 to 36.9\n")
-    expect printed.contains(
-      "at four:3\n   Reversing bearing 180 to 0 and flipping inclination -36.9 to 36.9\n"
-    )
-  })
-}
-
-test "a suspect may have been shot backward, if reversing both readings fits too" with scenarios {
-  with_tool(() => {
-    write_file(
-      "trip.txt",
-      """
-        *sd 0.1 2 2
-        *fix a 0 0 0
-        a b 30 180 -2
-        b c 30 90 0
-        c a 42.42 225 -1.4
-        """,
-    )
-    expect run_command("trip.txt") == CommandResult {
-      stdout: """
-        3 shots, 102.42 m in all
-        3 stations: 1 fixed, 0 unplaced
-        1 loop: 1 bad
-
-        SUSPECT READINGS (likeliest first; the coordinates still use them as written)
-        1. probable: a to b, at trip.txt:3
-           Reversing bearing 180 to 0
-           closes loop 1: 60.00 m (44.8 sigma) becomes 2.08 m (1.0 sigma)
-           It may have been shot backward: reversing both readings fits too
-
-        LOOPS (errors in meters, before adjustment; bad above 4 sigma)
-        loop  length  east   north     up  error     %  sigma       route
-           1  102.42  0.01  -59.97  -2.08  60.00  58.6   44.8  BAD  a b c a
-
-        STATIONS (meters)
-        station    east    north      up
-        a         0.000    0.000   0.000  fixed
-        b        16.897  -28.515  -1.003
-        c        47.574    8.138   0.269
-
-        """,
-    }
-  })
-}
-
-test "it isn't said to have been shot backward if that would leave its loop bad" with scenarios {
-  with_tool(() => {
-    write_file(
-      "trip.txt",
-      """
-        *sd 0.1 2 2
-        *fix a 0 0 0
-        a b 30 180 20
-        b c 30 90 0
-        c a 42.43 226.8 -14
-        """,
-    )
-    expect run_command("trip.txt") == CommandResult {
-      stdout: """
-        3 shots, 102.43 m in all
-        3 stations: 1 fixed, 0 unplaced
-        1 loop: 1 bad
-
-        SUSPECT READINGS (likeliest first; the coordinates still use them as written)
-        1. probable: a to b, at trip.txt:3
-           Reversing bearing 180 to 0
-           closes loop 1: 56.37 m (39.4 sigma) becomes 0.01 m (0.0 sigma)
-
-        LOOPS (errors in meters, before adjustment; bad above 4 sigma)
-        loop  length   east   north    up  error     %  sigma       route
-           1  102.43  -0.01  -56.37  0.00  56.37  55.0   39.4  BAD  a b c a
-
-        STATIONS (meters)
-        station    east    north      up
-        a         0.000    0.000   0.000  fixed
-        b        11.995  -23.220  20.642
-        c        42.539    7.020  21.825
-
-        """,
-    }
-  })
-}
-
-test "a level or a vertical shot is never said to have been shot backward" with scenarios {
-  with_tool(() => {
-    (end, readings, is_said) = each(
-      ("9 0 0", "270 0", false),
-      ("9 0 0", "270 -0", false),
-      ("9 0 0", "270 0.1", true),
-      ("0 0 9", "- -90", false),
-      ("0 0 -9", "45 90", false),
-      ("0 0 -9", "45 89.9", true),
-    )
-    write_file("t", "*sd 0.05 1 1\n*fix a 0 0 0\n*fix b {end}\na b 9 {readings}")
-    printed = run_command("t").stdout
-    expect printed.contains("probable: a to b") and printed.contains("shot backward") == is_said
-  })
-}
-
-test "evidence says which other suspect it takes as corrected" with scenarios {
-  with_tool(() => {
-    write_file("three", "*sd 0.05 1 1\na b 12.65 180 18.4\nb c 9.06 90 -6.3\nc a 15.3 216.9 11.3")
-    write_file("four", "*sd 0.05 3 1\na d 5 0 0\nd b 8.06 0 29.7")
-    printed = run_command("three four").stdout
-    expect printed.contains("closes loop 2, with three:2 corrected: 6.00 m")
-    expect not printed.contains("UNEXPLAINED")
-  })
-}
-
-test "a loop isn't unexplained if its two reversals were each found by another loop"
-    with scenarios {
-  with_tool(() => {
-    two_wrong = "a b 12.65 180 18.4\nb x 6.4 38.7 0\nx c 7.14 135 -8\nc a 15.3 36.9 -11.3"
-    write_file("three", "*sd 0.05 1 1\n{two_wrong}")
-    write_file("four", "*sd 0.05 3 1\na d 5 0 0\nd b 8.06 0 29.7\nc e 12.37 180 -14\ne a 9 270 0")
-    printed = run_command("three four").stdout
-    expect printed.contains("3 loops: 3 bad")
-    expect printed.contains("probable: a to b") and printed.contains("probable: c to a")
-    expect not printed.contains("UNEXPLAINED")
   })
 }
 
