@@ -13,7 +13,7 @@ pub const entrance_trip = """
   a b 4 - -90
   """
 
-const later_trip = """
+pub const later_trip = """
   *sd 0.1 2 2
   c b 6 180 0
   x y 3 45 0
@@ -22,9 +22,9 @@ const later_trip = """
 // Runs the scene on a machine that has the program, and no files.
 pub fn with_tool(scene: fn()) { scenarios.run(main, autostart: false, scene) }
 
-fn failure(exit_code: u8, stderr: Str) -> CommandResult { CommandResult { exit_code, stderr } }
+pub fn failure(exit_code: u8, stderr: Str) -> CommandResult { CommandResult { exit_code, stderr } }
 
-fn copy_refusal(repeat: Str, original: Str) -> CommandResult {
+pub fn copy_refusal(repeat: Str, original: Str) -> CommandResult {
   failure(2, "caveloop: {repeat} is a copy of {original}: it has exactly the same shots\n")
 }
 
@@ -158,168 +158,6 @@ test "with no fixed station, nothing is placed" with scenarios {
     ran = run_command("two")
     expect ran.exit_code == 0 and ran.stdout.contains("4 stations: 0 fixed, 4 unplaced")
     expect ran.stdout.ends_with("No station could be placed. Give one a position with *fix.\n")
-  })
-}
-
-test "mistakes in any file are all listed, and there's no report" with scenarios {
-  with_tool(() => {
-    write_file("one", entrance_trip)
-    write_file("three", "*sd 1 1 1\na b 1 2 91")
-    write_file("four", "*fix entrance 0 0 0")
-    expect run_command("one three four") == failure(1, """
-      three:2: the inclination has to be from -90 to 90
-      four:1: this station already has a different position, from one:2
-
-      """)
-  })
-}
-
-const line_break_message = "the comment has an unusual line break in it, which could hide a line"
-
-test "a line break in a comment is pointed out, and no shot vanishes behind it" with scenarios {
-  with_tool(() => {
-    write_file("trip.txt", "*sd 0.05 1 1\n*fix a 0 0 0\na b 10 0 0 # cairn\u{2028}b a 15 180 0\n")
-    expect run_command("trip.txt") == failure(1, "trip.txt:3: {line_break_message}\n")
-
-    // Outside a comment, a form feed is only a space.
-    write_file("one.txt", "*sd 0.05 1 1\n*fix a 0 0 0\n\u{c}\na b 10 0 0\n")
-    write_file("two.txt", "# second trip\u{c}*sd 0.05 1 1\u{c}b a 15 180 0\n")
-    expect run_command("one.txt two.txt") == failure(1, "two.txt:1: {line_break_message}\n")
-  })
-}
-
-const splay_message = "a name of only - and . is for a splay shot, so put # before the line"
-
-test "each splay shot is pointed out, though a name may have - or . in it" with scenarios {
-  with_tool(() => {
-    walls = "*sd 0.05 1 1\n*fix a 0 0 0\na b 10 0 0\na - 1.5 90 0\nb - 2 270 0\n"
-    write_file("walls.txt", walls)
-    expect run_command("walls.txt")
-      == failure(1, "walls.txt:4: {splay_message}\nwalls.txt:5: {splay_message}\n")
-
-    dots = "*sd 0.05 1 1\n*fix -1 0 0 0\n-1 a.2 10 0 0\n.. a.2 1.5 90 0\n"
-    write_file("dots.txt", dots)
-    expect run_command("dots.txt") == failure(1, "dots.txt:4: {splay_message}\n")
-
-    // The message's advice works.
-    write_file("dots.txt", dots.replace("..", "#.."))
-    expect run_command("dots.txt").stdout.contains("2 stations: 1 fixed, 0 unplaced\n")
-  })
-}
-
-test "files that are missing, empty or repeated are refused" with scenarios {
-  with_tool(() => {
-    write_file("one", entrance_trip)
-    write_file("two", later_trip)
-    write_file("empty", "# nothing yet")
-    expect run_command("empty") == failure(1, "caveloop: the notes have no shots in them\n")
-    expect run_command("x") == failure(2, "caveloop: \"x\": no such file or folder\n")
-    expect run_command("one two ./one") == failure(2, "caveloop: ./one was given twice\n")
-    expect run_command("").exit_code == 2
-    expect run_command("--help").stdout.contains("usage")
-  })
-}
-
-const trip_to_copy = "*fix e 0 0 0\n*sd 0.05 1 1\ne a 10.00 90 -5\na b 8.50 10.5 2\n"
-
-test "a copy of a trip is refused, with no report and no maps" with scenarios {
-  with_tool(() => {
-    write_file("trip.txt", trip_to_copy)
-    write_file(
-      "backup.txt",
-      """
-        # saved on Sunday
-        *sd 0.1 2 2
-        *declination 1
-
-        e   a  10   90.0  -5   # wet
-        a   b  8.5  10.50  2
-        """,
-    )
-    expect run_command("trip.txt backup.txt") == copy_refusal("backup.txt", "trip.txt")
-    expect read_file("maps/overhead.svg") is none and read_file("maps/side.svg") is none
-  })
-}
-
-test "a file is refused just if it has an earlier one's shots, however each is written" (seed: u32)
-    with scenarios {
-  with_tool(() => {
-    var rng = random.new(seed)
-    for _ in 0..5 {
-      drawn = trips.draw(edit rng)
-      for index, rows in drawn { write_file("trip{index}", trips.written(edit rng, rows)) }
-      ran = run_command(List.filled_by(drawn.size, index => "trip{index}").join(" "))
-      match trips.first_copy(drawn) {
-        some((repeat, original)) => expect ran == copy_refusal("trip{repeat}", "trip{original}")
-        none => expect ran.exit_code == 0
-          and ran.stdout.starts_with("{drawn.sum(rows => rows.size)} shot")
-      }
-    }
-  })
-}
-
-test "a bearing of 360 in place of 0 is a changed reading" with scenarios {
-  with_tool(() => {
-    for bearing in [0, 360] {
-      write_file("north{bearing}", "*sd 0.05 1 1\na b 10 {bearing} 0")
-    }
-
-    expect run_command("north0 north360").stdout.starts_with("2 shots")
-  })
-}
-
-test "mistakes are reported in place of a copy, whether they come before it or after"
-    with scenarios {
-  with_tool(() => {
-    write_file("one", entrance_trip)
-    write_file("backup", entrance_trip)
-    write_file("three", "*sd 1 1 1\na b 1 2 91")
-    expect run_command(each("three one backup", "one backup three"))
-      == failure(1, "three:2: the inclination has to be from -90 to 90\n")
-  })
-}
-
-test "files with no shots aren't copies, and a trip with one reading changed is a resurvey"
-    with scenarios {
-  with_tool(() => {
-    for name in ["gps1.txt", "gps2.txt"] { write_file(name, "*fix e 0 0 0\n") }
-    trip = trip_to_copy.trim_prefix("*fix e 0 0 0\n")
-    write_file("trip.txt", trip)
-    write_file("again.txt", trip.replace("8.50", "8.56"))
-    expect run_command("gps1.txt gps2.txt trip.txt again.txt") == CommandResult {
-      stdout: """
-        4 shots, 37.06 m in all
-        3 stations: 1 fixed, 0 unplaced
-        2 loops: 0 bad
-
-        LOOPS (errors in meters, before adjustment; bad above 4 sigma)
-        loop  length   east  north    up  error    %  sigma      route
-           1   17.06  -0.01  -0.06  0.00   0.06  0.4    0.8  ok  a b a
-           2   20.00   0.00   0.00  0.00   0.00  0.0    0.0  ok  e a e
-
-        STATIONS (meters)
-        station    east  north      up
-        e         0.000  0.000   0.000  fixed
-        a         9.962  0.000  -0.872
-        b        11.515  8.382  -0.574
-
-        """,
-    }
-  })
-}
-
-test "numbers that the arithmetic can't cope with give an error, and no coordinates"
-    with scenarios {
-  with_tool(() => {
-    write_file("one", entrance_trip)
-    extreme = each(
-      "*sd 1 1 1\nb c 1e300 0 0",
-      "*sd 1e-200 1e-200 1e-200\nb c 1 0 0",
-      "*sd 1 1e200 1\nb c 2 0 0",
-    )
-    write_file("three", extreme)
-    ran = run_command("one three")
-    expect ran.exit_code == 1 and ran.stdout == "" and ran.stderr.contains("too extreme")
   })
 }
 
