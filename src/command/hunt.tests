@@ -375,3 +375,49 @@ test "the name is spelled as on the shot's line, and its ties don't count among 
       """,
   )
 }
+
+test "a hunt in an unplaced passage offers a station, and gives the *same line to check"
+    with scenarios {
+  with_tool(() => {
+    write_file(
+      "t.txt",
+      """
+        *sd 0.05 1 1
+        a b 10 0 2
+        b c 10 90 -3
+        c a 14.14 225 0.7
+        w x 10 270 1
+        x a 14.15 135 -2.1
+        *same w c
+        """,
+    )
+    expect run_command("t.txt --hunt") == CommandResult {
+      stdout: """
+        5 shots, 58.29 m in all
+        4 stations: 0 fixed, 4 unplaced
+        2 loops: 1 bad
+
+        HUNT (worst first; each stretch is set aside before the next)
+        1. 10.01 m (49.6 sigma) in t.txt:5-6
+           c to x, at t.txt:5: station c to b leaves 0.1 sigma
+              check the *same for w first: t.txt:7
+           c to x, at t.txt:5: tape 10 to 20.01 leaves 0.7 sigma
+
+        UNEXPLAINED BAD LOOPS (check their distances, station names, fixes and *sd lines)
+        No single reversal accounts for loop 1.
+
+        UNPLACED PASSAGES (nothing joins them to a fixed station)
+        t.txt:2: 5 shots, 58.29 m
+          stations: a b c x
+
+        LOOPS (errors in meters, before adjustment; bad above 4 sigma)
+        loop  length    east  north    up  error     %  sigma       route
+           1   38.29  -10.00   0.00  0.52  10.01  26.1   39.0  BAD  c a x c
+           2   34.14   -0.01   0.00  0.00   0.01   0.0    0.1  ok   a b c a
+
+        No station could be placed. Give one a position with *fix.
+
+        """,
+    }
+  })
+}

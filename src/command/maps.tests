@@ -56,3 +56,15 @@ test "maps that can't be saved are an error" with scenarios {
     expect read_file("two") == later_trip
   })
 }
+
+test "neither map is saved if one would overwrite the only notes" with scenarios {
+  with_tool(() => {
+    notes = "*sd 0.05 1 1\n*fix a 0 0 0\na b 10 0 0\n"
+    write_file("side.svg", notes)
+    expect run_command("side.svg --maps .") == failure(
+      2,
+      "caveloop: a map would overwrite the notes, so choose another folder with --maps\n",
+    )
+    expect read_file("side.svg") == notes and read_file("overhead.svg") is none
+  })
+}

@@ -75,3 +75,19 @@ test "numbers that the arithmetic can't cope with give an error, and no coordina
     expect ran.exit_code == 1 and ran.stdout == "" and ran.stderr.contains("too extreme")
   })
 }
+
+test "each file needs its own *sd, and only its first shot is pointed out for that" with scenarios {
+  with_tool(() => {
+    write_file("one.txt", "*sd 0.05 1 1\n*fix a 0 0 0\na b 10 0 0\n")
+    write_file("two.txt", "# no deviations yet\nb c 5 90 0\nc d 5 90 0\n")
+    expect run_command("one.txt two.txt")
+      == failure(1, "two.txt:2: put *sd TAPE COMPASS CLINO above this file's first shot\n")
+  })
+}
+
+test "a file is given twice, however its path is spelled" with scenarios {
+  with_tool(() => {
+    write_file("t.txt", "*sd 0.05 1 1\n*fix a 0 0 0\na b 10 0 0\n")
+    expect run_command("t.txt ./t.txt") == failure(2, "caveloop: ./t.txt was given twice\n")
+  })
+}

@@ -123,3 +123,30 @@ test "a reader that goes away ends the tool with 141" with scenarios {
     expect process.wait_for_exit(1m) == 141
   })
 }
+
+test "a byte order mark, CR LF and a retyped accent don't show in the report" with scenarios {
+  with_tool(() => {
+    write_file(
+      "t.txt",
+      "\u{feff}*sd 0.05 1 1\r\n*fix H\u{f6}hle 0 0 0\r\n"
+        + "H\u{f6}hle b 10 30 -4\r\nb Ho\u{308}hle 10.08 211 4.5\r\n",
+    )
+    expect run_command("t.txt") == CommandResult {
+      stdout: """
+        2 shots, 20.08 m in all
+        2 stations: 1 fixed, 0 unplaced
+        1 loop: 0 bad
+
+        LOOPS (errors in meters, before adjustment; bad above 4 sigma)
+        loop  length   east  north    up  error    %  sigma      route
+           1   20.08  -0.19   0.03  0.09   0.21  1.1    1.4  ok  H\u{f6}hle b H\u{f6}hle
+
+        STATIONS (meters)
+        station   east  north      up
+        H\u{f6}hle    0.000  0.000   0.000  fixed
+        b        5.085  8.625  -0.746
+
+        """,
+    }
+  })
+}

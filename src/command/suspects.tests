@@ -160,3 +160,88 @@ test "a loop isn't unexplained if its two reversals were each found by another l
     expect not printed.contains("UNEXPLAINED")
   })
 }
+
+test "a loop in an unplaced passage has its suspect too" with scenarios {
+  with_tool(() => {
+    write_file(
+      "t.txt",
+      """
+        *sd 0.05 1 1
+        a b 12.65 0 18.4
+        b c 9.06 90 -6.3
+        a c 15.3 216.9 -11.3
+        x y 4 - -90
+        """,
+    )
+    expect run_command("t.txt") == CommandResult {
+      stdout: """
+        4 shots, 41.01 m in all
+        5 stations: 0 fixed, 5 unplaced
+        1 loop: 1 bad
+
+        SUSPECT READINGS (likeliest first; the coordinates still use them as written)
+        1. probable: a to c, at t.txt:4
+           Reversing bearing 216.9 to 36.9 and flipping inclination -11.3 to 11.3
+           closes loop 1: 30.60 m (159.7 sigma) becomes 0.01 m (0.0 sigma)
+
+        UNPLACED PASSAGES (nothing joins them to a fixed station)
+        t.txt:2: 3 shots, 37.01 m
+          stations: a b c
+        t.txt:5: 1 shot, 4.00 m
+          stations: x y
+
+        LOOPS (errors in meters, before adjustment; bad above 4 sigma)
+        loop  length   east  north    up  error     %  sigma       route
+           1   37.01  18.01  24.00  6.00  30.60  82.7  159.7  BAD  a b c a
+
+        No station could be placed. Give one a position with *fix.
+
+        """,
+    }
+  })
+}
+
+test "evidence shows a loop that stays bad, until a second suspect closes it" with scenarios {
+  with_tool(() => {
+    write_file(
+      "one.txt",
+      """
+        *sd 0.05 1 1
+        *fix a 0 0 0
+        a b 12.65 180 18.4
+        b c 9.06 90 -6.3
+        c a 15.3 216.9 11.3
+        """,
+    )
+    write_file("two.txt", "*sd 0.05 3 1\na d 5 0 0\nd b 8.06 0 29.7\n")
+    expect run_command("one.txt two.txt") == CommandResult {
+      stdout: """
+        5 shots, 50.07 m in all
+        4 stations: 1 fixed, 0 unplaced
+        2 loops: 2 bad
+
+        SUSPECT READINGS (likeliest first; the coordinates still use them as written)
+        1. probable: a to b, at one.txt:3
+           Reversing bearing 180 to 0
+           closes loop 1: 24.00 m (179.4 sigma) becomes 0.00 m (0.0 sigma)
+           leaves loop 2 bad: 24.74 m (120.7 sigma) becomes 6.00 m (16.2 sigma)
+        2. probable: c to a, at one.txt:5
+           Flipping inclination 11.3 to -11.3
+           closes loop 2, with one.txt:3 corrected: 6.00 m (16.2 sigma) becomes 0.01 m (0.0 sigma)
+
+        LOOPS (errors in meters, before adjustment; bad above 4 sigma)
+        loop  length  east   north    up  error     %  sigma       route
+           1   25.71  0.00  -24.00  0.00  24.00  93.4  179.4  BAD  a b d a
+           2   37.01  0.00  -24.00  6.00  24.74  66.8  120.7  BAD  a b c a
+
+        STATIONS (meters)
+        station    east   north      up
+        a         0.000   0.000   0.000  fixed
+        b         7.038  -3.898  14.150
+        c        15.979   7.489   7.539
+        d         2.377   1.380   0.628
+
+        """,
+    }
+  })
+}

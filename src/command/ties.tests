@@ -262,3 +262,12 @@ test "the drawn caves have plenty of changes of station, with *same lines to che
     expect checks > 20 and reports.count(": station ") - checks > 5
   })
 }
+
+test "tied names can't be fixed in different places, even from different files" with scenarios {
+  with_tool(() => {
+    write_file("one.txt", "*sd 0.05 1 1\n*fix a 0 0 0\na b 10 0 0\n*same a gate\n")
+    write_file("gps.txt", "*fix gate 0 0 1\n")
+    expect run_command("one.txt gps.txt")
+      == failure(1, "gps.txt:1: this station already has a different position, from one.txt:2\n")
+  })
+}
