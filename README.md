@@ -103,7 +103,7 @@ coordinates. A loop's *sigma* is its error divided by what your instruments woul
 in that direction, and it's *bad* above 4. A route between two fixed stations counts as a loop.
 
 For every shot that's on a loop, the most certain loop through it is listed. That's the one with the
-least total of its shots' variances, east, north and up together, or any one of those that tie. More
+least total of its shots' variances, east, north and up together, or any one of those that are equal. More
 loops are added if they're needed to make a full set: every loop is listed or is a sum of listed ones
 that are each at least as certain, and no listed loop is a sum of the others. So a rough trip that
 cuts across a good loop only takes its place if it makes loops that are as certain as that one.
@@ -285,5 +285,5 @@ With a `*same` line for every shot, a large branching cave takes about 40% longe
 
 A hunt fits the cave again for each stretch. With ten blunders in 20,000 shots, it takes about a second
 in a branching cave, and 20 to 30 in a maze, where chance fills out the 20 stretches. A maze of three
-levels that are joined at every station takes about 50. It's slower if many junctions are tied by shots
+levels that are joined at every station takes about 50. It's slower if many junctions are joined by shots
 some 100,000 times as exact as their loops, since each of those needs a fit of its own.

@@ -190,13 +190,13 @@ fn model_equations(shot: survey.Shot) -> List<([F64; 3], F64)> {
   sd = shot.reading.uncertainty
   b = shot.reading.bearing.to_radians()
   i = shot.reading.inclination.to_radians()
-  tilt = tape * sd.clino.to_radians()
-  swing = max(tape * i.cos() * sd.compass.to_radians(), 0.2 * tilt)
-  along = max(sd.tape, max(0.2 * swing, 0.2 * tilt))
+  above = tape * sd.clino.to_radians()
+  across = max(tape * i.cos() * sd.compass.to_radians(), 0.2 * above)
+  along = max(sd.tape, max(0.2 * across, 0.2 * above))
   [
     ([b.sin() * i.cos() / along, b.cos() * i.cos() / along, i.sin() / along], tape / along),
-    ([b.cos() / swing, -b.sin() / swing, 0.0], 0.0),
-    ([-b.sin() * i.sin() / tilt, -b.cos() * i.sin() / tilt, i.cos() / tilt], 0.0),
+    ([b.cos() / across, -b.sin() / across, 0.0], 0.0),
+    ([-b.sin() * i.sin() / above, -b.cos() * i.sin() / above, i.cos() / above], 0.0),
   ]
 }
 

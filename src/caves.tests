@@ -48,7 +48,8 @@ pub fn random_notes(seed: u32) -> Text {
 
 // Makes the notes of a cave of up to 60 shots, in any order, from trips whose instruments are very
 // unlike. It has passages of several shots, resurveyed shots, and any number of fixed stations and
-// pieces. Lengths and deviations come from short lists, so loops often tie. Loops don't close.
+// pieces. Lengths and deviations come from short lists, so loops are often equally certain.
+// Loops don't close.
 pub fn mixed_notes(seed: u32) -> Text {
   var rng = random.new(seed), lines = List<Text>()
   junctions = rng.between(2, 14)

@@ -26,10 +26,10 @@ pub fn find_changes(cave: Survey, ring: Ring) -> List<Change> {
     every change in result { not (change.sigmas > 4.0) }
   }
 
-  is_tie_in = find_tie_ins(cave)
+  is_replaceable = find_replaceable(cave)
   var found = List<Change>()
   for turn, shot in ring.shots {
-    for (correction, misfit) in trials(cave, ring, turn, is_tie_in) {
+    for (correction, misfit) in trials(cave, ring, turn, is_replaceable) {
       if not misfit.is_bad() {
         found.push(Change { shot, correction, sigmas: misfit.sigmas })
       }
@@ -42,7 +42,7 @@ pub fn find_changes(cave: Survey, ring: Ring) -> List<Change> {
 
 // Whether each station may be replaced: it's fixed, has three or more shots, or has shots in two
 // files. That's in the whole notes, whatever has been set aside.
-fn find_tie_ins(cave: Survey) -> List<Bool> {
+fn find_replaceable(cave: Survey) -> List<Bool> {
   shots_at = network.shots_by_station(cave)
   List.filled_by(cave.stations.size, station => {
     cave.stations[station].fix is not none or match shots_at[station] {
@@ -54,7 +54,12 @@ fn find_tie_ins(cave: Survey) -> List<Bool> {
 }
 
 // Each correction of the shot at this turn, with the misfit that it would leave.
-fn trials(cave: Survey, ring: Ring, turn: Size, is_tie_in: [Bool]) -> List<(Correction, Closure)> {
+fn trials(
+  cave: Survey,
+  ring: Ring,
+  turn: Size,
+  is_replaceable: [Bool],
+) -> List<(Correction, Closure)> {
   shot = cave.shots[ring.shots[turn]]
   written = shot.reading
   fitted = ring.across(cave, turn)
@@ -70,11 +75,12 @@ fn trials(cave: Survey, ring: Ring, turn: Size, is_tie_in: [Bool]) -> List<(Corr
   }
 
   tried.push((:swap, Estimate { ..fitted, step: -fitted.step }.misfit(written)))
-  if is_tie_in[shot.from] and ring.nearest(cave, turn, shot.to, -written.offset()) is some(from) {
+  if is_replaceable[shot.from]
+      and ring.nearest(cave, turn, shot.to, -written.offset()) is some(from) {
     tried.push((:first_station(from), ring.between(turn, from, shot.to).misfit(written)))
   }
 
-  if is_tie_in[shot.to] and ring.nearest(cave, turn, shot.from, written.offset()) is some(to) {
+  if is_replaceable[shot.to] and ring.nearest(cave, turn, shot.from, written.offset()) is some(to) {
     tried.push((:second_station(to), ring.between(turn, shot.from, to).misfit(written)))
   }
 

@@ -4,7 +4,8 @@ import ./books { Book, Entry }
 import ./hunt
 import ./model
 
-// One way to change a shot. It has several outcomes if the fit is at a tie, or has no direction.
+// One way to change a shot. It has several outcomes if the fit is halfway between them, or has no
+// direction.
 type Trial { kind: Int, outcomes: List<Entry> }
 
 // The multiples of `step` thousandths that a number could round to, if it may be out by `slack`.
@@ -45,7 +46,7 @@ fn may_replace(book: Book, station: Size) -> Bool {
     or Set.of(shots.map(entry => entry.file)).size >= 2
 }
 
-// The stations that tie as nearest to where the shot, times `sign`, leads from `kept`.
+// The nearest station to where the shot, times `sign`, leads from `kept`, and any that are as near.
 fn model_nearest(
   others: Book,
   fit: model.Fitted,

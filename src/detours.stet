@@ -194,7 +194,7 @@ fn Finder.advance(edit self, side: Size, edit best: Reached?) {
 }
 
 // If rounding hides some shots' variances, the best way round may pass both nodes of a place. The
-// stretch between those goes through the gate too, so this returns the first such stretch.
+// part of the walk between those goes through the gate too, so this returns the first such part.
 fn Finder.first_loop_in(self, walk: [Size]) -> Circuit {
   var place = @ends[walk[walk.size - 1]].0, left_at = Map<Int, Size>()
   for index, shot in walk {

@@ -41,9 +41,9 @@ test "it stops after 20, and only says that more remain if there would be anothe
   expect found.ending == if count > 20 { :more_remain } else { :none_remain }
 }
 
-test "a very exact tie can be the worst, or be on its stretch" {
-  tie = "*sd {each("1e-4", "1e-6", "1e-7")} 1 1\nb c 0 0 0"
+test "a very exact shot of length 0 can be the worst, or be on its stretch" {
+  exact = "*sd {each("1e-4", "1e-6", "1e-7")} 1 1\nb c 0 0 0"
   sides = "*fix a 500000 5400000 1000\na b 10 0 0\na c 11 0 0\n"
-  expect hunted(cave_of(sides + tie)).findings.map(each => each.stretch) == [[0, 1, 2]]
-  expect hunted(cave_of(sides + sides + tie)).findings.map(each => each.stretch) == [[4]]
+  expect hunted(cave_of(sides + exact)).findings.map(each => each.stretch) == [[0, 1, 2]]
+  expect hunted(cave_of(sides + sides + exact)).findings.map(each => each.stretch) == [[4]]
 }

@@ -57,7 +57,7 @@ fn expect_one_fit_matches(seed: u32) {
   }
 }
 
-test "a tie has its loop's sigma, however exact it is and however far from the origin" {
+test "a shot of length 0 has its loop's sigma, however exact and however far from the origin" {
   cave = cave_of("""
     *fix a {each("0 0 0", "500000 5400000 1000")}
     a b 30 20 5

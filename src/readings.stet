@@ -22,23 +22,24 @@ pub data Reading {
 // The step from a shot's first station to its second.
 pub fn Reading.offset(self) -> Vector { direction(@heading(), @inclination) * @tape }
 
-// How far off `offset` may be. The tape's error lies along the shot, the clinometer's tilts it, and
-// the compass's swings it sideways. Those are its three deviations: `stretch`, `tilt` and `swing`.
+// How far off `offset` may be. The tape gives the deviation along the shot, the clinometer the one
+// above it, and the compass the one across it.
 pub fn Reading.covariance(self) -> Matrix {
   if @has_no_direction() {
     return Matrix.identity() * (@uncertainty.tape * @uncertainty.tape)
   }
 
-  covariance_along(direction(@heading(), @inclination) * @stretch())
-    + covariance_along(direction(@heading(), @inclination + 90.0) * @tilt())
-    + covariance_along(direction(@heading() + 90.0, 0.0) * @swing())
+  covariance_along(direction(@heading(), @inclination) * @deviation_along())
+    + covariance_along(direction(@heading(), @inclination + 90.0) * @deviation_above())
+    + covariance_along(direction(@heading() + 90.0, 0.0) * @deviation_across())
 }
 
 // The variances of `offset` east, north and up, together. That's the same along any three square
 // axes, and the shot's own give a total that reversing a reading can't change, even by rounding.
 pub fn Reading.variance(self) -> F64 {
   if @has_no_direction() { return 3.0 * (@uncertainty.tape * @uncertainty.tape) }
-  @stretch() * @stretch() + @tilt() * @tilt() + @swing() * @swing()
+  (along, above, across) = (@deviation_along(), @deviation_above(), @deviation_across())
+  along * along + above * above + across * across
 }
 
 // A shot that's lost in the tape's own error only says "about the same place".
@@ -46,20 +47,22 @@ fn Reading.has_no_direction(self) -> Bool { @tape <= @uncertainty.tape }
 
 // A shot is at most five times as certain along its length as it is sideways. If it were much
 // stiffer, the fit would swing a station far out to the side to save a little length.
-fn Reading.stretch(self) -> F64 { max(@uncertainty.tape, max(@tilt(), @swing()) / 5.0) }
+fn Reading.deviation_along(self) -> F64 {
+  max(@uncertainty.tape, max(@deviation_above(), @deviation_across()) / 5.0)
+}
 
-fn Reading.tilt(self) -> F64 { @tape * @uncertainty.clino.to_radians() }
+fn Reading.deviation_above(self) -> F64 { @tape * @uncertainty.clino.to_radians() }
 
 // The compass can't swing a plumbed shot, but the line may hang off true in any direction. Any
 // other shot is at most five times as certain across it as above it, for the same reason as along.
-fn Reading.swing(self) -> F64 {
-  claim not (result < @tilt() / 5.0)
+fn Reading.deviation_across(self) -> F64 {
+  claim not (result < @deviation_above() / 5.0)
 
   // Subtracting from 90 would misjudge a shot that's at the limit, since 90.0 - 89.8 is above 0.2.
   is_plumbed = @inclination.abs() + @uncertainty.clino >= 90.0
   level_length = @tape * @inclination.to_radians().cos()
-  if is_plumbed { return @tilt() }
-  max(level_length * @uncertainty.compass.to_radians(), @tilt() / 5.0)
+  if is_plumbed { return @deviation_above() }
+  max(level_length * @uncertainty.compass.to_radians(), @deviation_above() / 5.0)
 }
 
 // The ways to get a shot backward. It's `both` if the shot was sighted from its far end.

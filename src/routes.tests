@@ -65,7 +65,7 @@ test "a large maze's loops are its cells, in any order and with any backsights" 
   expect sizes.sorted() == List.filled(lines.size - 760, 2) + List.filled(361, 4)
 }
 
-test "loops that tie aren't all listed if one is a sum of the others" {
+test "equally certain loops aren't all listed if one is a sum of the others" {
   expect loops_in("", ["a b", "a b", "a b"]).size == 2
   expect loops_in("", ["a b", "a c", "a d", "b c", "b d", "c d"]).size == 3
 }
@@ -101,7 +101,7 @@ test "the loops are real and independent, and there are no others" (seed: u32) {
     expect ends[0] == ends[1] or ends.all(end => cave.stations[end].fix is not none)
   }
 
-  // Each shot either ties down one more station, or closes one more loop.
+  // Each shot either places one more station, or closes one more loop.
   free_ends = cave.shots.map(shot => {
     [shot.from, shot.to].sum(end => if cave.stations[end].fix is none { u64(1) << end } else { 0 })
   })

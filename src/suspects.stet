@@ -26,14 +26,15 @@ pub data Suspect {
   verdict: Verdict = :possible,
 }
 
-// A score is a drop in squared sigmas, which is twice the log of a likelihood ratio. A loop with a
-// second blunder in it is wildly off whatever is done about the first, so each loop's part is
-// capped. Otherwise its swings would drown out the loops that really close.
-const max_misfit = 2.0 * max_good_sigmas * max_good_sigmas
+// A loop's badness is its sigma squared, and a suspect's score is the drop in that, which is twice
+// the log of a likelihood ratio. A loop with a second blunder in it is wildly off whatever is done
+// about the first, so badness is capped. Otherwise that loop would drown out those that really
+// close.
+const max_badness = 2.0 * max_good_sigmas * max_good_sigmas
 
 // Among a long loop's many shots, some reversal often scrapes under the limit by luck. A real one
 // leaves an honest loop, and 19 in 20 of those are under 8 squared sigmas.
-const convincing_score = max_misfit - 8.0
+const convincing_score = max_badness - 8.0
 const clear_lead = 4.0  // about 7 to 1
 
 // A loop that a shot is on, and which way it passes through.
@@ -238,7 +239,7 @@ fn examine(cave: Survey, shot: Size, crossings: [Crossing], current: [Supposed])
 
     // Blaming both readings has to fit clearly better than blaming one.
     penalty = if reversal is :both { clear_lead } else { 0.0 }
-    score = evidence.sum(each => misfit(each.before) - misfit(each.after)) - penalty
+    score = evidence.sum(each => badness(each.before) - badness(each.after)) - penalty
     if best is some(known) and known.score >= score { continue }
     may_be_backward = reversal is not :both and fits_backward(written, crossings, evidence)
     best = Suspect { shot, reversal, evidence, score, may_be_backward }
@@ -262,7 +263,7 @@ fn fits_backward(written: Reading, crossings: [Crossing], evidence: [Evidence]) 
   true
 }
 
-fn misfit(closure: Closure) -> F64 { min(closure.sigmas * closure.sigmas, max_misfit) }
+fn badness(closure: Closure) -> F64 { min(closure.sigmas * closure.sigmas, max_badness) }
 
 // A suspect is probable if it's convincing, and clearly ahead on each loop that it closes, and one
 // of those loops has no other such suspect on it.

@@ -186,7 +186,7 @@ test "a suggested angle is never 360 or -0" with scenarios {
   })
 }
 
-test "a hunt finds a trip that was tied in to the wrong station" with scenarios {
+test "a hunt finds a trip that was joined to the wrong station" with scenarios {
   with_tool(() => {
     write_file(
       "one.txt",
