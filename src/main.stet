@@ -170,8 +170,8 @@ fn run(options: Options) {
     fail Failure.write_failed("the maps weren't saved: {e}")
   }
 
-  for (name, source) in cave.unused_names() {
-    io.print_error("{source}: no shot or *fix uses {name}")
+  for mention in cave.ties.unused() {
+    io.print_error("{mention.source}: no shot or *fix uses {mention.name}")
   }
 
   io.with_stdout(add => add(results.report)) catch e {

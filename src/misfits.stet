@@ -6,6 +6,7 @@ import ./closures { Closure }
 import ./geometry { Matrix, Vector, inverse_root, zero_vector }
 import ./network
 import ./readings { Reading }
+import ./sources
 import ./sparse
 import ./survey { Fix, Survey }
 
@@ -14,7 +15,7 @@ import ./survey { Fix, Survey }
 pub fn fit_of(cave: Survey, shots: [Size]) -> Fit {
   var kept = cave.with_only(shots)
   for passage in network.unplaced_passages(kept, network.place(kept)) {
-    pin = Fix { position: zero_vector, source: survey.Source { file: "", line: 0 } }
+    pin = Fix { position: zero_vector, source: sources.Source { file: "", line: 0 } }
     kept.add_fix(cave.stations[passage.stations[0]].name, pin) catch _ { panic("it's unplaced") }
   }
 

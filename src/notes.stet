@@ -3,7 +3,10 @@ import unicode
 import vectors { vec3 }
 import ./geometry { Vector }
 import ./readings { Bearing, Declination, Deviation, Distance, Inclination, Reading, Uncertainty }
-import ./survey { Fix, Source, Survey, Tie }
+import ./sources { Source }
+import ./station_names { name_key }
+import ./survey { Fix, Survey }
+import ./ties { Tie }
 
 pub table Problem     | message: Str {
   not_utf8            | "the line isn't UTF-8 text"
@@ -245,14 +248,14 @@ fn check_characters(word: Str) {
 
 fn check_name(name: Str) {
   if name.starts_with("*") { fail Problem.bad_name }
-  if survey.name_key(name).bytes.all(byte => byte is '-' | '.') { fail Problem.splay }
+  if name_key(name).bytes.all(byte => byte is '-' | '.') { fail Problem.splay }
 }
 
 fn parse_tie(words: [Str]) -> (Text, Text) {
   [_, first, second] = words else fail Problem.bad_tie
   check_name(first)
   check_name(second)
-  if survey.name_key(first) == survey.name_key(second) { fail Problem.bad_tie }
+  if name_key(first) == name_key(second) { fail Problem.bad_tie }
   (first, second)
 }
 

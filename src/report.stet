@@ -8,7 +8,8 @@ import ./hunt { Hunt }
 import ./network { Passage }
 import ./readings { Reading, Reversal }
 import ./routes
-import ./survey { Shot, Source, Station, Survey }
+import ./sources { Source }
+import ./survey { Shot, Station, Survey }
 import ./suspects { Evidence, Suspect }
 
 pub fn write(cave: Survey, found: Analysis, hunted: Hunt?) -> Text {
@@ -51,17 +52,12 @@ const max_changes_shown = 5
 
 fn hunt_section(cave: Survey, hunted: Hunt) -> Text {
   var text = "HUNT (worst first; each stretch is set aside before the next)\n"
-  ties = cave.ties_by_key()
   for rank, finding in hunted.findings {
     lines = line_ranges(cave, finding.stretch)
     text.add("{rank + 1}. {describe_error(finding.misfit)} in {lines}\n")
     for change in finding.changes.first_items(max_changes_shown) {
       text.add("   {describe_change(cave, change)}\n")
-      if replaced_name(cave, change) is some(name)
-          and ties.get(survey.name_key(name)) is some(sources) {
-        places = sources.map(source => "{source}").join(" ")
-        text.add("      check the *same for {name} first: {places}\n")
-      }
+      text.add(ties_to_check(cave, change))
     }
 
     hidden = finding.changes.size - max_changes_shown
@@ -112,6 +108,17 @@ fn describe_change(cave: Survey, change: Change) -> Text {
   }
 
   "{describe_shot(cave, shot)}: {correction} leaves {fixed_point(change.sigmas, 1)} sigma"
+}
+
+// A wrong station may come from a wrong *same. This is empty if there's none to check.
+fn ties_to_check(cave: Survey, change: Change) -> Text {
+  name = replaced_name(cave, change) else return ""
+  lines = cave.ties.lines_with(name).map(source => "{source}")
+  if lines.is_empty() {
+    ""
+  } else {
+    "      check the *same for {name} first: {lines.join(" ")}\n"
+  }
 }
 
 // The name that a change of station would replace, as the shot's line spells it.
