@@ -3,23 +3,18 @@
 // The shot and that fit are two ways between its stations, so its misfit is a loop's closure.
 import ./adjustment { Bend, Fit }
 import ./closures { Closure }
-import ./geometry { Matrix, Vector, inverse_root, zero_vector }
+import ./geometry { Matrix, Vector, inverse_root }
 import ./network
 import ./readings { Reading }
-import ./sources
 import ./sparse
-import ./survey { Fix, Survey }
+import ./survey { Survey }
 
 // Fits just these shots. Each unplaced passage is pinned at one station, which doesn't bend it. So
 // every station has a position, but two can only be compared if the shots or the fixes join them.
 pub fn fit_of(cave: Survey, shots: [Size]) -> Fit {
-  var kept = cave.with_only(shots)
-  for passage in network.unplaced_passages(kept, network.place(kept)) {
-    pin = Fix { position: zero_vector, source: sources.Source { file: "", line: 0 } }
-    kept.add_fix(cave.stations[passage.stations[0]].name, pin) catch _ { panic("it's unplaced") }
-  }
-
-  adjustment.best_fit(kept)
+  kept = cave.with_only(shots)
+  unplaced = network.unplaced_passages(kept, network.place(kept))
+  adjustment.best_fit(kept, pinned: Set.of(unplaced.map(passage => passage.stations[0])))
 }
 
 // What a fit gives for the step from one station to another.

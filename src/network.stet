@@ -1,6 +1,6 @@
 // Follows the shots from station to station, to find what's connected to what.
 import graph
-import ./geometry { Vector }
+import ./geometry { Vector, zero_vector }
 import ./survey { Survey }
 
 // Every fixed station is exactly where the notes put it.
@@ -39,18 +39,21 @@ pub spec fn invents_nothing(cave: Survey, positions: [Vector?]) -> Bool {
 
 // Gives each station a position by following one route to it from a fixed station, with no
 // adjustment. A station that no route reaches has none.
-pub fn place(cave: Survey) -> List<Vector?> {
+//
+// Routes also start from the `pinned` stations, which are put at the origin unless they're fixed.
+pub fn place(cave: Survey, pinned: Set<Size> = Set()) -> List<Vector?> {
   claim keeps_fixes(cave, result)
   claim follows_every_shot(cave, result)
-  claim invents_nothing(cave, result)
+  claim if pinned.is_empty() { invents_nothing(cave, result) }
 
   exits = shots_by_station(cave)
   var positions = List<Vector?>(), waiting = List<Size>()
   for index, station in cave.stations {
     invariant every at in 0..index { positions[at] is none or waiting.has(at) }
 
-    positions.push(station.fix?.position)
-    if station.fix is not none { waiting.push(index) }
+    pin: Vector? = if pinned.has(index) { zero_vector } else { none }
+    positions.push(station.fix?.position else pin)
+    if positions[index] is not none { waiting.push(index) }
   }
 
   while waiting.pop() is some(here) {
