@@ -8,11 +8,14 @@ import ./station_names { name_key }
 import ./survey { Fix, Survey }
 import ./ties { Tie }
 
+const line_break_message = "the comment has an unusual line break in it, which could hide a line"
+
 pub table Problem     | message: Str {
   not_utf8            | "the line isn't UTF-8 text"
   unprintable         | "the line has a control character in it"
   invisible           | "the line has an invisible character or an unusual space in it"
-  line_break          | "the comment has an unusual line break in it, which could hide a line"
+  line_break          | line_break_message
+  line_break_after_sd | line_break_message
   bad_shot            | "expected a shot: FROM TO TAPE BEARING INCLINATION"
   bad_name            | "a station's name can't begin with *"
   splay               | "a name of only - and . is for a splay shot, so put # before the line"
@@ -30,6 +33,27 @@ pub table Problem     | message: Str {
 
 pub data File { name: Text, contents: List<u8> }
 pub data Mistake { source: Source, message: Text }
+
+// One file's mistakes so far.
+type Mistakes { found: List<Mistake> = [], has_blamed_sd: Bool = false }
+  claim if @has_blamed_sd { not @found.is_empty() }
+
+// A missing or wrong *sd spoils every shot below it, but it's only one mistake. So those shots
+// aren't pointed out for it once the *sd has been blamed.
+fn Mistakes.add_problem(edit self, source: Source, problem: Problem) {
+  claim not @found.is_empty()
+
+  if problem is :no_uncertainty and @has_blamed_sd { return }
+  @found.push(Mistake { source, message: problem.message })
+  if problem is :no_uncertainty | :bad_uncertainty | :line_break_after_sd { @has_blamed_sd = true }
+}
+
+fn Mistakes.add_conflict(edit self, source: Source, conflict: survey.FixedElsewhere) {
+  claim not @found.is_empty()
+
+  message = "this station already has a different position, from {conflict.earlier}"
+  @found.push(Mistake { source, message })
+}
 
 // What a file's earlier lines said about the shots below them.
 type Instruments { uncertainty: Uncertainty? = none, declination: Declination = 0.0 }
@@ -110,7 +134,7 @@ pub fn find_ties(files: [File]) -> List<Tie> {
 
 // A wrong line ties nothing, and it's left for `read` to point out.
 fn tie_on(line: [u8]) -> (Text, Text)? {
-  if line.words().first() != "*same" { return none }
+  if not begins_with(line, "*same") { return none }
   parse_tie(parse_words(line)) catch _ { return none }
 }
 
@@ -135,42 +159,29 @@ pub fn read(edit into: Survey, file: Str, contents: [u8]) -> List<Mistake> {
     every line in plain_lines(contents).parts('\n') { not hides_a_line(line) }
   }
 
-  var instruments = Instruments {}, mistakes = List<Mistake>(), has_asked_for_uncertainty = false
+  var instruments = Instruments {}, mistakes = Mistakes {}
   lines = plain_lines(contents)
   for index, line in lines.split('\n').list() {
-    invariant if has_asked_for_uncertainty { not mistakes.is_empty() }
-    invariant if mistakes.is_empty() {
+    invariant if mistakes.found.is_empty() {
       every at in 0..index {
         is_accounted_for(into, words_of(lines.parts('\n')[at]), file, at + 1)
       }
     }
 
-    invariant if mistakes.is_empty() {
+    invariant if mistakes.found.is_empty() {
       every at in 0..index { not hides_a_line(lines.parts('\n')[at]) }
     }
 
     source = Source { file, line: index + 1 }
     read_line(edit into, edit instruments, line, source) catch failure {
       match failure {
-        survey.FixedElsewhere(conflict) => {
-          message = "this station already has a different position, from {conflict.earlier}"
-          mistakes.push(Mistake { source, message })
-        }
-        Problem(problem) => {
-          // One missing *sd spoils every shot below it, but it's only one mistake.
-          if problem is :no_uncertainty and has_asked_for_uncertainty { continue }
-          if problem is :no_uncertainty | :bad_uncertainty
-              or (problem is :line_break and line.words().first() == "*sd") {
-            has_asked_for_uncertainty = true
-          }
-
-          mistakes.push(Mistake { source, message: problem.message })
-        }
+        Problem(problem) => mistakes.add_problem(source, problem)
+        survey.FixedElsewhere(conflict) => mistakes.add_conflict(source, conflict)
       }
     }
   }
 
-  mistakes
+  mistakes.found
 }
 
 // Drops a byte order mark, and makes every line ending an LF.
@@ -205,7 +216,7 @@ fn read_line(edit into: Survey, edit instruments: Instruments, line: [u8], sourc
     ["*fix", ..] => fail Problem.bad_fix
     ["*same", ..] => {
       _ = parse_tie(words)
-      prove line.words().first() == "*same"
+      prove begins_with(line, "*same")
       prove tie_on(line) is some(pair) and pair.0 == words[1] and pair.1 == words[2]
       prove into.is_one_station(words[1], words[2])
     }
@@ -222,12 +233,19 @@ fn read_line(edit into: Survey, edit instruments: Instruments, line: [u8], sourc
 
 fn parse_words(line: [u8]) -> List<Str> {
   (before_comment, comment) = line.cut('#')
-  if comment is some(remark) and has_line_break(remark) { fail Problem.line_break }
+  if comment is some(remark) and has_line_break(remark) {
+    // This is pointed out in place of any other problem, so it has to say if it cost an *sd.
+    fail if begins_with(line, "*sd") { Problem.line_break_after_sd } else { Problem.line_break }
+  }
+
   text = before_comment.utf8() else fail Problem.not_utf8
   words = text.words().list()
   for word in words { check_characters(word) }
   words
 }
+
+// This works on any line, even one that `parse_words` refuses.
+fn begins_with(line: [u8], instruction: Str) -> Bool { line.words().first() == instruction }
 
 // This goes by bytes, since the rest of a comment may be in any encoding.
 fn has_line_break(comment: [u8]) -> Bool {
