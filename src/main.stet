@@ -10,7 +10,7 @@ import ./maps
 import ./notes
 import ./readings { Bearing }
 import ./report
-import ./survey { Survey }
+import ./survey { Shot, Survey }
 import ./views
 
 // A file is only saved once it has been found not to be one of the notes.
@@ -70,30 +70,23 @@ fn read_survey(files: [cli.File]) -> Survey {
     any copies.find_copy(searched) returned none { searched.size == files.size }
   }
 
-  trips = read_files(files)
-  var cave = Survey.new(notes.find_ties(trips)), mistakes = List<notes.Mistake>()
-  var spans = List<(Size, Size)>()  // where each file's shots start and end in the survey
-  for trip in trips {
-    invariant if mistakes.is_empty() {
-      every notes.read(_, _, _) returned found { found.is_empty() }
-    }
+  joined = notes.read_all(read_files(files))
+  if not joined.mistakes.is_empty() { fail Failure.wrong_notes(joined.mistakes) }
+  refuse_if_empty(joined.cave)
+  refuse_copies(files, joined.shots_by_file())
+  joined.cave
+}
 
-    start = cave.shots.size
-    mistakes.append(notes.read(edit cave, trip.name, trip.contents))
-    spans.push((start, cave.shots.size))
-  }
-
-  if not mistakes.is_empty() { fail Failure.wrong_notes(mistakes) }
+fn refuse_if_empty(cave: Survey) {
   if cave.shots.is_empty() {
     fail Failure.unusable_notes("the notes have no shots in them")
   }
+}
 
-  if copies.find_copy(spans.map(((start, end)) => cave.shots[start..end])) is some(found) {
-    (repeat, original) = (files[found.repeat].text(), files[found.original].text())
-    fail Failure.refused("{repeat} is a copy of {original}: it has exactly the same shots")
-  }
-
-  cave
+fn refuse_copies(files: [cli.File], shots_by_file: [[Shot]]) {
+  found = copies.find_copy(shots_by_file) else return
+  (repeat, original) = (files[found.repeat].text(), files[found.original].text())
+  fail Failure.refused("{repeat} is a copy of {original}: it has exactly the same shots")
 }
 
 type Results { report: Text, overhead_map: Text, side_map: Text }

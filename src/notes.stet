@@ -5,7 +5,7 @@ import ./geometry { Vector }
 import ./readings { Bearing, Declination, Deviation, Distance, Inclination, Reading, Uncertainty }
 import ./sources { Source }
 import ./station_names { name_key }
-import ./survey { Fix, Survey }
+import ./survey { Fix, Shot, Survey }
 import ./ties { Tie }
 
 const line_break_message = "the comment has an unusual line break in it, which could hide a line"
@@ -100,8 +100,30 @@ spec fn hides_a_line(line: [u8]) -> Bool {
       or comment.contains("\u{c}"))
 }
 
+// All the files, read into one survey. That lacks the lines that are mistakes.
+pub type Joined {
+  pub readonly cave: Survey,
+  pub readonly mistakes: List<Mistake>,
+  spans: List<(Size, Size)>,  // where each file's shots start and end in the survey
+}
+
+pub fn Joined.shots_by_file(self) -> List<[Shot]> {
+  @spans.map(((start, end)) => @cave.shots[start..end])
+}
+
+pub fn read_all(files: [File]) -> Joined {
+  var cave = Survey.new(find_ties(files)), mistakes = List<Mistake>(), spans = List<(Size, Size)>()
+  for file in files {
+    start = cave.shots.size
+    mistakes.append(read(edit cave, file.name, file.contents))
+    spans.push((start, cave.shots.size))
+  }
+
+  Joined { cave, mistakes, spans }
+}
+
 // A tie holds for all the notes, so these are found before the rest is read.
-pub fn find_ties(files: [File]) -> List<Tie> {
+fn find_ties(files: [File]) -> List<Tie> {
   claim every file in files {
     every line in plain_lines(file.contents).parts('\n') {
       if tie_on(line) is some(pair) {

@@ -1,11 +1,22 @@
 import random
 import unicode
 
-// Reads notes that begin with an *sd line, and returns each mistake as the user sees it.
+// Reads one file, with an *sd above these lines.
+fn read_trip(lines: [u8]) -> Joined {
+  read_all([File { name: "trip", contents: concat(["*sd 0.1 1 1\n", lines]) }])
+}
+
+// Each mistake, as the user sees it.
 fn mistakes_in(lines: [u8]) -> List<Text> {
-  contents = concat(["*sd 0.1 1 1\n", lines])
-  var cave = Survey.new(find_ties([File { name: "trip", contents }]))
-  read(edit cave, "trip", contents).map(mistake => "{mistake.source}: {mistake.message}")
+  read_trip(lines).mistakes.map(mistake => "{mistake.source}: {mistake.message}")
+}
+
+// How many stations, fixes and shots the notes have, or none if a line is pointed out.
+fn counts_in(lines: Str) -> (Int, Int, Int)? {
+  joined = read_trip(lines)
+  if not joined.mistakes.is_empty() { return none }
+  cave = joined.cave
+  (cave.stations.size, cave.stations.count(station => station.fix is not none), cave.shots.size)
 }
 
 test "trips are joined by their stations' names, and each has its own instruments" {
@@ -128,14 +139,6 @@ fn unseen_characters() -> List<Char> {
   }
 
   found
-}
-
-// It gives how many stations, fixes and shots the notes have, or none if a line is pointed out.
-fn counts_in(lines: Str) -> (Int, Int, Int)? {
-  contents = concat(["*sd 0.1 1 1\n", lines])
-  var cave = Survey.new(find_ties([File { name: "trip", contents }]))
-  if not read(edit cave, "trip", contents).is_empty() { return none }
-  (cave.stations.size, cave.stations.count(station => station.fix is not none), cave.shots.size)
 }
 
 test "a character that doesn't show is pointed out or makes no difference, wherever it is" {

@@ -2,7 +2,6 @@
 // meaning is known, so the model never reads any text, and shares nothing with the parser.
 import random { Rng }
 import ./notes
-import ./survey { Survey }
 
 // A garbled word spoils its line wherever it stands. Any other can be a name, unless it has a star
 // or is a splay's.
@@ -267,8 +266,9 @@ fn Understood.accept_shot(
   true
 }
 
-fn understood_by_program(cave: Survey, mistakes: [notes.Mistake]) -> Understood {
-  var found = Understood { wrong_places: mistakes.map(mistake => "{mistake.source}") }
+fn understood_by_program(joined: notes.Joined) -> Understood {
+  cave = joined.cave
+  var found = Understood { wrong_places: joined.mistakes.map(mistake => "{mistake.source}") }
   for shot in cave.shots {
     reading = shot.reading
     sd = reading.uncertainty
@@ -297,10 +297,8 @@ fn agreed(edit rng: Rng, files: [List<List<Word>>]) -> Understood {
     }
   }
 
-  var cave = Survey.new(notes.find_ties(trips))
-  var mistakes = List<notes.Mistake>(), expected = Understood {}
+  var expected = Understood {}
   for file, lines in files {
-    mistakes.append(notes.read(edit cave, trips[file].name, trips[file].contents))
     var settings = Settings {}
     for index, words in lines {
       place = "trip{file}:{index + 1}"
@@ -310,7 +308,7 @@ fn agreed(edit rng: Rng, files: [List<List<Word>>]) -> Understood {
     }
   }
 
-  expect understood_by_program(cave, mistakes) == expected
+  expect understood_by_program(notes.read_all(trips)) == expected
   expected
 }
 
