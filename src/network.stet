@@ -118,6 +118,19 @@ pub fn shots_by_station(cave: Survey) -> List<List<Size>> {
   exits
 }
 
+// All the fixed stations count as one place, since the step between any two is known. Any other
+// station is a place of its own. A place is numbered by its first station.
+pub data Places { of_station: List<Size>, fixed: Size? }
+
+pub fn places(cave: Survey) -> Places {
+  fixed: Size? = cave.stations.find_where(station => station.fix is not none)
+  of_station: List<Size> = List.filled_by(cave.stations.size, index => {
+    if cave.stations[index].fix is not none and fixed is some(first) { first } else { index }
+  })
+
+  Places { of_station, fixed }
+}
+
 // Stations that are joined to each other, and the shots that join them.
 pub data Passage { stations: List<Size> = [], shots: List<Size> = [] }
 

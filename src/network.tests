@@ -22,3 +22,9 @@ test "a pinned station places its passage from the origin, and a fixed one stays
   expect is_at(positions[1], 0.0, -5.0, 0.0) and is_at(positions[2], 0.0, 0.0, 0.0)
   expect positions[3] is none and positions[4] is none
 }
+
+test "the fixed stations are one place, whether or not shots join them" {
+  expect places(cave_of("a b 1 0 0\n*fix c 1 1 1\n*fix b 0 0 0\nc d 1 0 0"))
+    == Places { of_station: [0, 1, 1, 3], fixed: 1 }
+  expect places(cave_of("a b 1 0 0")) == Places { of_station: [0, 1], fixed: none }
+}

@@ -7,6 +7,7 @@ import graph
 import ./adjustment { Fit }
 import ./geometry { Vector }
 import ./misfits { Estimate }
+import ./network
 import ./routes { Step }
 import ./survey { Shot, Survey }
 
@@ -49,17 +50,14 @@ pub fn Ring.new(cave: Survey, remaining: [Size], stretch: [Size], first: Size, f
 // A number for each station, which it shares with those that the other shots or the fixes join it
 // to.
 fn groups_without(cave: Survey, remaining: [Size], stretch: Set<Size>) -> List<Size> {
-  var groups = graph.UnionFind.new(), first_fixed: Size? = none
-  for index, station in cave.stations {
-    if station.fix is none { continue }
-    if first_fixed is some(first) { _ = groups.union(first, index) } else { first_fixed = index }
+  places = network.places(cave).of_station
+  var groups = graph.UnionFind.new()
+  for index in remaining {
+    shot = cave.shots[index]
+    if not stretch.has(index) { _ = groups.union(places[shot.from], places[shot.to]) }
   }
 
-  for shot in remaining {
-    if not stretch.has(shot) { _ = groups.union(cave.shots[shot].from, cave.shots[shot].to) }
-  }
-
-  List.filled_by(cave.stations.size, station => groups.find(station))
+  places.map(place => groups.find(place))
 }
 
 // Whether leaving out the shot at this turn, and not the first, moves the station by the misfit.

@@ -1,8 +1,8 @@
 // Finds a survey's loops.
 //
-// All the fixed stations count as one place, since the step between any two is known. So a route
-// from one of them to another is a loop too.
+// It goes by `network.places`, so a route from one fixed station to another is a loop too.
 import ./detours { Circuit, Gate }
+import ./network
 import ./survey { Survey }
 
 // A shot, walked from its first station to its second or the other way.
@@ -26,14 +26,12 @@ pub type Route = List<Step>
 // This is de Pina's method for a minimum cycle basis. Each turn lists the most certain loop through
 // one gate. No earlier loop goes through that gate, so no sum of them could take this one's place.
 pub fn find_loops(cave: Survey) -> List<Route> {
-  first_fixed = cave.stations.find_where(station => station.fix is not none)
-  places = List.filled_by(cave.stations.size, index => {
-    if cave.stations[index].fix is not none and first_fixed is some(first) { first } else { index }
-  })
-
-  ends = cave.shots.map(shot => (places[shot.from], places[shot.to]))
-  var finder = detours.Finder(places.size, ends, cave.shots.map(shot => shot.reading.variance()))
-  var gates = Gates(ends.size, finder.closing_shots(first_fixed else 0)), found = List<Route>()
+  places = network.places(cave)
+  ends: List<(Int, Int)> =
+    cave.shots.map(shot => (places.of_station[shot.from], places.of_station[shot.to]))
+  variances = cave.shots.map(shot => shot.reading.variance())
+  var finder = detours.Finder(cave.stations.size, ends, variances)
+  var gates = Gates(ends.size, finder.closing_shots(places.fixed else 0)), found = List<Route>()
   while gates.take_smallest() is some(gate) {
     circuit = finder.loop_through(gate)
     gates.close_to(circuit.shots, gate)
