@@ -4,7 +4,7 @@ import unicode
 import vectors { vec2 }
 import ./analysis { Analysis }
 import ./geometry { Vector }
-import ./report { fixed_point }
+import ./numbers { fixed_point }
 import ./survey { Survey }
 import ./views { Frame, Point, View, frame_width }
 

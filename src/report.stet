@@ -6,6 +6,7 @@ import ./closures { Closure, Loop }
 import ./geometry { Vector }
 import ./hunt { Hunt }
 import ./network { Passage }
+import ./numbers { exact_reading, fixed_point, rounded_reading }
 import ./readings { Reading, Reversal }
 import ./routes
 import ./sources { Source }
@@ -130,8 +131,9 @@ fn replaced_name(cave: Survey, change: Change) -> Str? {
   }
 }
 
-// Adding 0 turns -0 into 0.
-fn describe_misreading(written: F64, fitted: F64) -> Text { "{written + 0.0} to {fitted + 0.0}" }
+fn describe_misreading(written: F64, fitted: F64) -> Text {
+  "{exact_reading(written)} to {exact_reading(fitted)}"
+}
 
 fn describe_shot(cave: Survey, shot: Shot) -> Text {
   "{cave.stations[shot.from].name} to {cave.stations[shot.to].name}, at {shot.source}"
@@ -156,13 +158,17 @@ fn suspect_section(cave: Survey, ranked: [Suspect]) -> Text {
 
 fn describe_reversal(written: Reading, reversal: Reversal) -> Text {
   corrected = written.reversed(reversal)
-  bearing = "bearing {degrees(written.bearing)} to {degrees(corrected.bearing)}"
-  inclination = "inclination {degrees(written.inclination)} to {degrees(corrected.inclination)}"
+  bearing = "bearing {describe_reversed(written.bearing, corrected.bearing)}"
+  inclination = "inclination {describe_reversed(written.inclination, corrected.inclination)}"
   match reversal {
     :bearing => "Reversing {bearing}"
     :inclination => "Flipping {inclination}"
     :both => "Reversing {bearing} and flipping {inclination}"
   }
+}
+
+fn describe_reversed(written: F64, reversed: F64) -> Text {
+  "{rounded_reading(written)} to {rounded_reading(reversed)}"
 }
 
 fn describe_evidence(cave: Survey, evidence: Evidence) -> Text {
@@ -182,9 +188,6 @@ fn describe_evidence(cave: Survey, evidence: Evidence) -> Text {
 fn describe_error(closure: Closure) -> Text {
   "{fixed_point(closure.error.length(), 2)} m ({fixed_point(closure.sigmas, 1)} sigma)"
 }
-
-// Rounding hides what adding 180 does to a bearing's last bits.
-fn degrees(angle: F64) -> Text { "{angle.round_to(6)}" }
 
 fn unexplained_section(loop_indexes: [Size]) -> Text {
   numbers = loop_indexes.map(index => "{index + 1}")
@@ -305,16 +308,3 @@ fn station_rows(cave: Survey, positions: [Vector?]) -> List<List<Text>> {
 
   rows
 }
-
-// Like to_fixed, but it never gives "-0.00".
-pub fn fixed_point(number: F64, places: Int) -> Text {
-  require 0 <= places <= 100
-  claim result == number.to_fixed(places)
-    or ("-" + result == number.to_fixed(places)
-      and every byte in result.bytes { byte is not '1'..='9' })
-
-  text = number.to_fixed(places)
-  if text.trim_chars(zero_characters).is_empty() { text.trim_prefix("-") } else { text }
-}
-
-const zero_characters = ascii_set("-0.")
