@@ -43,6 +43,30 @@ type Crossing { loop_index: Size, is_forward: Bool }
 // A loop as it would be if the suspects on these shots were corrected.
 type Supposed { closure: Closure, corrected_shots: List<Size> = [] }
 
+// All the loops, as they would be with the corrections that have been made so far.
+type Supposition {
+  loops: List<Supposed>,
+  crossings: List<List<Crossing>>,  // for each shot
+}
+
+// It starts with the readings as they were written.
+fn Supposition.new(cave: Survey, loops: [Loop]) -> Supposition {
+  Supposition {
+    loops: loops.map(each => Supposed { closure: each.closure }),
+    crossings: crossings_by_shot(cave, loops),
+  }
+}
+
+fn Supposition.correct(edit self, cave: Survey, suspect: Suspect) {
+  written = cave.shots[suspect.shot].reading
+  corrected = written.reversed(suspect.reversal)
+  for crossing in @crossings[suspect.shot] {
+    edit each = @loops[crossing.loop_index]
+    each.closure = each.closure.replacing(written, corrected, crossing.is_forward)
+    each.corrected_shots.push(suspect.shot)
+  }
+}
+
 // The loop is over 4 sigma, and wouldn't be with this reversal of one of its shots.
 spec fn would_close(
   closure: Closure,
@@ -60,9 +84,6 @@ spec fn has_cause(suspect: Suspect) -> Bool {
 }
 
 // Returns each shot whose reversal would close a bad loop, the likeliest first.
-//
-// No one reversal closes a loop that has two in it. So it then supposes that the probable suspects
-// are corrected, and looks again at the loops that are still bad.
 pub fn find_suspects(cave: Survey, loops: [Loop]) -> List<Suspect> {
   // No shot is missed.
   claim if succeeds {
@@ -83,54 +104,7 @@ pub fn find_suspects(cave: Survey, loops: [Loop]) -> List<Suspect> {
     every suspect in result { has_cause(suspect) }
   }
 
-  crossings = crossings_by_shot(cave, loops)
-  var current = loops.map(each => Supposed { closure: each.closure })
-  var named = Map<Size, Suspect>(), has_corrected = true
-  spec as_written = current
-  while has_corrected {
-    invariant every shot, suspect in named { suspect.shot == shot and has_cause(suspect) }
-
-    // The first round names every shot that closes a loop as it was written.
-    invariant (has_corrected and identical(current, as_written))
-      or every shot in 0..cave.shots.size {
-        named.has(shot) or not could_close(cave, shot, crossings[shot], as_written)
-      }
-
-    var found = List<Suspect>()
-    for shot in 0..cave.shots.size {
-      invariant every suspect in found { has_cause(suspect) }
-      invariant every earlier in 0..shot {
-        named.has(earlier)
-          or not could_close(cave, earlier, crossings[earlier], current)
-          or any suspect in found { suspect.shot == earlier }
-      }
-
-      if named.get(shot) is some(known) and known.verdict is :probable { continue }
-      if examine(cave, shot, crossings[shot], current) is some(suspect) { found.push(suspect) }
-    }
-
-    has_corrected = false
-    spec named_before = named
-    judged = with_verdicts(found)
-    for done, suspect in judged {
-      invariant every shot, known in named { known.shot == shot and has_cause(known) }
-      invariant every shot in 0..cave.shots.size { named.has(shot) or not named_before.has(shot) }
-      invariant every earlier in judged[..done] { named.has(earlier.shot) }
-
-      named[suspect.shot] = suspect
-      if suspect.verdict is :probable {
-        suppose_corrected(edit current, cave, suspect, crossings[suspect.shot])
-        has_corrected = true
-      }
-    }
-  }
-
-  ranked = named.values().sorted_by(suspect => (Int(suspect.verdict), -suspect.score, suspect.shot))
-
-  // Ranking drops no shot that was named.
-  prove every shot, _ in named {
-    any suspect in ranked { suspect.shot == shot }
-  }
+  as_written = Supposition(cave, loops)
 
   // A shot that would close one of its loops is among those that the first round names.
   prove every each in loops {
@@ -138,50 +112,121 @@ pub fn find_suspects(cave: Survey, loops: [Loop]) -> List<Suspect> {
       every reversal: Reversal {
         if cave.shots.get(step.shot) is some(shot)
             and would_close(each.closure, shot.reading, reversal, step.is_forward) {
-          could_close(cave, step.shot, crossings[step.shot], as_written)
+          as_written.could_close(cave, step.shot)
         }
       }
     }
   }
 
-  ranked
+  likeliest_first(name_in_rounds(cave, as_written))
+}
+
+// Each suspect is under its own shot, and has cause.
+spec fn are_rightly_named(named: Map<Size, Suspect>) -> Bool {
+  every shot, suspect in named { suspect.shot == shot and has_cause(suspect) }
+}
+
+// No one reversal closes a loop that has two in it. So after each round, it supposes that the
+// probable suspects are corrected, and looks again at the loops that are still bad.
+fn name_in_rounds(cave: Survey, take supposed: Supposition) -> Map<Size, Suspect> {
+  claim if succeeds { are_rightly_named(result) }
+  claim if succeeds {
+    every shot in 0..cave.shots.size {
+      result.has(shot) or not (old supposed).could_close(cave, shot)
+    }
+  }
+
+  var named = Map<Size, Suspect>(), has_corrected = true
+  while has_corrected {
+    invariant are_rightly_named(named)
+
+    // The first round names every shot that closes a loop as it was written.
+    invariant (has_corrected and identical(supposed, old supposed))
+      or every shot in 0..cave.shots.size {
+        named.has(shot) or not (old supposed).could_close(cave, shot)
+      }
+
+    has_corrected = false
+    for suspect in name_round(edit named, cave, supposed) {
+      if suspect.verdict is :probable {
+        supposed.correct(cave, suspect)
+        has_corrected = true
+      }
+    }
+  }
+
+  named
+}
+
+// Examines each shot that isn't yet a probable suspect. It adds what it finds to `named`, in place
+// of any earlier verdict, and returns just those.
+fn name_round(
+  edit named: Map<Size, Suspect>,
+  cave: Survey,
+  supposed: Supposition,
+) -> List<Suspect> {
+  proved require are_rightly_named(named)
+  claim if succeeds { are_rightly_named(named) }
+  claim if succeeds {
+    every shot in 0..cave.shots.size {
+      named.has(shot) or not ((old named).has(shot) or supposed.could_close(cave, shot))
+    }
+  }
+
+  var found = List<Suspect>()
+  for shot in 0..cave.shots.size {
+    invariant every suspect in found { has_cause(suspect) }
+    invariant every earlier in 0..shot {
+      named.has(earlier)
+        or not supposed.could_close(cave, earlier)
+        or any suspect in found { suspect.shot == earlier }
+    }
+
+    if named.get(shot) is some(known) and known.verdict is :probable { continue }
+    if examine(cave, shot, supposed) is some(suspect) { found.push(suspect) }
+  }
+
+  judged = with_verdicts(found)
+  for done, suspect in judged {
+    invariant are_rightly_named(named)
+    invariant every shot in 0..cave.shots.size { named.has(shot) or not (old named).has(shot) }
+    invariant every earlier in judged[..done] { named.has(earlier.shot) }
+
+    named[suspect.shot] = suspect
+  }
+
+  judged
+}
+
+fn likeliest_first(named: Map<Size, Suspect>) -> List<Suspect> {
+  proved require are_rightly_named(named)
+  claim every suspect in result { has_cause(suspect) }
+
+  // Ranking drops no shot that was named.
+  claim every shot, _ in named {
+    any suspect in result { suspect.shot == shot }
+  }
+
+  named.values().sorted_by(suspect => (Int(suspect.verdict), -suspect.score, suspect.shot))
 }
 
 // Returns the indexes of the bad loops that the probable suspects don't close together, and that no
 // probable or possible one closes by its evidence.
 pub fn unexplained_loops(cave: Survey, loops: [Loop], found: [Suspect]) -> List<Size> {
-  crossings = crossings_by_shot(cave, loops)
-  var mended = loops.map(each => Supposed { closure: each.closure }), closed = Set<Size>()
+  var mended = Supposition(cave, loops), closed = Set<Size>()
   for suspect in found {
     if suspect.verdict is :unlikely { continue }
     for evidence in suspect.evidence {
       if evidence.closes() { closed.add(evidence.loop_index) }
     }
 
-    if suspect.verdict is :probable {
-      suppose_corrected(edit mended, cave, suspect, crossings[suspect.shot])
-    }
+    if suspect.verdict is :probable { mended.correct(cave, suspect) }
   }
 
   indexes: List<Size> = List.filled_by(loops.size, index => index)
   indexes.filter(index => {
-    loops[index].closure.is_bad() and mended[index].closure.is_bad() and not closed.has(index)
+    loops[index].closure.is_bad() and mended.loops[index].closure.is_bad() and not closed.has(index)
   })
-}
-
-fn suppose_corrected(
-  edit loops: [Supposed],
-  cave: Survey,
-  suspect: Suspect,
-  crossings: [Crossing],
-) {
-  written = cave.shots[suspect.shot].reading
-  corrected = written.reversed(suspect.reversal)
-  for crossing in crossings {
-    edit each = loops[crossing.loop_index]
-    each.closure = each.closure.replacing(written, corrected, crossing.is_forward)
-    each.corrected_shots.push(suspect.shot)
-  }
 }
 
 fn crossings_by_shot(cave: Survey, loops: [Loop]) -> List<List<Crossing>> {
@@ -204,11 +249,11 @@ fn crossings_by_shot(cave: Survey, loops: [Loop]) -> List<List<Crossing>> {
   crossings
 }
 
-spec fn could_close(cave: Survey, shot: Int, crossings: [Crossing], current: [Supposed]) -> Bool {
-  0 <= shot < cave.shots.size and any crossing in crossings {
-    crossing.loop_index < current.size and any reversal: Reversal {
+spec fn Supposition.could_close(self, cave: Survey, shot: Int) -> Bool {
+  0 <= shot < cave.shots.size and shot < @crossings.size and any crossing in @crossings[shot] {
+    crossing.loop_index < @loops.size and any reversal: Reversal {
       would_close(
-        current[crossing.loop_index].closure,
+        @loops[crossing.loop_index].closure,
         cave.shots[shot].reading,
         reversal,
         crossing.is_forward,
@@ -218,19 +263,22 @@ spec fn could_close(cave: Survey, shot: Int, crossings: [Crossing], current: [Su
 }
 
 // Returns the best of this shot's reversals that close a bad loop, if any does.
-fn examine(cave: Survey, shot: Size, crossings: [Crossing], current: [Supposed]) -> Suspect? {
+fn examine(cave: Survey, shot: Size, supposed: Supposition) -> Suspect? {
   claim if succeeds and result is some(suspect) { suspect.shot == shot and has_cause(suspect) }
-  claim if succeeds and result is none { not could_close(cave, shot, crossings, current) }
+  claim if succeeds and result is none { not supposed.could_close(cave, shot) }
 
-  if not crossings.any(crossing => current[crossing.loop_index].closure.is_bad()) { return none }
+  crossings = supposed.crossings[shot]
+  if not crossings.any(crossing => supposed.loops[crossing.loop_index].closure.is_bad()) {
+    return none
+  }
 
   written = cave.shots[shot].reading
   var best: Suspect? = none
   for reversal in Reversal.all {
     corrected = written.reversed(reversal)
     evidence = crossings.map(crossing => {
-      before = current[crossing.loop_index].closure
-      corrected_shots = current[crossing.loop_index].corrected_shots
+      before = supposed.loops[crossing.loop_index].closure
+      corrected_shots = supposed.loops[crossing.loop_index].corrected_shots
       after = before.replacing(written, corrected, crossing.is_forward)
       Evidence { loop_index: crossing.loop_index, before, after, corrected_shots }
     })
