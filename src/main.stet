@@ -41,6 +41,8 @@ type Failure =
   | write_failed(Text)
 
 fn read_files(files: [cli.File]) -> List<notes.File> {
+  claim if succeeds { result.size == files.size }
+
   var trips = List<notes.File>(), seen = Set<(Int, Int)>()
   for file in files {
     // Reading a trip twice would give its shots twice their weight.

@@ -112,8 +112,18 @@ pub fn Joined.shots_by_file(self) -> List<[Shot]> {
 }
 
 pub fn read_all(files: [File]) -> Joined {
+  // Each file is read once, and no mistake is dropped.
+  claim read.calls.size == files.size and result.spans.size == files.size
+  claim if result.mistakes.is_empty() {
+    every read(_, _, _) returned found { found.is_empty() }
+  }
+
   var cave = Survey.new(find_ties(files)), mistakes = List<Mistake>(), spans = List<(Size, Size)>()
   for file in files {
+    invariant if mistakes.is_empty() {
+      every read(_, _, _) returned found { found.is_empty() }
+    }
+
     start = cave.shots.size
     mistakes.append(read(edit cave, file.name, file.contents))
     spans.push((start, cave.shots.size))
@@ -238,7 +248,7 @@ fn read_line(edit into: Survey, edit instruments: Instruments, line: [u8], sourc
     ["*fix", ..] => fail Problem.bad_fix
     ["*same", ..] => {
       _ = parse_tie(words)
-      prove begins_with(line, "*same")
+      prove line.words().first() == "*same"
       prove tie_on(line) is some(pair) and pair.0 == words[1] and pair.1 == words[2]
       prove into.is_one_station(words[1], words[2])
     }

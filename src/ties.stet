@@ -36,21 +36,22 @@ pub fn Ties.new(lines: [Tie]) -> Ties {
 
   keys = lines.map(tie => (name_key(tie.first), name_key(tie.second)))
   groups = Aliases.new(keys)
-  var ties = Ties { by_key: Map() }
+  var by_key = Map<Text, TiedName>()
   for at, tie in lines {
-    ties.add(groups, keys[at].0, Mention { name: tie.first, source: tie.source, order: 2 * at })
-    ties.add(groups, keys[at].1, Mention {
-      name: tie.second,
-      source: tie.source,
-      order: 2 * at + 1,
-    })
+    invariant every key, tied in by_key { tied.station_key == groups.leader(key) }
+    invariant every pair in keys[..at] { by_key.has(pair.0) and by_key.has(pair.1) }
+
+    first = Mention { name: tie.first, source: tie.source, order: 2 * at }
+    add_mention(edit by_key, groups, keys[at].0, first)
+    second = Mention { name: tie.second, source: tie.source, order: 2 * at + 1 }
+    add_mention(edit by_key, groups, keys[at].1, second)
   }
 
-  ties
+  Ties { by_key }
 }
 
-fn Ties.add(edit self, groups: Aliases, key: Str, take mention: Mention) {
-  edit tied = @by_key.get_or_insert_by(key, () => TiedName { station_key: groups.leader(key) })
+fn add_mention(edit by_key: Map<Text, TiedName>, groups: Aliases, key: Str, take mention: Mention) {
+  edit tied = by_key.get_or_insert_by(key, () => TiedName { station_key: groups.leader(key) })
   tied.mentions.push(mention)
 }
 
