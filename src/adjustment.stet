@@ -32,19 +32,20 @@ pub type Fit {
 }
 
 // The `pinned` stations stay where `network.place` puts them, as fixed ones do.
-pub fn best_fit(cave: Survey, pinned: Set<Size> = Set()) -> Fit {
+pub fn best_fit(cave: Survey, pinned: [Size] = []) -> Fit {
   claim if succeeds { network.keeps_fixes(cave, result.positions) }
   claim if succeeds { network.follows_every_shot(cave, result.positions) }
   claim if succeeds and pinned.is_empty() { network.invents_nothing(cave, result.positions) }
 
-  var positions = network.place(cave, pinned)
+  var positions = network.place(cave, pinned), is_pinned = List.filled(cave.stations.size, false)
+  for station in pinned { is_pinned[station] = true }
 
   // Only a station that's placed and isn't fixed or pinned is an unknown, so no other can move.
   var unknowns = List<Size?>(), unknown_count = 0
   for index, station in cave.stations {
     invariant every at in 0..index { unknowns[at] is none or cave.stations[at].fix is none }
 
-    is_free = station.fix is none and not pinned.has(index) and positions[index] is not none
+    is_free = station.fix is none and not is_pinned[index] and positions[index] is not none
     unknowns.push(if is_free { unknown_count } else { none })
     if is_free { unknown_count += 1 }
   }

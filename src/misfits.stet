@@ -14,7 +14,7 @@ import ./survey { Survey }
 pub fn fit_of(cave: Survey, shots: [Size]) -> Fit {
   kept = cave.with_only(shots)
   unplaced = network.unplaced_passages(kept, network.place(kept))
-  adjustment.best_fit(kept, pinned: Set.of(unplaced.map(passage => passage.stations[0])))
+  adjustment.best_fit(kept, pinned: unplaced.map(passage => passage.stations[0]))
 }
 
 // What a fit gives for the step from one station to another.

@@ -41,7 +41,7 @@ pub spec fn invents_nothing(cave: Survey, positions: [Vector?]) -> Bool {
 // adjustment. A station that no route reaches has none.
 //
 // Routes also start from the `pinned` stations, which are put at the origin unless they're fixed.
-pub fn place(cave: Survey, pinned: Set<Size> = Set()) -> List<Vector?> {
+pub fn place(cave: Survey, pinned: [Size] = []) -> List<Vector?> {
   claim keeps_fixes(cave, result)
   claim follows_every_shot(cave, result)
   claim if pinned.is_empty() { invents_nothing(cave, result) }
@@ -51,9 +51,14 @@ pub fn place(cave: Survey, pinned: Set<Size> = Set()) -> List<Vector?> {
   for index, station in cave.stations {
     invariant every at in 0..index { positions[at] is none or waiting.has(at) }
 
-    pin: Vector? = if pinned.has(index) { zero_vector } else { none }
-    positions.push(station.fix?.position else pin)
-    if positions[index] is not none { waiting.push(index) }
+    positions.push(station.fix?.position)
+    if station.fix is not none { waiting.push(index) }
+  }
+
+  for index in pinned {
+    if positions[index] is not none { continue }
+    positions[index] = zero_vector
+    waiting.push(index)
   }
 
   while waiting.pop() is some(here) {

@@ -17,7 +17,7 @@ test "each passage that's cut off from every fixed station is left unplaced" {
 }
 
 test "a pinned station places its passage from the origin, and a fixed one stays put" {
-  positions = place(cave_of("*fix a 1 2 3\nx y 5 0 0\np q 1 0 0"), pinned: Set.of([0, 2]))
+  positions = place(cave_of("*fix a 1 2 3\nx y 5 0 0\np q 1 0 0"), pinned: [0, 2])
   expect is_at(positions[0], 1.0, 2.0, 3.0)
   expect is_at(positions[1], 0.0, -5.0, 0.0) and is_at(positions[2], 0.0, 0.0, 0.0)
   expect positions[3] is none and positions[4] is none

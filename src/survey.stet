@@ -22,7 +22,7 @@ pub data Shot {
 pub type Survey {
   pub readonly stations: List<Station> = [],  // in the order that the notes first name them
   pub readonly shots: List<Shot> = [],
-  pub readonly ties: Ties,
+  pub readonly ties: Frozen<Ties>,  // so that `with_only` needn't copy them
   index_by_key: Map<Text, Size> = Map(),
 }
   claim every shot in @shots { shot.from < @stations.size and shot.to < @stations.size }
@@ -70,7 +70,7 @@ pub fn Survey.new(lines: [Tie] = []) -> Survey {
     }
   }
 
-  Survey { ties: Ties(lines) }
+  Survey { ties: Frozen.of(Ties(lines)) }
 }
 
 pub fn Survey.is_one_station(self, name: Str, other: Str) -> Bool {
@@ -120,7 +120,7 @@ fn Survey.find_or_add(edit self, name: Str) -> Size {
   claim result < @stations.size and @stations.size >= old @stations.size
   claim @is_one_station(@stations[result].name, name)
 
-  key = @ties.use_name(name)
+  key = @ties.edit_value(shared_ties => shared_ties.use_name(name))
   if @index_by_key.get(key) is some(index) { return index }
   @stations.push(Station { name })
   @index_by_key[key] = @stations.size - 1
