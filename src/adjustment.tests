@@ -1,7 +1,7 @@
 import random
-import ./books
-import ./caves { cave_of, is_at, random_notes }
-import ./model
+import ./testing/books
+import ./testing/caves { cave_of, is_at, random_notes }
+import ./testing/model
 
 test "a shot with twice the deviation absorbs four times the correction" {
   positions = adjust(cave_of("""

@@ -1,8 +1,8 @@
 // Checks the hunt's changes against a model, which fits the book afresh for every shot.
 import random
-import ./books { Book, Entry }
+import ./testing/books { Book, Entry }
 import ./hunt
-import ./model
+import ./testing/model
 
 // One way to change a shot. It has several outcomes if the fit is halfway between them, or has no
 // direction.

@@ -1,7 +1,7 @@
 import random
-import ./books
-import ./caves { cave_of, is_at, random_notes }
-import ./model
+import ./testing/books
+import ./testing/caves { cave_of, is_at, random_notes }
+import ./testing/model
 
 test "a loop's error is where its readings end up, whichever way each shot was taken" {
   cave = cave_of("a b 10.1 90 0\nb c 10 0 0\nd c 10 90 0\nd e 10.2 180 0\ne a 0.3 - 90")

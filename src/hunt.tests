@@ -1,7 +1,7 @@
 import random
-import ./books { Book }
-import ./caves { cave_of }
-import ./model
+import ./testing/books { Book }
+import ./testing/caves { cave_of }
+import ./testing/model
 
 fn hunted(cave: Survey) -> Hunt { hunt(cave, closures.measure_loops(cave)) }
 

@@ -1,8 +1,8 @@
 // What the tests in command/ share. Those run the real main on a simulated machine, and there's a
 // file of them for each subject.
 import server/scenarios { CommandResult, read_file, run_command, write_file }
-import ./books { Book }
-import ./trips
+import ./testing/books { Book }
+import ./testing/near_copies
 
 // Two trips that meet at b. The later one also has a passage that nothing joins to the rest.
 pub const entrance_trip = """
@@ -32,7 +32,7 @@ pub fn copy_refusal(repeat: Str, original: Str) -> CommandResult {
 pub fn write_drawn(book: Book, files: [(Text, Text)]) -> Text? {
   for (name, text) in files { write_file(name, text) }
   names = files.map(file => file.0).join(" ")
-  (repeat, original) = trips.first_copy(trips.of_book(book)) else return names
+  (repeat, original) = near_copies.first_copy(near_copies.of_book(book)) else return names
   for option in ["", "--hunt"] {
     expect run_command("{names} {option}") == copy_refusal("trip{repeat}", "trip{original}")
   }

@@ -1,6 +1,6 @@
 import random
-import ./caves { cave_of }
-import ./outputs { attribute }
+import ./testing/caves { cave_of }
+import ./testing/outputs { attribute }
 
 fn map_of(lines: Str, view: View) -> Text {
   cave = cave_of(lines)

@@ -1,7 +1,7 @@
 import random
-import ./books
-import ./caves { cave_of, is_at }
-import ./model
+import ./testing/books
+import ./testing/caves { cave_of, is_at }
+import ./testing/model
 
 fn misfit_against(cave: Survey, shot: Size, others: [Size]) -> Closure {
   tested = cave.shots[shot]

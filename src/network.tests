@@ -1,4 +1,4 @@
-import ./caves { cave_of, is_at }
+import ./testing/caves { cave_of, is_at }
 
 test "stations are placed along and against the shots, in whatever order those were written" {
   positions = place(cave_of("c b 5 - 90\na b 10 90 0\n*fix a 100 200 300"))

@@ -1,5 +1,5 @@
 import random
-import ./books
+import ./testing/books
 
 fn reading(tape: Distance, bearing: Bearing, inclination: Inclination) -> Reading {
   uncertainty = Uncertainty { tape: 0.05, compass: 2.0, clino: 1.0 }

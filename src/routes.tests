@@ -1,5 +1,5 @@
 import random
-import ./caves { cave_of, mixed_notes, random_notes }
+import ./testing/caves { cave_of, mixed_notes, random_notes }
 
 // Takes shots such as "a b", whose readings don't matter here.
 fn loops_in(fixes: Str, shots: [Str]) -> List<Text> {

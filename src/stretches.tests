@@ -1,7 +1,7 @@
 import random
-import ./books
-import ./caves { cave_of }
-import ./model
+import ./testing/books
+import ./testing/caves { cave_of }
+import ./testing/model
 import ./survey
 
 fn all_of(cave: survey.Survey) -> Remaining {

@@ -1,8 +1,8 @@
 import random
 import ./analysis
-import ./books { Book }
-import ./caves { cave_of, mixed_notes, random_notes }
-import ./model
+import ./testing/books { Book }
+import ./testing/caves { cave_of, mixed_notes, random_notes }
+import ./testing/model
 import ./report
 import ./routes
 
@@ -141,13 +141,31 @@ const margin = 1e-5
 // Checks a book's suspects against the model, which reverses a shot by changing the book.
 fn checked_suspects(book: Book) -> List<Suspect> {
   cave = book.survey()
-  loops = closures.measure_loops(cave)
-  found = find_suspects(cave, loops)
+  analyzed = analysis.analyze(cave)
+  (loops, found) = (analyzed.loops, analyzed.suspects)
   expect Set.of(found.map(suspect => suspect.shot)).size == found.size
   for each in loops { expect_none_missed(book, each.route, found) }
-  for suspect in found { expect_fairly_accused(book, loops, suspect, found) }
+  for suspect in found {
+    expect_fairly_accused(book, loops, suspect, found)
+    expect_backward_if_it_fits(book, loops, suspect, found)
+  }
+
   expect_advice_works(book, loops, found)
+  expect said_backward(report.write(cave, analyzed, none))
+    == found.map(suspect => suspect.may_be_backward)
   found
+}
+
+// The book as the evidence supposes it, with the other suspects that it names corrected.
+fn supposed_by(book: Book, evidence: Evidence, found: [Suspect]) -> Book {
+  var supposed = book
+  for shot in evidence.corrected_shots {
+    other = found.first_where(each => each.shot == shot) else panic("it isn't a suspect")
+    expect other.verdict is :probable
+    supposed = supposed.with_reversal(shot, other.reversal)
+  }
+
+  supposed
 }
 
 fn with_probable_corrected(book: Book, found: [Suspect]) -> Book {
@@ -190,13 +208,8 @@ fn expect_fairly_accused(book: Book, loops: [Loop], suspect: Suspect, found: [Su
 
   var closes_one = false
   for evidence in suspect.evidence {
-    var supposed = book
-    for shot in evidence.corrected_shots {
-      other = found.first_where(each => each.shot == shot) else panic("it isn't a suspect")
-      expect other.verdict is :probable and shot != suspect.shot
-      supposed = supposed.with_reversal(shot, other.reversal)
-    }
-
+    expect not evidence.corrected_shots.has(suspect.shot)
+    supposed = supposed_by(book, evidence, found)
     route = loops[evidence.loop_index].route
     before = model.misclosure(supposed, route).sigmas
     after = model.misclosure(supposed.with_reversal(suspect.shot, suspect.reversal), route).sigmas
@@ -209,31 +222,72 @@ fn expect_fairly_accused(book: Book, loops: [Loop], suspect: Suspect, found: [Su
   expect closes_one
 }
 
-test "just the shots that would close a bad loop are named, where good and rough trips mix" (
+// It may be backward just if reversing both readings leaves every loop good that its evidence does.
+fn expect_backward_if_it_fits(book: Book, loops: [Loop], suspect: Suspect, found: [Suspect]) {
+  var worst = 0.0
+  for evidence in suspect.evidence {
+    if evidence.after.sigmas > 4.0 { continue }
+    backward = supposed_by(book, evidence, found).with_reversal(suspect.shot, :both)
+    worst = max(worst, model.misclosure(backward, loops[evidence.loop_index].route).sigmas)
+  }
+
+  if suspect.reversal is :both or book.entries[suspect.shot].slope is 0 | 90_000 | -90_000 {
+    expect not suspect.may_be_backward
+  } else if not worst.is_near(4.0, margin) {
+    expect suspect.may_be_backward == (worst <= 4.0)
+  }
+}
+
+const backward_line = "   It may have been shot backward: reversing both readings fits too"
+
+// For each suspect in a report, whether that's its last line. It may be nowhere else.
+fn said_backward(printed: Str) -> List<Bool> {
+  (_, some(rest)) = printed.cut_text("SUSPECT READINGS") else return []
+  var said = List<Bool>()
+  for line in rest.cut_text("\n\n").0.lines()[1..] {
+    if not line.starts_with(" ") { said.push(false) }
+    expect not said[said.size - 1]
+    said[said.size - 1] = line == backward_line
+  }
+
+  said
+}
+
+test "the suspects, their evidence and which may be backward match a model of the book" (
   seed: u32,
 ) {
   var rng = random.new(seed)
-  for _ in 0..10 {
+  for _ in 0..20 {
     _ = checked_suspects(books.draw(edit rng).with_blunders(edit rng))
   }
 }
 
-test "drawn blunders reach every verdict and reversal, and second reversals in a loop" {
+test "drawn blunders reach every kind of suspect, including those that may be backward" {
   var rng = random.new(0), found = List<Suspect>()
-  for _ in 0..1000 {
+  for _ in 0..2000 {
     found.append(checked_suspects(books.draw(edit rng).with_blunders(edit rng)))
   }
 
+  backward = found.filter(suspect => suspect.may_be_backward)
   for verdict in Verdict.all {
-    expect found.count(suspect => suspect.verdict == verdict) > 20
+    expect found.count(suspect => suspect.verdict == verdict) > 40
+    expect backward.count(suspect => suspect.verdict == verdict) > 5
   }
 
   for reversal in Reversal.all {
-    expect found.count(suspect => suspect.reversal == reversal) > 20
+    expect found.count(suspect => suspect.reversal == reversal) > 40
   }
 
-  evidence = found.flat_map(suspect => suspect.evidence)
-  expect evidence.count(each => each.closes() and not each.corrected_shots.is_empty()) > 5
+  expect Set.of(backward.map(suspect => suspect.reversal.name)).size == 2
+  expect backward.flat_map(suspect => suspect.evidence).count(each => each.after.is_bad()) > 5
+  expect second_reversals(found) > 10 and second_reversals(backward) > 0
+}
+
+// How many loops these close with another suspect corrected.
+fn second_reversals(found: [Suspect]) -> Int {
+  found
+    .flat_map(suspect => suspect.evidence)
+    .count(each => each.closes() and not each.corrected_shots.is_empty())
 }
 
 test "the report calls a bad loop unexplained just if no suspect's correction would close it" (
@@ -261,79 +315,4 @@ test "the report calls a bad loop unexplained just if no suspect's correction wo
       expect printed.has(index + 1) == (least > 4.0 and not has_closer)
     }
   }
-}
-
-const backward_line = "   It may have been shot backward: reversing both readings fits too"
-
-// For each suspect in a report, whether that's its last line. It may be nowhere else.
-fn said_backward(printed: Str) -> List<Bool> {
-  (_, some(rest)) = printed.cut_text("SUSPECT READINGS") else return []
-  var said = List<Bool>()
-  for line in rest.cut_text("\n\n").0.lines()[1..] {
-    if not line.starts_with(" ") { said.push(false) }
-    expect not said[said.size - 1]
-    said[said.size - 1] = line == backward_line
-  }
-
-  said
-}
-
-// The worst that reversing both readings would leave of the loops that the suspect leaves good.
-fn sigmas_if_backward(book: Book, found: analysis.Analysis, suspect: Suspect) -> F64 {
-  var worst = 0.0
-  for evidence in suspect.evidence {
-    if evidence.after.sigmas > 4.0 { continue }
-    var supposed = book.with_reversal(suspect.shot, :both)
-    for other in found.suspects {
-      if evidence.corrected_shots.has(other.shot) {
-        supposed = supposed.with_reversal(other.shot, other.reversal)
-      }
-    }
-
-    worst = max(worst, model.misclosure(supposed, found.loops[evidence.loop_index].route).sigmas)
-  }
-
-  worst
-}
-
-// Checks a book's report against the model, and returns the suspects that may be backward.
-fn checked_backward(book: Book) -> List<Suspect> {
-  cave = book.survey()
-  found = analysis.analyze(cave)
-  said = said_backward(report.write(cave, found, none))
-  expect said.size == found.suspects.size
-
-  var backward = List<Suspect>()
-  for rank, suspect in found.suspects {
-    sigmas = sigmas_if_backward(book, found, suspect)
-    if suspect.reversal is :both or book.entries[suspect.shot].slope is 0 | 90_000 | -90_000 {
-      expect not said[rank]
-    } else if not sigmas.is_near(4.0, margin) {
-      expect said[rank] == (sigmas <= 4.0)
-    }
-
-    if said[rank] { backward.push(suspect) }
-  }
-
-  backward
-}
-
-test "a suspect may have been shot backward just if the model says that that fits too" (seed: u32) {
-  var rng = random.new(seed)
-  for _ in 0..20 {
-    _ = checked_backward(books.draw(edit rng).with_blunders(edit rng))
-  }
-}
-
-test "that's said of every verdict, of either reading, and beside bad loops and other corrections" {
-  var rng = random.new(0), found = List<Suspect>()
-  for _ in 0..2000 {
-    found.append(checked_backward(books.draw(edit rng).with_blunders(edit rng)))
-  }
-
-  expect Verdict.all.all(verdict => found.count(suspect => suspect.verdict == verdict) > 5)
-  expect Set.of(found.map(suspect => suspect.reversal.name)).size == 2
-  evidence = found.flat_map(suspect => suspect.evidence)
-  expect evidence.count(each => each.after.is_bad()) > 5
-  expect evidence.count(each => each.closes() and not each.corrected_shots.is_empty()) > 0
 }

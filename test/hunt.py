@@ -1,34 +1,27 @@
 #!/usr/bin/env python3
 """Has the built program hunt ten blunders in 20,000 shots, which has to take under a minute."""
-import os
 import random
 import re
-import subprocess
 import sys
 
 sys.dont_write_bytecode = True
 from caves import branching, maze, write_notes
-
-
-def run(*args):
-    before = os.times().children_user
-    report = subprocess.check_output([os.environ["PROGRAM"], *args], text=True)
-    return report, os.times().children_user - before
+from timing import timed_run
 
 
 def hunt(name, cave, candidates):
     """Misreads ten tapes by 20 m, and expects the hunt to report a stretch with each of them."""
     planted = set(random.sample(candidates, 10))
     write_notes(cave, (), planted)
-    plain, plain_seconds = run("notes")
-    report, seconds = run("notes", "--hunt")
+    plain, plain_seconds = timed_run("notes")
+    hunted, seconds = timed_run("notes", "--hunt")
     print(f"hunt in {name}: {len(cave.shots)} shots in {seconds:.1f} s")
 
     # A plain run takes under a second, so if it doesn't, the machine is slow or busy.
     assert seconds < 60 * max(1, plain_seconds)
 
-    summary, section, rest = report.split("\n\n", 2)
-    assert f"{summary}\n\n{rest}" == plain
+    summary, section, rest = hunted.stdout.split("\n\n", 2)
+    assert f"{summary}\n\n{rest}" == plain.stdout
     for finding in re.split(r"^\d+\. ", section, flags=re.M)[1:]:
         ranges = re.findall(r"notes:(\d+)-?(\d*)", finding.splitlines()[0])
         shots = [at for at in planted for a, b in ranges if int(a) <= at + 2 <= int(b or a)]

@@ -4,26 +4,25 @@
 An argument multiplies their sizes.
 """
 import math
-import os
 import random
 import re
-import subprocess
 import sys
-import time
 import xml.etree.ElementTree
 
 sys.dont_write_bytecode = True
 from caves import Cave, branching, maze, one_loop, write_notes
 from caves import with_backsights, with_rough_resurvey, with_side_loops
+from timing import timed_run
 
 SCALE = float(sys.argv[1]) if len(sys.argv) > 1 else 1
 
 
 def survey(name, cave, reversed_shots=()):
+    """Checks a run on the cave. Returns its report, its worst miss in meters and its seconds."""
     write_notes(cave, reversed_shots)
-    started = time.time()
-    report = subprocess.check_output([os.environ["PROGRAM"], "notes"], text=True)
-    print(f"{name}: {len(cave.shots)} shots in {time.time() - started:.1f} s")
+    ran, seconds = timed_run("notes")
+    report = ran.stdout
+    print(f"{name}: {len(cave.shots)} shots in {seconds:.1f} s")
     for view in "overhead", "side":
         drawn = xml.etree.ElementTree.parse(f"maps/{view}.svg").find(".//*[@id='passages']")
         assert len(drawn) == len(cave.shots)
@@ -34,13 +33,12 @@ def survey(name, cave, reversed_shots=()):
     assert len(rows) == len(cave.truth)
     misses = {int(row[0]): math.dist(map(float, row[1:4]), cave.truth[int(row[0])]) for row in rows}
     assert all(misses[station] < 0.001 for station in cave.fixed)
-    return report, max(misses.values())
+    return report, max(misses.values()), seconds
 
 
 def cpu_per_shot(name, cave):
-    before = os.times().children_user
-    survey(name, cave)
-    return (os.times().children_user - before) / len(cave.shots)
+    _, _, seconds = survey(name, cave)
+    return seconds / len(cave.shots)
 
 
 random.seed(1)
@@ -62,10 +60,9 @@ start = "*sd 0.05 1 1\n" + "".join(f"{at} {at + 1} 10 0 0\n" for at in range(49)
 for name in trips + ["backup"]:
     with open(name, "w") as notes:
         print(f"{start}49 {trips[-1] if name == 'backup' else name} 10 0 0", file=notes)
-before = os.times().children_user
-refusal = subprocess.run([os.environ["PROGRAM"], *trips, "backup"], capture_output=True, text=True)
-assert refusal.returncode == 2 and f"backup is a copy of {trips[-1]}:" in refusal.stderr
-assert (os.times().children_user - before) / (50 * len(trips)) < limit
+refusal, seconds = timed_run(*trips, "backup", exit_code=2)
+assert f"backup is a copy of {trips[-1]}:" in refusal.stderr
+assert seconds / (50 * len(trips)) < limit
 
 # Each shot has names of its own, and the entrance's are all in one chain, most of it unused.
 with open("notes", "w") as notes:
@@ -76,21 +73,20 @@ ties += [f"*same gate{at} gate{at + 1}\n" for at in range(length)] + [f"*same ga
 random.shuffle(ties)
 with open("ties", "w") as notes:
     notes.writelines(ties)
-before = os.times().children_user
-tied = subprocess.run([os.environ["PROGRAM"], "notes", "ties"], capture_output=True, text=True)
-assert tied.returncode == 0 and f"{length + 1:,} stations: 1 fixed, 0 unplaced" in tied.stdout
+tied, seconds = timed_run("notes", "ties")
+assert f"{length + 1:,} stations: 1 fixed, 0 unplaced" in tied.stdout
 assert tied.stdout.split()[-4:] == [f"to{length - 1}", "0.000", f"{10 * length}.000", "0.000"]
 assert len(tied.stderr.splitlines()) == 2 * length
-assert (os.times().children_user - before) / length < limit
+assert seconds / length < limit
 
 survey("branching", branching(int(100_000 * SCALE)))
 
 cave = maze(int(10_000 * SCALE))
-_, worst_miss = survey("maze", cave)
+_, worst_miss, _ = survey("maze", cave)
 assert worst_miss < 1, worst_miss  # A single route across it drifts by several meters.
 
 planted = set(random.sample(range(len(cave.shots)), 100))
-report, _ = survey("maze with blunders", cave, planted)
+report, _, _ = survey("maze with blunders", cave, planted)
 accused = re.findall(r"^\d+\. probable: .*, at notes:(\d+)$", report, re.M)
 found = {int(line) - 2 for line in accused}
 print(f"{len(found & planted)} of 100 reversals found, and {len(found - planted)} wrongly blamed")

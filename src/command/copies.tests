@@ -2,7 +2,7 @@
 import random
 import server/scenarios { CommandResult, read_file, run_command, write_file }
 import ../main { copy_refusal, entrance_trip, failure, with_tool }
-import ../trips
+import ../testing/near_copies
 
 const trip_to_copy = "*fix e 0 0 0\n*sd 0.05 1 1\ne a 10.00 90 -5\na b 8.50 10.5 2\n"
 
@@ -30,10 +30,13 @@ test "a file is refused just if it has an earlier one's shots, however each is w
   with_tool(() => {
     var rng = random.new(seed)
     for _ in 0..5 {
-      drawn = trips.draw(edit rng)
-      for index, rows in drawn { write_file("trip{index}", trips.written(edit rng, rows)) }
+      drawn = near_copies.draw(edit rng)
+      for index, rows in drawn {
+        write_file("trip{index}", near_copies.written(edit rng, rows))
+      }
+
       ran = run_command(List.filled_by(drawn.size, index => "trip{index}").join(" "))
-      match trips.first_copy(drawn) {
+      match near_copies.first_copy(drawn) {
         some((repeat, original)) => expect ran == copy_refusal("trip{repeat}", "trip{original}")
         none => expect ran.exit_code == 0
           and ran.stdout.starts_with("{drawn.sum(rows => rows.size)} shot")

@@ -1,8 +1,8 @@
 // Where the command saves its maps, and what they show of a drawn cave.
 import server/scenarios { read_file, run_command, write_file }
-import ../books
+import ../testing/books
 import ../main { entrance_trip, failure, later_trip, with_tool, write_drawn }
-import ../outputs
+import ../testing/outputs
 
 test "both maps are saved, where and how the options say" with scenarios {
   with_tool(() => {

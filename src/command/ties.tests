@@ -1,11 +1,11 @@
 // How *same lines join stations, and the warnings of names that nothing uses.
 import random
 import server/scenarios { CommandResult, run_command, write_file }
-import ../books
+import ../testing/books
 import ../main {
   copy_refusal, entrance_trip, expect_same_maps, failure, later_trip, with_tool, write_drawn,
 }
-import ../teams
+import ../testing/tied_books
 
 // Three teams' books, which only *same lines join.
 const a_shots = "a1 a2 10.94 56.7 -9.5\na2 a3 12.5 98.1 -13.9\na3 a4 11.47 39 -6.2\n"
@@ -236,7 +236,7 @@ test "there are no warnings unless there's a report" with scenarios {
 fn checked_tied_report(seed: u32) -> Text {
   var rng = random.new(seed)
   book = books.draw(edit rng).with_slips(edit rng)
-  renamed = teams.draw(edit rng, book)
+  renamed = tied_books.draw(edit rng, book)
   files = write_drawn(book, renamed.trips.map(trip => (trip.name, trip.tied))) else return ""
   tied = run_command("{files} --hunt")
   for trip in renamed.trips { write_file(trip.name, trip.plain) }

@@ -1,9 +1,9 @@
 // Surveys for the other tests to use.
 import random
 import vectors { vec3 }
-import ./geometry { Vector }
-import ./notes
-import ./survey { Survey }
+import ../geometry { Vector }
+import ../notes
+import ../survey { Survey }
 
 // Reads notes that have no mistakes. Line 1 is an *sd line, which the notes may override.
 pub fn cave_of(lines: Str) -> Survey {

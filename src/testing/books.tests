@@ -3,10 +3,10 @@
 // exactly.
 import random { Rng }
 import vectors { vec3 }
-import ./geometry { Vector }
-import ./notes
-import ./readings { Reversal }
-import ./survey { Survey }
+import ../geometry { Vector }
+import ../notes
+import ../readings { Reversal }
+import ../survey { Survey }
 
 // The standard deviations of one set of instruments.
 pub data Kit { tape: Int, compass: Int, clino: Int }
