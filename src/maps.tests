@@ -1,16 +1,10 @@
 import random
 import ./testing/caves { cave_of }
-import ./testing/outputs { attribute }
+import ./testing/outputs { attribute, elements, layer }
 
 fn map_of(lines: Str, view: View) -> Text {
   cave = cave_of(lines)
   draw(cave, analysis.analyze(cave), view)
-}
-
-// The contents of the group that has this id.
-fn layer(svg: Str, id: Str) -> Text {
-  (_, some(rest)) = svg.cut_text("<g id=\"{id}\"") else panic("no such layer")
-  rest.cut_text("</g>").0
 }
 
 // 98 m east, then 49 m north, and then 20 m down. The frame fits that at 10 pixels to the meter.
@@ -77,7 +71,7 @@ test "every name fits on the page" (seed: u32) {
 
   svg = map_of("{lines}*fix hub 0 0 0\nhub end 1 0 0", each(View.overhead, :side(0.0)))
   for (id, font) in [("fixed", 12.0), ("names", attribute(layer(svg, "names"), "font-size"))] {
-    for text in layer(svg, id).split_text("<text").list()[1..] {
+    for text in elements(svg, id, "text") {
       // A digit of the usual sans-serif fonts is at most this wide.
       name = text.cut('<').0.cut('>').1 else panic("a tag ends")
       width = 0.64 * font * F64(name.size)

@@ -51,8 +51,15 @@ const slack_pixels = 0.1
 
 fn is_near(a: Spot, b: Spot) -> Bool { (a - b).length() < slack_pixels }
 
-fn elements(svg: Str, layer: Str, tag: Str) -> List<Text> {
-  between(svg, "<g id=\"{layer}\"", "</g>").split_text("<{tag}").list()[1..].map(each => copy each)
+// The contents of the group that has this id.
+pub fn layer(svg: Str, id: Str) -> Text {
+  (_, some(rest)) = svg.cut_text("<g id=\"{id}\"") else panic("no such layer")
+  rest.cut_text("</g>").0
+}
+
+// Each of a layer's elements that has this tag, from its attributes on.
+pub fn elements(svg: Str, id: Str, tag: Str) -> List<Text> {
+  layer(svg, id).split_text("<{tag}").list()[1..].map(each => copy each)
 }
 
 pub fn attribute(element: Str, name: Str) -> F64 { number(between(element, " {name}=\"", "\"")) }
