@@ -287,3 +287,33 @@ A hunt fits the cave again for each stretch. With ten blunders in 20,000 shots, 
 in a branching cave, and 20 to 30 in a maze, where chance fills out the 20 stretches. A maze of three
 levels that are joined at every station takes about 50. It's slower if many junctions are joined by shots
 some 100,000 times as exact as their loops, since each of those needs a fit of its own.
+
+## Working on the code
+
+The program is written in Stet. `stet test` runs the tests, and a change has to pass
+`stet prove --thorough` and then `stet test --thorough --scripts`.
+
+`src/main.stet` is the command, and each other module begins by saying what it does. `notes` reads the
+files into a `survey`, `analysis` works out the positions, loops and suspects, `hunt` looks for other
+blunders, and `report` and `maps` write the results.
+
+A module's own tests are beside it, in a `.tests` file of the same name. The tests of the whole command
+are in `src/command/`, with a file for each subject, and they share the helpers in `src/main.tests`. The
+scripts in `test/` run the built program on large caves and on real links.
+
+The helpers in `src/testing/` make up notes, and say what the answers should be:
+
+| If your test needs | Use |
+|-|-|
+| A survey from a few lines that you write | `caves.cave_of` |
+| Random caves, with or without blunders, whose answers `model` can work out. Try this first. | `books` |
+| Random notes as text, where each shot has its own deviations, or many loops are equally certain | `caves.honest_notes` or `caves.mixed_notes` |
+| A book whose stations have several names, which `*same` lines tie | `tied_books` |
+| Files that are copies of each other, or nearly so | `near_copies` |
+| To read a report or a map back | `outputs` |
+
+Random notes with wrong lines in them are only for testing the reader, in `src/careless_notes.tests`.
+
+A spec function or a slow model may look like a copy of the code that it checks. Keep the two separate,
+so that one slip can't change both. The fit has two models, in `src/testing/model.tests` and
+`src/adjustment.tests`.

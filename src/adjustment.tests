@@ -1,6 +1,6 @@
 import random
 import ./testing/books
-import ./testing/caves { cave_of, is_at, random_notes }
+import ./testing/caves { cave_of, honest_notes, is_at }
 import ./testing/model
 
 test "a shot with twice the deviation absorbs four times the correction" {
@@ -239,7 +239,7 @@ fn model_coordinates(cave: Survey, is_placed: [Bool]) -> List<F64> {
 }
 
 test "the positions match a dense least squares model" (seed: u32) {
-  cave = cave_of(random_notes(seed))
+  cave = cave_of(honest_notes(seed))
   is_placed = model_is_placed(cave)
   expected = model_coordinates(cave, is_placed)
   for index, position in adjust(cave) {

@@ -1,7 +1,7 @@
 // Checks the hunt's changes against a model, which fits the book afresh for every shot.
 import random
-import ./testing/books { Book, Entry }
 import ./hunt
+import ./testing/books { Book, Entry }
 import ./testing/model
 
 // One way to change a shot. It has several outcomes if the fit is halfway between them, or has no

@@ -1,6 +1,6 @@
 import random
 import ./testing/books
-import ./testing/caves { cave_of, is_at, random_notes }
+import ./testing/caves { cave_of, honest_notes, is_at }
 import ./testing/model
 
 test "a loop's error is where its readings end up, whichever way each shot was taken" {
@@ -30,7 +30,7 @@ test "a loop is bad above 4 sigma, and the worst comes first" {
 test "honest loops are as large as their sigmas say, and are seldom called bad" {
   var squares = List<F64>(), bad = 0
   for seed in 0..500 {
-    for each in measure_loops(cave_of(random_notes(u32(seed)))) {
+    for each in measure_loops(cave_of(honest_notes(u32(seed)))) {
       squares.push(each.closure.sigmas * each.closure.sigmas)
       if each.closure.is_bad() { bad += 1 }
     }

@@ -1,5 +1,5 @@
 import random
-import ./testing/caves { cave_of, mixed_notes, random_notes }
+import ./testing/caves { cave_of, honest_notes, mixed_notes }
 
 // Takes shots such as "a b", whose readings don't matter here.
 fn loops_in(fixes: Str, shots: [Str]) -> List<Text> {
@@ -92,7 +92,7 @@ test "the loops are real and independent, and there are no others" (seed: u32) {
   mixed = mixed_notes(seed)
   vanishing = mixed.replace("0.05 1 1", "1e-200 1e-200 1e-200")
   overflowing = mixed.replace("0.05 1 1", "1e200 1 1")
-  cave = cave_of(each(random_notes(seed), mixed, vanishing, overflowing))
+  cave = cave_of(each(honest_notes(seed), mixed, vanishing, overflowing))
   loops = find_loops(cave)
   for route in loops {
     expect Set.of(route.map(step => step.start(cave))).size == route.size
@@ -142,7 +142,7 @@ fn least_variance_through(cave: Survey, through: Size) -> F64 {
 }
 
 test "every shot's most certain loop is listed" (seed: u32) {
-  cave = cave_of(each(random_notes(seed), mixed_notes(seed)))
+  cave = cave_of(each(honest_notes(seed), mixed_notes(seed)))
   loops = find_loops(cave).map(route => route.map(step => step.shot))
   for shot in 0..cave.shots.size {
     listed = loops.filter(shots => shots.has(shot)).map(shots => total_variance(cave, shots))
@@ -188,7 +188,7 @@ fn every_loop(cave: Survey) -> Map<u64, F64> {
 }
 
 test "every loop is listed, or is a sum of listed ones that are at least as certain" (seed: u32) {
-  cave = cave_of(each(random_notes(seed), mixed_notes(seed)))
+  cave = cave_of(each(honest_notes(seed), mixed_notes(seed)))
   loops = every_loop(cave)
   listed = find_loops(cave).map(route => route.sum(step => u64(1) << step.shot))
   variances = listed.map(shots => loops.get(shots) else panic("it isn't a loop"))

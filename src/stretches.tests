@@ -1,8 +1,8 @@
 import random
+import ./survey
 import ./testing/books
 import ./testing/caves { cave_of }
 import ./testing/model
-import ./survey
 
 fn all_of(cave: survey.Survey) -> Remaining {
   Remaining(cave.shots.size, closures.measure_loops(cave))

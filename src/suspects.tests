@@ -1,10 +1,10 @@
 import random
 import ./analysis
-import ./testing/books { Book }
-import ./testing/caves { cave_of, mixed_notes, random_notes }
-import ./testing/model
 import ./report
 import ./routes
+import ./testing/books { Book }
+import ./testing/caves { cave_of, honest_notes, mixed_notes }
+import ./testing/model
 
 // Each suspect's line in the notes, what's wrong with it, and the verdict.
 fn suspects_in(lines: Str) -> List<Text> {
@@ -99,7 +99,7 @@ fn is_closure_of(closure: Closure, route: routes.Route, lines: Str) -> Bool {
 
 test "each edit that would close a bad loop is named, and its evidence comes true" (seed: u32) {
   var rng = random.new(seed)
-  var lines = each(random_notes(seed), mixed_notes(seed))
+  var lines = each(honest_notes(seed), mixed_notes(seed))
   for _ in 0..rng.between(1, 3) {
     victim = rng.choice(cave_of(lines).shots) else panic("a shot")
     lines = with_reversal(lines, victim, Reversal.all[rng.below(3)])

@@ -1,8 +1,8 @@
 // What --hunt adds to the report.
 import random
 import server/scenarios { CommandResult, run_command, write_file }
-import ../testing/books
 import ../main { entrance_trip, expect_same_maps, later_trip, with_tool, write_drawn }
+import ../testing/books
 
 const hunt_heading = "HUNT (worst first; each stretch is set aside before the next)\n"
 

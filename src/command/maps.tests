@@ -1,7 +1,7 @@
 // Where the command saves its maps, and what they show of a drawn cave.
 import server/scenarios { read_file, run_command, write_file }
-import ../testing/books
 import ../main { entrance_trip, failure, later_trip, with_tool, write_drawn }
+import ../testing/books
 import ../testing/outputs
 
 test "both maps are saved, where and how the options say" with scenarios {

@@ -1,10 +1,10 @@
 // How *same lines join stations, and the warnings of names that nothing uses.
 import random
 import server/scenarios { CommandResult, run_command, write_file }
-import ../testing/books
 import ../main {
   copy_refusal, entrance_trip, expect_same_maps, failure, later_trip, with_tool, write_drawn,
 }
+import ../testing/books
 import ../testing/tied_books
 
 // Three teams' books, which only *same lines join.
@@ -158,6 +158,15 @@ test "a shot between two names of one station is a mistake at the shot's line" w
   })
 }
 
+test "tied names can't be fixed in different places, even from different files" with scenarios {
+  with_tool(() => {
+    write_file("one.txt", "*sd 0.05 1 1\n*fix a 0 0 0\na b 10 0 0\n*same a gate\n")
+    write_file("gps.txt", "*fix gate 0 0 1\n")
+    expect run_command("one.txt gps.txt")
+      == failure(1, "gps.txt:1: this station already has a different position, from one.txt:2\n")
+  })
+}
+
 test "*same takes just two names" with scenarios {
   with_teams(() => {
     write_trip("two.txt", "{b_shots}*same b0 a4\n*same b3 a2 a3\n")
@@ -236,14 +245,14 @@ test "there are no warnings unless there's a report" with scenarios {
 fn checked_tied_report(seed: u32) -> Text {
   var rng = random.new(seed)
   book = books.draw(edit rng).with_slips(edit rng)
-  renamed = tied_books.draw(edit rng, book)
-  files = write_drawn(book, renamed.trips.map(trip => (trip.name, trip.tied))) else return ""
+  tied_book = tied_books.draw(edit rng, book)
+  files = write_drawn(book, tied_book.files.map(file => (file.name, file.tied))) else return ""
   tied = run_command("{files} --hunt")
-  for trip in renamed.trips { write_file(trip.name, trip.plain) }
+  for file in tied_book.files { write_file(file.name, file.plain) }
   plain = run_command("{files} --hunt --maps plain")
 
-  stdout = renamed.with_ties_to_check(plain.stdout)
-  expect tied == CommandResult { stdout, stderr: renamed.warnings }
+  stdout = tied_book.with_ties_to_check(plain.stdout)
+  expect tied == CommandResult { stdout, stderr: tied_book.warnings }
   expect_same_maps("maps", "plain")
   stdout
 }
@@ -260,14 +269,5 @@ test "the drawn caves have plenty of changes of station, with *same lines to che
     reports = List.filled_by(200, seed => checked_tied_report(u32(seed))).join("")
     checks = reports.count("check the *same")
     expect checks > 20 and reports.count(": station ") - checks > 5
-  })
-}
-
-test "tied names can't be fixed in different places, even from different files" with scenarios {
-  with_tool(() => {
-    write_file("one.txt", "*sd 0.05 1 1\n*fix a 0 0 0\na b 10 0 0\n*same a gate\n")
-    write_file("gps.txt", "*fix gate 0 0 1\n")
-    expect run_command("one.txt gps.txt")
-      == failure(1, "gps.txt:1: this station already has a different position, from one.txt:2\n")
   })
 }

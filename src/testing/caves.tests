@@ -1,4 +1,5 @@
-// Surveys for the other tests to use.
+// Makes a survey of notes that are given as text, and draws such text. A test that needs to know
+// the readings without the program's parser should draw from books.tests.
 import random
 import vectors { vec3 }
 import ../geometry { Vector }
@@ -19,7 +20,7 @@ pub fn is_at(position: Vector?, east: F64, north: F64, up: F64) -> Bool {
 
 // Makes the notes of a small, tangled cave that was surveyed honestly, with errors as large as its
 // *sd lines say. It may be in several pieces, and have any number of fixed stations.
-pub fn random_notes(seed: u32) -> Text {
+pub fn honest_notes(seed: u32) -> Text {
   var rng = random.new(seed), lines = ""
   count = rng.between(2, 10)
   truth = List.filled_by(count, _ => vec3(rng.normal(), rng.normal(), rng.normal() / 4.0) * 15.0)

@@ -1,7 +1,7 @@
-// A slow model of the rules in NOTES.md. It works from a book's own numbers, and shares neither the
-// parser nor any arithmetic with the program.
-import ./books { Book, Entry, units }
+// A slow model of the rules in README.md and NOTES.md. It works from a book's own numbers, and
+// shares neither the parser nor any arithmetic with the program.
 import ../routes { Step }
+import ./books { Book, Entry, units }
 
 // One of a shot's three independent errors: its direction, and its deviation in meters.
 type Axis { direction: [F64; 3], deviation: F64 }
