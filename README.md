@@ -1,26 +1,68 @@
 # caveloop
 
-Turns cave survey notes into station coordinates and maps. It closes all the loops together by
-weighted least squares, reports each loop's error, and names readings that were probably reversed.
+caveloop is a command for cave surveyors, which turns their notes into station coordinates and maps.
+
+A survey is made of *shots*. Each runs from one marked *station* to another, and has a tape distance, a
+compass bearing and an inclination. Where shots form a loop, they never quite meet on paper. caveloop
+reports each loop's error, and spreads the errors of all the loops together by weighted least squares,
+so that less certain shots absorb more of the correction. It also names readings that were probably
+reversed. It never changes your notes.
+
+## Try it
+
+From the top of this project, build the program, and give it the two trips in `sample/`:
 
     stet build -o tmp/caveloop
     tmp/caveloop sample/trip1.txt sample/trip2.txt
-    tmp/caveloop sample/trip1.txt sample/trip2.txt --maps tmp/east --facing 90
-    tmp/caveloop sample/trip1.txt sample/trip2.txt --hunt
 
-It prints a report, and saves `overhead.svg` and `side.svg` in `maps/`, or in the folder that
-`--maps` names. The side view looks across the cave's long axis, or along the bearing that `--facing`
-gives. Both maps show the center line colored by height, with bad loops and probable suspects marked.
+It saves two maps, `maps/overhead.svg` and `maps/side.svg`, and prints this report:
 
-Notes may be reached through links, wherever the maps go. For that, the program is allowed to read
-anywhere, but it can only write in `maps/` and the folder that `--maps` names. A map never overwrites
-the notes that you give it.
+    23 shots, 294.58 m in all
+    23 stations: 2 fixed, 3 unplaced
+    3 loops: 1 bad
 
-It exits with 0 if it made a report, even one with bad loops, with 1 for mistakes in the notes, with
-2 for a wrong command line or a file that can't be read, is given twice or is a copy of another, and
-with 3 if output couldn't be written.
+    SUSPECT READINGS (likeliest first; the coordinates still use them as written)
+    1. probable: c2 to c3, at sample/trip2.txt:18
+       Reversing bearing 225 to 45
+       closes loop 1: 26.86 m (34.5 sigma) becomes 1.66 m (2.3 sigma)
 
-## Notes
+    UNPLACED PASSAGES (nothing joins them to a fixed station)
+    sample/trip2.txt:22: 2 shots, 16.07 m
+      stations: x1 x2 x3
+
+    LOOPS (errors in meters, before adjustment; bad above 4 sigma)
+    loop  length   east  north     up  error     %  sigma       route
+       1   81.88  18.97  19.00   0.68  26.86  32.8   34.5  BAD  a6 a7 a8 c3 c2 c1 a6
+       2   83.47  -0.18   0.23   0.98   1.02   1.2    1.4  ok   a5 a6 a7 b3 b2 b1 a5
+       3  129.09   0.38  -0.85  -0.50   1.06   0.8    1.3  ok   entrance a1 a2 a3 a4 a5 b1 b2 d1 d2 skylight (fixed to fixed)
+
+    STATIONS (meters)
+    station       east     north       up
+    entrance  1000.000  2000.000  350.000  fixed
+    a1        1008.998  2003.961  346.924
+    a2        1020.036  2002.865  343.017
+    a3        1027.924  2011.098  342.045
+    a4        1027.929  2011.199  328.086
+    a5        1039.840  2016.340  326.180
+    a6        1051.917  2012.205  323.618
+    a7        1062.979  2020.014  322.549
+    a8        1074.529  2015.283  317.672
+    a9        1087.249  2022.776  315.728
+    sump      1096.226  2019.946  310.618
+    skylight  1072.000  2055.000  359.000  fixed
+    b1        1043.838  2029.286  331.199
+    b2        1054.303  2036.761  335.092
+    b3        1066.494  2032.703  329.732
+    d1        1060.173  2048.867  340.781
+    d2        1071.992  2054.859  347.985
+    c1        1066.223  2002.939  319.955
+    c2        1081.626  2007.648  315.149
+    c3        1072.060  2000.113  318.874
+
+One of the three loops misses by almost 27 m, and the report says that the bearing on line 18 of the
+second trip should probably be 45. If you change that and run it again, no loop is bad.
+
+## Writing the notes
 
 Notes are plain text, in meters and degrees. Trips join wherever they use the same station name,
 and capitals matter. `#` begins a comment.
@@ -36,9 +78,15 @@ and capitals matter. `#` begins a comment.
 `*sd` and `*declination` apply to the shots below them in the same file, until they're given again.
 Each file needs an `*sd` above its first shot.
 
-A line ends at an LF, a CR or both. Any other line break in a comment is a mistake at that line, since
-it could hide the next: U+2028, U+2029, U+0085, a vertical tab or a form feed. Otherwise a comment may
-hold anything, even in an old encoding.
+A line ends at a line feed (LF), a carriage return (CR) or both. Any other line break in a comment is a
+mistake at that line, since it could hide the next: U+2028, U+2029, U+0085, a vertical tab or a form
+feed. Otherwise a comment may hold anything, even in an old encoding.
+
+Splay shots, which lasers record to the wall, aren't used. A name that's made only of `-` and `.` is
+pointed out as a mistake, at either end of a shot or in a `*fix`, so put `#` before those lines. Names
+such as `-1` and `a.2` are good.
+
+### Tying two names together
 
 To say that two names are one station, tie them with `*same`:
 
@@ -59,21 +107,72 @@ the report comes with a warning on standard error, though the exit code is still
 A shot of length 0 isn't a tie. It's a measurement between two stations, and bends like any other, as
 far as the tape's deviation allows. If you replace one with `*same`, take the shot out.
 
-Splay shots, which lasers record to the wall, aren't used. A name that's made only of `-` and `.` is
-pointed out as a mistake, at either end of a shot or in a `*fix`, so put `#` before those lines. Names
-such as `-1` and `a.2` are good.
+### Copies of a trip
 
 A copy of a trip is refused, since it would confirm that trip's blunders. A file is a copy if it has
 shots, and they're exactly an earlier file's: the same stations and the same three readings, by value,
 in the same order. Comments, spacing and lines that begin with `*` don't count, except that tied names
-are the same station. If the notes also have mistakes, only those are reported. **A copy of part of a
-trip, or one with a reading changed, is taken as a resurvey,** so its shots count twice.
+are the same station. If the notes also have mistakes, only those are reported.
 
-**Some slips pass as sound notes.** A `*fix` without its star can pass as a shot from a station called
-`fix`. A `#` cuts a name short, so `*same x b#2` ties `x` to `b`. And `…` and `—` are ordinary names, so
-a splay's `...` or `--` becomes a station if an editor tidies it.
+## Running it
 
-## How far a shot is trusted
+Give it all your files of notes, with any of these options:
+
+- `--maps FOLDER` saves the maps in that folder, in place of `maps/`.
+- `--facing BEARING` has the side view look along that bearing. Otherwise it looks across the cave's long
+  axis.
+- `--hunt` looks for blunders other than reversals, as described below.
+
+Both maps show the center line colored by height, with bad loops and probable suspects marked.
+
+Notes may be reached through links, wherever the maps go. For that, the program is allowed to read
+anywhere, but it can only write in `maps/` and the folder that `--maps` names. A map never overwrites
+the notes that you give it.
+
+| Exit code | Meaning |
+|-|-|
+| 0 | It made a report, even if that has bad loops. |
+| 1 | The notes have mistakes in them. |
+| 2 | The command line is wrong, or a file can't be read, is given twice or is a copy of another. |
+| 3 | The output couldn't be written. |
+
+## Reading the report
+
+After a summary, the report gives the suspect readings, any bad loops that no reversal explains, the
+passages that nothing joins to a fixed station, the loops and the coordinates.
+
+### Loops
+
+A loop's *sigma* is its error divided by what your instruments would be expected to give in that
+direction, and it's *bad* above 4. A route between two fixed stations counts as a loop.
+
+For every shot that's on a loop, the most certain loop through it is listed. That's the one with the
+least total of its shots' variances, east, north and up together, or any one of those that are equal.
+More loops are added if they're needed to make a full set: every loop is listed or is a sum of listed
+ones that are each at least as certain, and no listed loop is a sum of the others. So a rough trip that
+cuts across a good loop only takes its place if it makes loops that are as certain as that one.
+
+### Suspects
+
+A suspect is a shot that would close a bad loop if its bearing, its inclination or both were reversed.
+Check it against the book or the cave before you change it. Suspects are ranked by verdict, and then by
+how much they improve all the loops they're on.
+
+- A suspect is *probable* if it closes its loops well, and no other shot comes near. These are then taken
+  as corrected, to look for a second reversal in the loops that are still bad.
+- It's *possible* if another shot does about as well or better, or the improvement is modest, or it only
+  closes loops that correcting other likely suspects would change.
+- It's *unlikely* if it would also break a good loop.
+
+A shot that was sighted from its far end needs both readings reversed, though one may be enough to close
+its loops. So where a suspect reverses just one, both are tried in its place, with the same other shots
+corrected. If every loop that its evidence closes or leaves ok is then at most 4 sigma, it ends with:
+
+       It may have been shot backward: reversing both readings fits too
+
+That's left out at an inclination of 0, 90 or -90, and doesn't affect the verdicts or the ranking.
+
+### How far a shot is trusted
 
 A shot has three deviations in meters. The tape gives the one along it, the compass the one across
 it, and the clinometer the one above it. Two of them can be raised:
@@ -88,75 +187,21 @@ it, and the clinometer the one above it. Two of them can be raised:
 Neither covers a shot that's no longer than the tape's deviation. Both hold for the coordinates, the
 sigmas, the suspects, the hunt and the choice of the most certain loops.
 
-**A blunder still bends the map,** since every reading is used as it was written. A reversed 10 m
-backsight can put its station about 20 m too low. Mend the bad loops before you trust the coordinates.
-
-## The report
-
-    SUSPECT READINGS (likeliest first; the coordinates still use them as written)
-    1. probable: c2 to c3, at sample/trip2.txt:18
-       Reversing bearing 225 to 45
-       closes loop 1: 26.86 m (34.5 sigma) becomes 1.66 m (2.3 sigma)
-
-It goes on to any bad loops that no reversal explains, the unplaced passages, the loops and the
-coordinates. A loop's *sigma* is its error divided by what your instruments would be expected to give
-in that direction, and it's *bad* above 4. A route between two fixed stations counts as a loop.
-
-For every shot that's on a loop, the most certain loop through it is listed. That's the one with the
-least total of its shots' variances, east, north and up together, or any one of those that are equal. More
-loops are added if they're needed to make a full set: every loop is listed or is a sum of listed ones
-that are each at least as certain, and no listed loop is a sum of the others. So a rough trip that
-cuts across a good loop only takes its place if it makes loops that are as certain as that one.
-
-**Only listed loops are judged.** "0 bad" doesn't cover a loop that's only a sum of listed ones,
-which can be over 4 sigma though each of its parts is under. And "most certain" adds the three
-directions together, so the listed loops may not be the best in each one. A shortcut at
-`*sd 0.05 0.5 2.5` can hide a 4 m flip in a loop at `*sd 0.02 3 0.2`.
-
-A suspect is a shot that would close a bad loop if its bearing, its inclination or both were
-reversed. Suspects are ranked by verdict, and then by how much they improve all the loops they're on.
-
-- **probable:** it closes its loops well, and no other shot comes near. These are then taken as
-  corrected, to look for a second reversal in the loops that are still bad.
-- **possible:** another shot does about as well or better, or the improvement is modest, or it only
-  closes loops that correcting other likely suspects would change.
-- **unlikely:** it would also break a good loop.
-
-A shot that was sighted from its far end needs both readings reversed, though one may be enough to close
-its loops. So where a suspect reverses just one, both are tried in its place, with the same other shots
-corrected. If every loop that its evidence closes or leaves ok is then at most 4 sigma, it ends with:
-
-       It may have been shot backward: reversing both readings fits too
-
-That's left out at an inclination of 0, 90 or -90, and doesn't affect the verdicts or the ranking.
-
-Check a suspect against the book or the cave. **"Probable" takes the same evidence in a loop of any
-length,** though in a long one, some reversal can fit by luck when the real mistake is a misread tape
-or compass. With a tape misread by 10 m, a sound shot was called probable in about 1 in 100 loops of
-10 shots, and 1 in 4 loops of 100.
-
-**A leg that's reversed in all its readings, or two reversals, can put the blame on a sound shot.** A
-foresight and a backsight that are both reversed confirm each other.
-
-**A resurvey with a slightly wrong declination can pass every check,** the hunt included, though it
-moves the far stations.
-
-With very rough angles, a short, honest loop is likelier to be called bad. For a 20 m shot that's
-resurveyed well, that's about 1 in 200 at `*sd 0.05 5 5`, and 1 in 35 at `*sd 0.05 10 10`.
-
 ## Hunting for other blunders
 
-`--hunt` looks for misread tapes, angles and station names, and adds a section after the summary.
-Here the sample's second trip, which has a reversed bearing, has a tape of 13.42 misread too:
+`--hunt` looks for misread tapes, angles and station names. To try it, misread a tape of 13.42 in the
+sample's second trip, which already has a reversed bearing:
 
-    sed '8s/13\.42/18.42/' sample/trip2.txt > misread.txt
-    tmp/caveloop sample/trip1.txt misread.txt --hunt
+    sed '8s/13\.42/18.42/' sample/trip2.txt > tmp/misread.txt
+    tmp/caveloop sample/trip1.txt tmp/misread.txt --hunt
+
+The report then has this section after its summary:
 
     HUNT (worst first; each stretch is set aside before the next)
-    1. 26.91 m (34.6 sigma) in sample/trip1.txt:14 misread.txt:16-19
-       c2 to c3, at misread.txt:18: bearing 225 to 41.8 leaves 2.1 sigma
-    2. 4.79 m (9.9 sigma) in misread.txt:7-8
-       b1 to b2, at misread.txt:8: tape 18.42 to 13.73 leaves 1.3 sigma
+    1. 26.91 m (34.6 sigma) in sample/trip1.txt:14 tmp/misread.txt:16-19
+       c2 to c3, at tmp/misread.txt:18: bearing 225 to 41.8 leaves 2.1 sigma
+    2. 4.79 m (9.9 sigma) in tmp/misread.txt:7-8
+       b1 to b2, at tmp/misread.txt:8: tape 18.42 to 13.73 leaves 1.3 sigma
 
 Every shot that's on a loop, listed or not and placed or not, is tested against the fit of all the
 others. Its *misfit* is its difference from what that fit gives between its stations. Its *sigma* is
@@ -185,95 +230,45 @@ it gives them under the change, in the notes' order:
 
 That doesn't count among the five changes. Ties further along a chain aren't listed.
 
-**A sound shot can fit by luck,** above all on a long stretch, so check a change against the book or
-the cave. About one honest stretch in 900 is over 4 sigma too, so a large maze always has some.
+## Limits
 
-**Blunders on the same loops can hide each other's causes,** and can put a sound stretch beside them
-first. So mend one, and hunt again.
+### In the notes
 
-A hunt in a maze of many levels can take minutes.
+- A `*fix` without its star can pass as a shot from a station called `fix`.
+- A `#` cuts a name short, so `*same x b#2` ties `x` to `b`.
+- `…` and `—` are ordinary names, so a splay's `...` or `--` becomes a station if an editor tidies it.
+- A copy of part of a trip, or one with a reading changed, is taken as a resurvey, so its shots count
+  twice. So do those of a trip that's repeated inside a longer file.
 
-## What's proved and what's tested
+### In the coordinates and the loops
 
-The proofs rely on three things that are only tested:
-- Sound notes give a report. What's proved of a report only covers the runs that give one.
-- The survey is built from just your files, each read once, with no shot, fix or tie added.
-- Two spellings count as one name only if they differ in invisible characters, or in how an accent was
-  typed.
+- A blunder bends the map, since every reading is used as it was written. A reversed 10 m backsight can
+  put its station about 20 m too low. Mend the bad loops before you trust the coordinates.
+- A resurvey with a slightly wrong declination can pass every check, the hunt included, though it moves
+  the far stations.
+- Only listed loops are judged. "0 bad" doesn't cover a loop that's only a sum of listed ones, which can
+  be over 4 sigma though each of its parts is under.
+- "Most certain" adds the three directions together, so the listed loops may not be the best in each one.
+  A shortcut at `*sd 0.05 0.5 2.5` can hide a 4 m flip in a loop at `*sd 0.02 3 0.2`.
+- With very rough angles, a short, honest loop is likelier to be called bad. For a 20 m shot that's
+  resurveyed well, that's about 1 in 200 at `*sd 0.05 5 5`, and 1 in 35 at `*sd 0.05 10 10`.
 
-**Positions.** Proved:
-- Once a station is fixed, no later line moves it, and the adjustment leaves it exactly there.
-- A station has a position if, and only if, shots join it to a fixed one.
-- The printed table has a row for each such station, with its name and its position to the
-  millimeter, and no more rows than that. Every other station is named in an unplaced passage, and
-  those passages hold no placed station.
-- Whatever is saved is a map of the same survey. It has a line for each placed shot, between the
-  points where its ends' positions fall on the page, and a mark for each fixed station where its
-  given position falls.
+### In the suspects
 
-These stop at the layout of the table, the arithmetic that turns a position into a point on the
-page, and the SVG text for a line or a mark. Those are only tested, by reading the report and the
-maps back on generated caves. So is that both maps are saved, and that they show nothing unplaced.
+- "Probable" takes the same evidence in a loop of any length, though in a long one, some reversal can fit
+  by luck when the real mistake is a misread tape or compass. With a tape misread by 10 m, a sound shot
+  was called probable in about 1 in 100 loops of 10 shots, and 1 in 4 loops of 100.
+- A leg that's reversed in all its readings, or two reversals, can put the blame on a sound shot. A
+  foresight and a backsight that are both reversed confirm each other.
 
-**Your notes.** It's proved that the program only reads files, makes folders and saves files.
-It's also proved that before each save, it asks the system whether that would overwrite a protected
-file, and only saves if it wouldn't. That the protected files are your notes is only tested, with links
-too. So is that linked notes are read wherever the maps go, which `test/links.py` tries on the built
-program.
+### In the hunt
 
-**Suspects.** It's proved that every shot whose reversal would close a listed bad loop is a
-suspect, and that every suspect has evidence of a loop that goes from bad to good. Both go by the
-program's own sigmas. Those sigmas, the truth of the evidence, and that only probable suspects are
-taken as corrected are only tested, against a slow model. So are that the probable corrections work
-when they're all made together, which suspects may have been shot backward, and which loops are called
-unexplained. The ranking, and that the report lists each suspect, are tested by examples.
+- A sound shot can fit by luck, above all on a long stretch, so check a change against the book or the
+  cave. About one honest stretch in 900 is over 4 sigma too, so a large maze always has some.
+- Blunders on the same loops can hide each other's causes, and can put a sound stretch beside them first.
+  So mend one, and hunt again.
 
-**Reading the notes.** It's proved that no line is skipped in notes that pass. Each one is blank, a
-comment, an `*sd` or a `*declination`, or else has given the survey a tie, a fix or a shot for the
-stations that it names. It's also proved that none of their comments has one of the five other line
-breaks. Splitting a file into lines, reading the numbers, applying `*sd` and `*declination`, and which
-lines are pointed out are only tested, on generated notes that are full of slips.
-
-**Ties.** It's proved that if the notes pass, the two names on every `*same` line are one station,
-wherever it stands, and that two different names are only one station if a chain of ties joins them.
-These are only tested, on generated notes:
-- Nothing but a sound `*same` line makes a tie.
-- Which name is shown, the stations' order and the warnings.
-- The report, the hunt and the maps are the same as if you had used one name for each station, except
-  that the hunt gives the `*same` lines to check, and just those.
-
-**Copies.** It's proved that there's no report unless the search for a copy found none, and that
-the search finds one if, and only if, one list of shots exactly repeats an earlier one. That those lists
-are your files' shots, and that the message names the right two, are only tested, on generated trips.
-A trip that's repeated inside a longer file isn't a copy, and counts twice.
-
-**Splays.** It's proved that no station has a name made only of `-` and `.`, leaving aside
-invisible characters. Which characters those are, what the message says, and that other names are
-accepted are only tested.
-
-**The hunt.** It's proved that it finds at most 20 stretches, that each is over 4 sigma,
-and that each change that it finds leaves 4 sigma or less. Those go by the program's own sigmas.
-The rest is only tested. On generated caves, a slow model that fits the cave afresh for each shot checks
-the sigmas, the stretches, the changes and their order, and that no shot over 4 sigma is left. The
-report and the maps are compared with and without `--hunt`. The section's wording is tested by examples.
-
-Checked on every run: the adjustment's last step is at most 0.01 mm, and its weights aren't so
-unlike that rounding would swamp them. Otherwise there's an error and no coordinates.
-
-Only tested:
-- The least squares fit, against a slow, dense model on generated caves, and that none of their
-  shots is over five times as certain along its length as in any other direction, or across it as
-  above it. That last bound is proved of the deviations, but not of the weights that are made of them.
-- That the loops are independent and complete, and that their sigmas suit honest readings from
-  a tape that's good to 2 to 12 cm and angles that are good to about a degree. With angles
-  of 2 and 5 degrees, it's only tested that under 1 in 100 honest resurveyed shots are called bad.
-- That each shot's most certain loop is listed, and that no loop is passed over for less certain
-  ones, against slow models on generated caves.
-- The rest of the report and the maps.
-
-The generated caves have plumbed, short and zero-length shots, declinations, blunders, and trips
-whose deviations are up to 1,500 times apart. The model of the fit and the sigmas
-(`src/model.tests`) works from the generated numbers, and doesn't use the program's parser.
+## How long it takes
 
 A branching cave of 100,000 shots (950 km) takes about a second, and a maze of 20,000 takes under
 one. Time grows faster than size: at 300,000 and 200,000 shots they take about 3 and 20 seconds.
@@ -285,8 +280,112 @@ With a `*same` line for every shot, a large branching cave takes about 40% longe
 
 A hunt fits the cave again for each stretch. With ten blunders in 20,000 shots, it takes about a second
 in a branching cave, and 20 to 30 in a maze, where chance fills out the 20 stretches. A maze of three
-levels that are joined at every station takes about 50. It's slower if many junctions are joined by shots
-some 100,000 times as exact as their loops, since each of those needs a fit of its own.
+levels that are joined at every station takes about 50, and one of many levels can take minutes. It's
+slower if many junctions are joined by shots some 100,000 times as exact as their loops, since each of
+those needs a fit of its own.
+
+## What's proved and what's tested
+
+What's *proved* has been shown by Stet's prover to hold for every input. What's *only tested* has been
+tried on examples or on generated caves, often against a *slow model*, which is a second, simpler way of
+working out the same answer. The generated caves have plumbed, short and zero-length shots, declinations,
+blunders, and trips whose deviations are up to 1,500 times apart. The main model of the fit and the
+sigmas works from the generated numbers, and doesn't use the program's parser.
+
+All the proofs rely on three things that are only tested:
+
+- Sound notes give a report. What's proved of a report only covers the runs that give one.
+- The survey is built from just your files, each read once, with no shot, fix or tie added.
+- Two spellings count as one name only if they differ in invisible characters, or in how an accent was
+  typed.
+
+### Reading the notes
+
+It's proved that no line is skipped in notes that pass. Each one is blank, a comment, an `*sd` or a
+`*declination`, or else has given the survey a tie, a fix or a shot for the stations that it names. It's
+also proved that none of their comments has one of the five other line breaks. Splitting a file into
+lines, reading the numbers, applying `*sd` and `*declination`, and which lines are pointed out are only
+tested, on generated notes that are full of slips.
+
+It's proved that a splay never becomes a station: no station has a name made only of `-` and `.`, leaving
+aside invisible characters. Which characters those are, what the message says, and that other names are
+accepted are only tested.
+
+It's proved that there's no report unless the search for a copy of a trip found none, and that the search
+finds one if, and only if, one list of shots exactly repeats an earlier one. That those lists are your
+files' shots, and that the message names the right two, are only tested, on generated trips.
+
+### Tied names
+
+It's proved that if the notes pass, the two names on every `*same` line are one station, wherever it
+stands, and that two different names are only one station if a chain of ties joins them.
+
+It's only tested, on generated notes, that nothing but a sound `*same` line makes a tie. So are which
+name is shown, the stations' order and the warnings. It's also only tested that the report, the hunt and
+the maps are the same as if you had used one name for each station, except that the hunt gives the
+`*same` lines to check, and just those.
+
+### Keeping your notes safe
+
+It's proved that the program only reads files, makes folders and saves files. It's also proved that
+before each save, it asks the system whether that would overwrite a protected file, and only saves if it
+wouldn't. That the protected files are your notes is only tested, with links too. So is that linked notes
+are read wherever the maps go, which `test/links.py` tries on the built program.
+
+### The coordinates and the maps
+
+These are proved:
+
+- Once a station is fixed, no later line moves it, and the adjustment leaves it exactly there.
+- A station has a position if, and only if, shots join it to a fixed one.
+- The printed table has a row for each such station, with its name and its position to the
+  millimeter, and no more rows than that. Every other station is named in an unplaced passage, and
+  those passages hold no placed station.
+- Whatever is saved is a map of the same survey. It has a line for each placed shot, between the
+  points where its ends' positions fall on the page, and a mark for each fixed station where its
+  given position falls.
+
+Those proofs stop at the layout of the table, the arithmetic that turns a position into a point on the
+page, and the SVG text for a line or a mark. Those are only tested, by reading the report and the maps
+back on generated caves. So is that both maps are saved, and that they show nothing unplaced. The rest of
+the report and the maps is only tested too.
+
+That the coordinates are the least squares fit is only tested, against slow models on generated caves. So
+is that none of those caves' shots is over five times as certain along its length as in any other
+direction, or across it as above it. That last bound is proved of the deviations, but not of the weights
+that are made of them.
+
+Every run checks that the adjustment's last step is at most 0.01 mm, and that its weights aren't so
+unlike that rounding would swamp them. Otherwise there's an error and no coordinates.
+
+### The loops
+
+Which loops are listed is only tested, against slow models on generated caves. Those check that none is a
+sum of the others, that every loop is a sum of listed ones that are at least as certain, and that each
+shot's most certain loop is listed.
+
+It's only tested that the loops' sigmas suit honest readings, from a tape that's good to 2 to 12 cm and
+angles that are good to about a degree. With angles of 2 and 5 degrees, the test is just that under 1 in
+100 honest resurveyed shots are called bad.
+
+### The suspects
+
+It's proved that every shot whose reversal would close a listed bad loop is a suspect, and that every
+suspect has evidence of a loop that goes from bad to good. Both go by the program's own sigmas.
+
+Those sigmas, the truth of the evidence, and that only probable suspects are taken as corrected are only
+tested, against a slow model. So are that the probable corrections work when they're all made together,
+which suspects may have been shot backward, and which loops are called unexplained. The ranking, and that
+the report lists each suspect, are tested by examples.
+
+### The hunt
+
+It's proved that the hunt finds at most 20 stretches, that each is over 4 sigma, and that each change
+that it finds leaves 4 sigma or less. Those go by the program's own sigmas.
+
+The rest is only tested. On generated caves, a slow model that fits the cave afresh for each shot checks
+the sigmas, the stretches, the changes and their order, and that no shot over 4 sigma is left. The report
+and the maps are compared with and without `--hunt`. The section's wording is tested by examples.
 
 ## Working on the code
 

@@ -18,8 +18,15 @@ expect_text() {
   grep -qF -- "$2" "$1" || { echo "expected '$2' in $1, but got: $(cat "$1")"; exit 1; }
 }
 
-# The examples in README.md.
-sample=$(dirname "$0")/../sample
+# README.md's first example prints just what's shown there.
+project=$(dirname "$0")/..
+sample=$project/sample
+cp -R "$sample" .
+expect_exit 0 "$PROGRAM" sample/trip1.txt sample/trip2.txt
+sed -n '/prints this report:$/,/^One of the/s/^    //p' "$project/README.md" > shown
+grep . out | diff shown -
+
+# The sample, with each option.
 cp "$sample/trip1.txt" "$sample/trip2.txt" .
 expect_exit 0 "$PROGRAM" trip1.txt trip2.txt
 expect_text out '1. probable: c2 to c3, at trip2.txt:18'
