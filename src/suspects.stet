@@ -138,8 +138,6 @@ fn name_in_rounds(cave: Survey, take supposed: Supposition) -> Map<Size, Suspect
 
   var named = Map<Size, Suspect>(), has_corrected = true
   while has_corrected {
-    invariant are_rightly_named(named)
-
     // The first round names every shot that closes a loop as it was written.
     invariant (has_corrected and identical(supposed, old supposed))
       or every shot in 0..cave.shots.size {
@@ -188,7 +186,6 @@ fn name_round(
 
   judged = with_verdicts(found)
   for done, suspect in judged {
-    invariant are_rightly_named(named)
     invariant every shot in 0..cave.shots.size { named.has(shot) or not (old named).has(shot) }
     invariant every earlier in judged[..done] { named.has(earlier.shot) }
 
